@@ -1,0 +1,70 @@
+import ../rules/movement { Movement }
+
+const catalogue = build()
+
+fn patterns_of(cause: Cause) -> List<Prediction> {
+  catalogue.predictions.filter(it => it.cause == cause)
+}
+
+fn cracks(pattern: Prediction) -> List<Text> {
+  Joint.all
+    .filter(joint => pattern.sign(joint).is_cracked())
+    .map(joint => "{joint.number()} {pattern.sign(joint).gap.name} {pattern.sign(joint).step.name}")
+}
+
+test "every cause has a pattern, and each pattern has the pose that makes it" {
+  expect all_causes().all(cause => not patterns_of(cause).is_empty())
+  expect catalogue.poses.size == catalogue.predictions.size
+  for i, pattern in catalogue.predictions {
+    expect predict(pattern.cause, catalogue.poses[i]) == pattern
+  }
+}
+
+test "spreading makes the textbook pattern of a pointed arch" {
+  expect cracks(patterns_of(:single(:left_spread))[0]) == [
+    "1 even flush", "3 wider_at_top flush", "6 wider_at_bottom flush", "7 wider_at_bottom flush",
+    "10 wider_at_top flush", "13 even flush",
+  ]
+}
+
+test "in perished mortar, the keystone can slide" {
+  expect patterns_of(:single(:left_sank)).any(it => it.sign(:left_of_keystone).step == :left_lower)
+}
+
+test "the wall tells sinking, leaning and spreading apart" {
+  for pattern in patterns_of(:single(:right_sank)) {
+    expect pattern.sign(:wall) == Sign { step: :right_lower, is_step_plain: true }
+  }
+
+  for pattern in patterns_of(:single(:right_leaned)) {
+    expect pattern.sign(:wall) == Sign { gap: :wider_at_top, step: :left_lower, is_gap_plain: true }
+  }
+
+  for pattern in patterns_of(:single(:right_spread)) {
+    expect pattern.sign(:wall) == Sign { gap: :even, is_gap_plain: true }
+  }
+}
+
+fn mirrored_sign(pattern: Prediction, joint: Joint) -> Sign {
+  sign = pattern.sign(if joint == :wall { joint } else { Joint.all[11 - Int(joint)] })
+  step: Step = match sign.step {
+    :left_lower => :right_lower
+    :right_lower => :left_lower
+    else => sign.step
+  }
+
+  Sign { ..sign, step }
+}
+
+test "the right pier's patterns are the left pier's in a mirror" {
+  for i in 0..3 {
+    (lefts, rights) =
+      (patterns_of(:single(Movement.all[i])), patterns_of(:single(Movement.all[i + 3])))
+    expect lefts.size == rights.size
+    for left in lefts {
+      expect rights.any(
+        right => Joint.all.all(joint => right.sign(joint) == mirrored_sign(left, joint))
+      )
+    }
+  }
+}
