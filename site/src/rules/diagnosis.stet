@@ -1,0 +1,124 @@
+// Chooses the movement to propose, and accounts for every crack.
+import ./fit { Fit, fits, joints_with, measure }
+import ./joints { Joint }
+import ./movement { Cause }
+import ./prediction { Prediction }
+import ./survey { Note, Survey }
+
+// The credible prediction with the least doubt, or the first of those that tie.
+pub fn propose(survey: Survey, predictions: [Prediction]) -> Fit? {
+  claim if result is some(best) {
+    best.index < predictions.size and best.cause == predictions[best.index].cause
+  }
+
+  // Two movements are proposed only when no single one fits.
+  claim if result is some(best) and best.cause.is_pair() {
+    every other in predictions { other.cause.is_pair() or not fits(other, survey) }
+  }
+
+  // If a joint is cracked and one movement fits, then a single movement that fits is proposed.
+  spec has_crack = any joint: Joint { survey.is_cracked(joint) }
+  claim if has_crack and any one in predictions { not one.cause.is_pair() and fits(one, survey) } {
+    result is some(best) and not best.cause.is_pair() and fits(predictions[best.index], survey)
+  }
+
+  // Nobody is told that a pier has moved on the strength of no crack at all.
+  claim if not has_crack { result is none }
+
+  var best: Fit? = none
+  for index, prediction in predictions {
+    invariant if best is some(leader) {
+      leader.index < index
+        and leader.is_credible()
+        and leader.cause == predictions[leader.index].cause
+        and leader.is_exact() == fits(predictions[leader.index], survey)
+        and has_crack
+    }
+
+    invariant every earlier in predictions[..index] {
+      if has_crack and not earlier.cause.is_pair() and fits(earlier, survey) {
+        best is some(leader) and leader.doubt() == 0
+      }
+    }
+
+    found = measure(survey, prediction, index)
+    if not found.is_credible() { continue }
+    if best is some(leader) and leader.doubt() <= found.doubt() { continue }
+    best = found
+  }
+
+  best
+}
+
+// A reported crack.
+pub type Place = joint(Joint) | elsewhere(Note)
+
+pub data Diagnosis {
+  proposal: Fit?,
+  explained: List<Joint>,
+  unexplained: List<Place>,
+  // The joints that the proposed movement should have cracked, which were seen to be closed.
+  missing: List<Joint>,
+}
+
+pub fn diagnose(survey: Survey, predictions: [Prediction]) -> Diagnosis {
+  claim result.proposal == propose(survey, predictions)
+
+  // Every reported crack is in just one of the two lists, and no other joint is in either.
+  claim every joint: Joint {
+    if survey.is_cracked(joint) {
+      result.explained.has(joint) != result.unexplained.has(:joint(joint))
+    } else {
+      not result.explained.has(joint) and not result.unexplained.has(:joint(joint))
+    }
+  }
+
+  claim every note in survey.other_cracks { result.unexplained.has(:elsewhere(note)) }
+
+  // A crack is called explained only if the movement that's proposed would make it.
+  claim every joint in result.explained {
+    result.proposal is some(best)
+      and survey.answer(joint) is :cracked(crack)
+      and predictions[best.index].sign(joint).explains(crack)
+  }
+
+  // Only a joint that someone saw closed is held against the movement.
+  claim every joint in result.missing { survey.answer(joint) == :closed }
+
+  proposal = propose(survey, predictions)
+  var explained = List<Joint>(), missing = List<Joint>()
+  if proposal is some(best) {
+    explained = joints_with(:explained, survey, predictions[best.index])
+    missing = joints_with(:missing, survey, predictions[best.index])
+  }
+
+  left_over = Joint.all.filter(joint => survey.is_cracked(joint) and not explained.has(joint))
+  unexplained = left_over.map(joint => Place.joint(joint))
+    + survey.other_cracks.map(note => Place.elsewhere(note))
+  Diagnosis { proposal, explained, unexplained, missing }
+}
+
+// Each cause at its best, with the likeliest first.
+pub fn standings(survey: Survey, predictions: [Prediction]) -> List<Fit> {
+  var best = Map<Cause, Fit>()
+  for index, prediction in predictions {
+    found = measure(survey, prediction, index)
+    edit leader = best.get_or_insert(found.cause, found)
+    if rank(found) < rank(leader) { leader = found }
+  }
+
+  best.values().sorted_by(rank)
+}
+
+// This orders fits as `propose` does, and puts those that it would never choose last.
+fn rank(found: Fit) -> (Bool, Int) { (not found.is_credible(), found.doubt()) }
+
+// The other causes that agree with the survey just as well as the proposal.
+pub fn rivals(proposal: Fit, ranked: [Fit]) -> List<Fit> {
+  // So a pair is never offered beside a single movement.
+  claim every rival in result { rival.cause.is_pair() == proposal.cause.is_pair() }
+
+  ranked.filter(
+    it => it.cause != proposal.cause and it.is_credible() and it.doubt() == proposal.doubt()
+  )
+}

@@ -1,0 +1,93 @@
+// How well one prediction agrees with a survey.
+import ./joints { Joint, joint_count }
+import ./movement { Cause }
+import ./prediction { Prediction, Sign }
+import ./survey { Answer, Survey }
+
+// `missing` is a joint that should have cracked plainly, and was seen to be closed.
+pub type Verdict = explained | unexplained | missing | rightly_closed | unchecked
+
+pub fn verdict(answer: Answer, sign: Sign) -> Verdict {
+  // A joint counts as closed if someone saw it closed, and in no other case.
+  claim (result is :missing | :rightly_closed) == (answer == :closed)
+  claim (result is :explained | :unexplained) == (answer is :cracked(_))
+
+  match answer {
+    :unasked | :unseen => :unchecked
+    :closed => if sign.is_plain() { :missing } else { :rightly_closed }
+    :cracked(crack) => if sign.explains(crack) { :explained } else { :unexplained }
+  }
+}
+
+pub fn joints_with(wanted: Verdict, survey: Survey, prediction: Prediction) -> List<Joint> {
+  Joint.all.filter(joint => verdict(survey.answer(joint), prediction.sign(joint)) == wanted)
+}
+
+pub type Count = Int where 0 <= it <= joint_count
+
+// The number of joints with each verdict. `index` is the prediction's place in the catalogue.
+pub data Fit { index: Size, cause: Cause, explained: Count, unexplained: Count, missing: Count }
+
+// What it means for a movement to fit: it explains the crack at every joint that has one, and no
+// joint that it would plainly crack was seen to be closed.
+pub spec fn fits(prediction: Prediction, survey: Survey) -> Bool {
+  every joint: Joint {
+    match survey.answer(joint) {
+      :cracked(crack) => prediction.sign(joint).explains(crack)
+      :closed => not prediction.sign(joint).is_plain()
+      else => true
+    }
+  }
+}
+
+pub fn measure(survey: Survey, prediction: Prediction, index: Size) -> Fit {
+  claim result.index == index and result.cause == prediction.cause
+  claim result.is_exact() == fits(prediction, survey)
+  claim result.explained + result.unexplained == Joint.all.count(joint => survey.is_cracked(joint))
+
+  Fit {
+    index,
+    cause: prediction.cause,
+    explained: count(:explained, survey, prediction),
+    unexplained: count(:unexplained, survey, prediction),
+    missing: count(:missing, survey, prediction),
+  }
+}
+
+fn count(wanted: Verdict, survey: Survey, prediction: Prediction) -> Count {
+  claim (result == 0) == every joint: Joint {
+    verdict(survey.answer(joint), prediction.sign(joint)) != wanted
+  }
+
+  Joint.all.count(joint => verdict(survey.answer(joint), prediction.sign(joint)) == wanted)
+}
+
+pub fn Fit.is_exact(self) -> Bool { @unexplained == 0 and @missing == 0 }
+
+// Lower is likelier. A missing crack weighs half as much as an unexplained one, since it may have
+// been pointed up. A second movement has to earn its place, by explaining another crack or two
+// closed joints. Its cost is odd, so a pair never ties with a single movement.
+pub fn Fit.doubt(self) -> Int {
+  4 * @unexplained + 2 * @missing + if @cause.is_pair() { 3 } else { 0 }
+}
+
+// Whether more speaks for it than against it. If not, it's better to propose nothing.
+pub fn Fit.is_credible(self) -> Bool { 2 * @explained > @missing }
+
+// Whatever two predictions say about the joints that nobody saw, it can't favour either of them.
+pub proof fn hidden_joints_carry_no_weight(survey: Survey, a: Prediction, b: Prediction) {
+  require a.cause == b.cause
+  require every joint: Joint {
+    survey.answer(joint) is :unasked | :unseen or a.sign(joint) == b.sign(joint)
+  }
+
+  claim measure(survey, a, 0) == measure(survey, b, 0)
+
+  prove every wanted: Verdict { count(wanted, survey, a) == count(wanted, survey, b) } by {
+    count_same(
+      Joint.all,
+      joint => verdict(survey.answer(joint), a.sign(joint)) == wanted,
+      joint => verdict(survey.answer(joint), b.sign(joint)) == wanted,
+    )
+  }
+}
