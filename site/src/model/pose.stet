@@ -26,6 +26,15 @@ pub fn piers_after(movement: Movement) -> Piers {
 
 pub data Pose { piers: Piers, stones: List<Motion>, thrust: Force, mortar: Mortar }
 
+pub fn at_rest() -> Pose {
+  Pose {
+    piers: Piers {},
+    stones: List.filled(bay.stone_count, Motion {}),
+    thrust: Force {},
+    mortar: :firm,
+  }
+}
+
 pub fn Pose.motion(self, block: Block) -> Motion {
   match block {
     :floor => Motion {}
