@@ -16,6 +16,8 @@
   --stone-line: light-dark(#5b4c35, #332a1c);
   --soil: light-dark(#d9cdb6, #4a4236);
   --aisle: light-dark(#4a5468, #303849);
+
+  --crack: light-dark(#c4321f, #e2452e);
 }
 
 html, body { background: var(--paper); }
@@ -38,3 +40,6 @@ html, body { background: var(--paper); }
   border-radius: var(--radius);
   background: var(--sheet);
 }
+
+.panel { display: grid; grid-template-columns: minmax(0, 1fr); gap: 1.25rem; }
+.panel h2 { font-size: 1.7rem; font-weight: 600; line-height: 1.15; }

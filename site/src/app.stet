@@ -1,5 +1,6 @@
 import ./drawing/stonework { Elevation }
 import ./model/pose
+import ./panels/interview { Interview }
 
 view Page() {
   <div class="page">
@@ -9,6 +10,7 @@ view Page() {
     </header>
     <main class="desk">
       <figure class="sheet"><Elevation pose={pose.at_rest()} label="The bay"></Elevation></figure>
+      <div class="panel"><Interview/></div>
     </main>
   </div>
 }

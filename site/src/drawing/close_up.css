@@ -1,0 +1,6 @@
+.close-up { width: 5rem; height: 5rem; flex: none; stroke-linejoin: round; }
+.stone { fill: var(--stone); stroke: var(--stone-line); stroke-width: 1.2; }
+.void { fill: var(--crack); }
+.shear { stroke: var(--crack); stroke-width: 3; }
+.doubtful g { opacity: 0.3; }
+text { fill: var(--foreground); font: 600 34px var(--font-heading); text-anchor: middle; }

@@ -1,0 +1,66 @@
+import test_tabs { css, open_tab }
+
+with test_tabs
+
+test "a gap is followed by a question about its shape, and then by the next joint" {
+  tab = open_tab("/")
+  expect tab.is_visible("13. Wall above the crown") and tab.is_visible("0 of 13 joints")
+  tab.click("A gap")
+  expect tab.has_text(css("#prompt"), "Is the gap wider at the top?")
+  expect tab.is_visible("0 of 13 joints")
+  tab.click("About even")
+  expect tab.is_visible("1. Foot of the left pier") and tab.is_visible("1 of 13 joints")
+  expect tab.is_focused(css("#prompt"))
+}
+
+test "a gap and a step take two more questions, and both are saved" {
+  tab = open_tab("/")
+  tab.click("A gap and a step")
+  tab.click("Wider at the top")
+  tab.click("The right side lower")
+  expect tab.stored(:local, "survey")
+    == `{"answers":[["wall",{"cracked":{"gap":"wider_at_top","step":"right_lower"}}]],"other_cracks":[]}`
+  tab.reload()
+  expect tab.is_visible("1 of 13 joints")
+}
+
+test "a half-given answer records nothing" {
+  tab = open_tab("/")
+  tab.click("A gap and a step")
+  tab.click("About even")
+  tab.click("Back")
+  expect tab.is_visible("It's closed") and tab.stored(:local, "survey") is none
+}
+
+test "a double click answers for one joint only" {
+  tab = open_tab("/")
+  tab.double_click("It's closed")
+  expect tab.is_visible("1 of 13 joints")
+}
+
+test "the interview asks about each joint once, and Undo goes back through them" {
+  tab = open_tab("/")
+  expect tab.is_disabled("Undo")
+  var asked = List<Text>()
+  for _ in 0..13 {
+    asked.append(tab.texts(css(".question h2")))
+    tab.click("I can't see it")
+  }
+
+  expect Set.of(asked).size == 13 and tab.is_visible("That's every joint")
+  for title in reverse asked {
+    tab.click("Undo")
+    expect tab.texts(css(".question h2")) == [title]
+  }
+
+  expect tab.is_disabled("Undo") and tab.is_visible("0 of 13 joints")
+}
+
+test "an answer in another tab is kept, and drops this tab's half-given one" {
+  (first, second) = (open_tab("/"), open_tab("/"))
+  first.click("It's closed")
+  first.click("A gap")
+  second.click("I can't see it")
+  expect first.is_visible("2 of 13 joints") and first.is_visible("It's closed")
+  expect first.is_disabled("Undo")
+}
