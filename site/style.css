@@ -18,6 +18,8 @@
   --aisle: light-dark(#4a5468, #303849);
 
   --crack: light-dark(#c4321f, #e2452e);
+  --ink: #2b2a27;
+  --gold: #f2b632;
 }
 
 html, body { background: var(--paper); }
@@ -40,6 +42,8 @@ html, body { background: var(--paper); }
   border-radius: var(--radius);
   background: var(--sheet);
 }
+
+.sheet figcaption { display: grid; gap: 0.4rem; margin-top: 0.5rem; font-size: 0.85rem; text-align: center; color: var(--muted-foreground); }
 
 .panel { display: grid; grid-template-columns: minmax(0, 1fr); gap: 1.25rem; }
 .panel h2 { font-size: 1.7rem; font-weight: 600; line-height: 1.15; }

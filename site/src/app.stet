@@ -1,5 +1,6 @@
-import ./drawing/stonework { Elevation }
-import ./model/pose
+import ./drawing/sheets { SurveySheet }
+import ./notebook
+import ./rules/joints { Joint }
 import ./panels/interview { Interview }
 
 view Page() {
@@ -9,8 +10,13 @@ view Page() {
       <p>"Cracks tell a mason which way a building is moving."</p>
     </header>
     <main class="desk">
-      <figure class="sheet"><Elevation pose={pose.at_rest()} label="The bay"></Elevation></figure>
+      <figure class="sheet"><SurveySheet on.pick={ask_about(value)}/></figure>
       <div class="panel"><Interview/></div>
     </main>
   </div>
+}
+
+fn ask_about(joint: Joint) {
+  notebook.ask_about(joint)
+  Window.focus("prompt")
 }

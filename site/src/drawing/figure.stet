@@ -15,6 +15,11 @@ pub fn transform(motion: Motion) -> Text {
   "matrix({numbers.map(it => it.round_to(3) + 0.0).map(it => it.to_fixed(3)).join(" ")})"
 }
 
+// For lettering, which is drawn in centimetres and has to be the right way up.
+pub fn upright_at(place: Point) -> Text {
+  "translate({place.x.to_fixed(3)} {place.y.to_fixed(3)}) scale(0.01 -0.01)"
+}
+
 // A pointed opening with its sill centred on (x, y), and straight sides that are `height` tall.
 pub fn lancet(x: F64, y: F64, width: F64, height: F64) -> Text {
   (half, rise) = (width / 2.0, width * 0.866)

@@ -64,3 +64,31 @@ test "an answer in another tab is kept, and drops this tab's half-given one" {
   expect first.is_visible("2 of 13 joints") and first.is_visible("It's closed")
   expect first.is_disabled("Undo")
 }
+
+test "a joint can be picked on the drawing, and its answer changed" {
+  tab = open_tab("/")
+  tab.click("A gap")
+  tab.click("2. Left springing: not asked yet")
+  tab.click("A gap")
+  expect tab.has_text(css("#prompt"), "Is the gap wider at the outer edge?")
+  tab.click("Wider at the inner edge")
+
+  // The springing runs from x = -3.2 to -2.6, and the wedge is open at its inner end.
+  expect tab.attribute(css(".reported .wedge"), "d")
+    == "M -3.200 3.600 L -3.200 3.600 L -2.600 3.700 L -2.600 3.500 Z"
+
+  tab.press_in("2. Left springing: a gap wider at the inner edge", "enter")
+  expect tab.is_visible("Recorded so far: a gap wider at the inner edge.")
+  expect tab.texts(css(".marker.current")) == ["2"]
+  tab.click("I can't see it")
+  expect tab.count(css(".reported")) == 0 and tab.is_visible("1 of 13 joints")
+  expect tab.texts(css(".marker.unseen")) == ["2"] and tab.count(css(".marker.closed")) == 0
+}
+
+test "a step is drawn with its lower side's arrow pointing down" {
+  tab = open_tab("/")
+  tab.click("A step")
+  tab.click("The left side lower")
+  expect tab.attribute(css(".reported .slip"), "d")
+    == "M 0.180 8.664 L 0.180 9.044 L 0.290 8.894 M -0.180 9.044 L -0.180 8.664 L -0.290 8.814"
+}
