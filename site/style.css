@@ -18,6 +18,8 @@
   --aisle: light-dark(#4a5468, #303849);
 
   --crack: light-dark(#c4321f, #e2452e);
+  --stray: light-dark(#7a35b8, #9d5fe0);
+  --missing: light-dark(#0c7483, #1592a5);
   --ink: #2b2a27;
   --gold: #f2b632;
 }
@@ -30,10 +32,18 @@ html, body { background: var(--paper); }
 .masthead h1 { font-size: 1.9rem; font-weight: 600; letter-spacing: -0.01em; }
 .masthead p { color: var(--muted-foreground); font: italic 1.1rem var(--font-heading); }
 
-.desk { display: grid; grid-template-columns: minmax(0, 1fr) minmax(0, 1fr); gap: 2.25rem; align-items: start; }
+.desk {
+  display: grid;
+  grid-template: "sheet parts" auto "sheet panel" 1fr / minmax(0, 1fr) minmax(0, 1fr);
+  gap: 1rem 2.25rem;
+  align-items: start;
+}
+
+.parts { grid-area: parts; }
 
 .sheet {
   --drawing-height: max(22rem, 100vh - 13.5rem);
+  grid-area: sheet;
   position: sticky;
   top: 1rem;
   margin: 0;
@@ -45,5 +55,10 @@ html, body { background: var(--paper); }
 
 .sheet figcaption { display: grid; gap: 0.4rem; margin-top: 0.5rem; font-size: 0.85rem; text-align: center; color: var(--muted-foreground); }
 
-.panel { display: grid; grid-template-columns: minmax(0, 1fr); gap: 1.25rem; }
-.panel h2 { font-size: 1.7rem; font-weight: 600; line-height: 1.15; }
+.panel { grid-area: panel; padding: 0; display: grid; grid-template-columns: minmax(0, 1fr); gap: 1.25rem; }
+.panel h2 { font: 600 1.8rem/1.15 var(--font-heading); letter-spacing: 0; }
+.panel h3 { font: 600 1rem/1.4 var(--font-sans); }
+.page p { margin: 0; }
+
+.eyebrow { color: var(--muted-foreground); font-size: 0.75rem; font-weight: 600; letter-spacing: 0.08em; text-transform: uppercase; }
+.caution { padding-top: 0.75rem; border-top: 1px solid var(--rule); color: var(--muted-foreground); font: italic 0.95rem/1.35 var(--font-heading); }

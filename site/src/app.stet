@@ -1,7 +1,10 @@
+import widgets/tabs
 import ./drawing/sheets { SurveySheet }
-import ./notebook
-import ./rules/joints { Joint }
+import ./notebook { Part }
+import ./panels/findings { Findings }
 import ./panels/interview { Interview }
+import ./rules/joints { Joint }
+import ./summary
 
 view Page() {
   <div class="page">
@@ -10,13 +13,30 @@ view Page() {
       <p>"Cracks tell a mason which way a building is moving."</p>
     </header>
     <main class="desk">
+      <tabs.Tabs
+        id="parts"
+        class="parts"
+        aria-label="Parts"
+        items={Part.all}
+        selected={notebook.part}
+        on.select={notebook.turn_to(value)}
+      >
+        view label(part) { {part.title} }
+      </tabs.Tabs>
       <figure class="sheet"><SurveySheet on.pick={ask_about(value)}/></figure>
-      <div class="panel"><Interview/></div>
+      <tabs.Panel id="parts" class="panel">
+        match notebook.part {
+          :interview => <Interview/>
+          :findings => <Findings/>
+        }
+        <p class="caution">{summary.caution}</p>
+      </tabs.Panel>
     </main>
   </div>
 }
 
 fn ask_about(joint: Joint) {
+  notebook.turn_to(:interview)
   notebook.ask_about(joint)
   Window.focus("prompt")
 }

@@ -2,14 +2,31 @@
 import storage
 import extra/undo
 import ./model/catalogue
+import ./rules/diagnosis
+import ./rules/fit { Fit }
+import ./rules/prediction { Prediction }
 import ./rules/interview { next_joint }
 import ./rules/joints { Joint }
-import ./rules/survey { Answer, Crack, Gap, Step, Survey }
+import ./rules/survey { Answer, Gap, Note, Survey }
 
 pub live patterns = catalogue.build()
 
 live saved = storage.slot("survey", Survey {}, on.outside_change: start_afresh())
 pub live survey = @saved.value
+
+pub live found = diagnosis.diagnose(@survey, @patterns.predictions)
+pub live proposed: Prediction? = @found.proposal.map(best => @patterns.predictions[best.index])
+pub live standings = diagnosis.standings(@survey, @patterns.predictions)
+pub live rivals: List<Fit> = @found.proposal.map(best => diagnosis.rivals(best, @standings)) else []
+
+pub table Part | title: Str {
+  interview    | "Interview"
+  findings     | "Findings"
+}
+
+pub var part = Part.interview
+
+pub fn turn_to(next: Part) { @part = next }
 
 var history = undo.History<Survey>.new()
 pub live can_undo = @history.can_undo()
@@ -34,6 +51,12 @@ pub fn go_to(next: Stage) { @stage = next }
 pub fn answer(joint: Joint, given: Answer) {
   change(it => it.record(joint, given))
   ask_about(none)
+}
+
+pub fn add_other_crack(note: Note) { change(it => it.other_cracks.push(note)) }
+
+pub fn remove_other_crack(note: Note) {
+  change(it => if it.other_cracks.find(note) is some(index) { _ = it.other_cracks.remove(index) })
 }
 
 // Takes back the last change. If that was an answer, its joint is asked about again.

@@ -2,6 +2,8 @@
 import icons { Icon }
 import ../notebook
 import ../rules/joints { joint_count }
+import ../summary
+import ./other_cracks { OtherCracks }
 import ./question { Question }
 
 pub view Interview() {
@@ -21,6 +23,8 @@ pub view Interview() {
     }
   </div>
   if notebook.current_joint is some(joint) { <Question joint={joint}/> } else { <Finished/> }
+  <SoFar/>
+  <OtherCracks/>
 }
 
 fn back_to_first_question() {
@@ -31,5 +35,29 @@ fn back_to_first_question() {
 view Finished() {
   <section class="finished">
     <h2 id="prompt" tabindex="-1">"That's every joint"</h2>
+    <p class="muted">"To change an answer, pick its number on the drawing."</p>
   </section>
+}
+
+view SoFar() {
+  live is_finished = notebook.current_joint is none
+
+  if not notebook.survey.is_blank() {
+    <section class="so-far">
+      <div role="status">
+        <p class="eyebrow">
+          if @is_finished { "What the cracks say" } else { "So far" }
+        </p>
+        <p id="so-far">{summary.headline(notebook.survey, notebook.found)}</p>
+        if not notebook.rivals.is_empty() {
+          <p class="muted">
+            "{notebook.rivals.size.with_noun("other reading is", "other readings are")} just as likely."
+          </p>
+        }
+      </div>
+      <button class.primary={@is_finished} on.click={notebook.turn_to(:findings)}>
+        "See the findings"
+      </button>
+    </section>
+  }
 }

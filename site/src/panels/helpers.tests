@@ -1,0 +1,11 @@
+import json
+import test_tabs { BrowserTab }
+import ../rules/survey { Survey }
+
+// Opens the page with this survey already saved, and turns to one of its parts.
+pub fn open_with(survey: Survey, part: Str) -> BrowserTab {
+  tab = test_tabs.open_tab("/")
+  tab.store(:local, "survey", json.encode(survey))
+  tab.click(part)
+  tab
+}

@@ -1,0 +1,54 @@
+// Cracks that don't follow any of the numbered joints.
+import icons { Icon }
+import unicode
+import ../notebook
+import ../rules/survey { Note }
+
+pub view OtherCracks() {
+  var draft = ""
+  var problem = ""
+
+  fn add() {
+    words = unicode.trim(@draft)
+    note = Note.of(words) else {
+      @problem = if words.is_empty() {
+        "Say where the crack is."
+      } else {
+        "That's too long. Say it in a sentence or two."
+      }
+
+      return
+    }
+
+    notebook.add_other_crack(note)
+    (@draft, @problem) = ("", "")
+  }
+
+  <section class="other-cracks">
+    <h3><label for="other-crack">"A crack somewhere else?"</label></h3>
+    <form on.submit={add()}>
+      <input
+        id="other-crack"
+        placeholder="Such as: straight through the left capital"
+        autocomplete="off"
+        value={edit @draft}
+      />
+      <button>"Add crack"</button>
+    </form>
+    if @problem != "" { <p class="danger" role="alert">{@problem}</p> }
+    <ul tabindex="-1">
+      for i, note in notebook.survey.other_cracks key i {
+        <li>
+          <span>{note}</span>
+          <button
+            class="ghost icon small"
+            aria-label="Remove {note}"
+            on.click={if event.click_count <= 1 { notebook.remove_other_crack(note) }}
+          >
+            <Icon name={icons.x}/>
+          </button>
+        </li>
+      }
+    </ul>
+  </section>
+}

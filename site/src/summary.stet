@@ -1,0 +1,63 @@
+// Puts a diagnosis into words.
+import ./rules/diagnosis { Diagnosis, Place }
+import ./rules/fit { Fit }
+import ./rules/survey { Survey }
+import ./wording { capitalized, cause_words }
+
+// This stands under every part of the page, whatever was found.
+pub const caution = "Nothing here says that the bay is safe. Cracks can be filled, hidden or still to come, so only a structural engineer on site can judge that."
+
+pub fn headline(survey: Survey, found: Diagnosis) -> Text {
+  if found.proposal is some(best) { return capitalized(cause_words(best.cause)) }
+  if survey.crack_count() == 0 {
+    "No crack has been reported"
+  } else {
+    "None of these movements fits"
+  }
+}
+
+pub fn grounds(survey: Survey, found: Diagnosis) -> Text {
+  best = found.proposal else return no_grounds(survey)
+  against = if found.missing.is_empty() {
+    ""
+  } else {
+    " It should also have cracked {found.missing.size.with_noun("joint", "joints")} that you saw closed."
+  }
+
+  opening = if best.cause.is_pair() {
+    "No single movement fits. Together, these two explain"
+  } else {
+    "This explains"
+  }
+
+  "{opening} {share(found.explained.size, survey.crack_count())} that you reported.{against}"
+}
+
+fn no_grounds(survey: Survey) -> Text {
+  if survey.crack_count() == 0 {
+    return "So no movement is proposed. That doesn't show that there has been none."
+  }
+
+  "No sinking, leaning or spreading of the piers accounts for what you saw. Something else may be at work, such as rusting iron, frost or crushing."
+}
+
+fn share(part: Int, whole: Int) -> Text {
+  if part < whole { return "{part} of the {whole} cracks" }
+  match whole {
+    1 => "the one crack"
+    2 => "both cracks"
+    else => "all {whole} cracks"
+  }
+}
+
+pub fn rivals_words(rivals: [Fit]) -> Text {
+  others = rivals.map(rival => cause_words(rival.cause)).join(", or that ")
+  "It's just as likely, from what was seen, that {others}."
+}
+
+pub fn place_label(place: Place) -> Text {
+  match place {
+    :joint(joint) => wording.joint_label(joint)
+    :elsewhere(note) => note
+  }
+}
