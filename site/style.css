@@ -20,6 +20,7 @@
   --crack: light-dark(#c4321f, #e2452e);
   --stray: light-dark(#7a35b8, #9d5fe0);
   --missing: light-dark(#0c7483, #1592a5);
+  --arrow: light-dark(#1d3a68, #2d6fd6);
   --ink: #2b2a27;
   --gold: #f2b632;
 }
@@ -42,7 +43,7 @@ html, body { background: var(--paper); }
 .parts { grid-area: parts; }
 
 .sheet {
-  --drawing-height: max(22rem, 100vh - 13.5rem);
+  --drawing-height: max(22rem, 100vh - 14.5rem);
   grid-area: sheet;
   position: sticky;
   top: 1rem;

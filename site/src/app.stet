@@ -1,5 +1,5 @@
 import widgets/tabs
-import ./drawing/sheets { SurveySheet }
+import ./drawing/sheets { MovementSheet, SurveySheet }
 import ./notebook { Part }
 import ./panels/findings { Findings }
 import ./panels/interview { Interview }
@@ -23,7 +23,15 @@ view Page() {
       >
         view label(part) { {part.title} }
       </tabs.Tabs>
-      <figure class="sheet"><SurveySheet on.pick={ask_about(value)}/></figure>
+      <figure class="sheet">
+        match notebook.part {
+          :interview => <SurveySheet on.pick={ask_about(value)}/>
+          :findings => <MovementSheet
+            index={notebook.found.proposal?.index}
+            on.pick={ask_about(value)}
+          />
+        }
+      </figure>
       <tabs.Panel id="parts" class="panel">
         match notebook.part {
           :interview => <Interview/>

@@ -1,7 +1,9 @@
 .unasked { --face: #fffdf7; --edge: #5b4c35; --figure: var(--ink); }
 .unseen { --face: #cfd4dc; --edge: #4a5468; --figure: #3a4252; }
 .closed { --face: var(--ink); --edge: #fffdf7; --figure: #fff; }
-.cracked { --face: var(--crack); --edge: #fffdf7; --figure: #fff; }
+.cracked, .explained { --face: var(--crack); --edge: #fffdf7; --figure: #fff; }
+.unexplained { --face: var(--stray); --edge: #fffdf7; --figure: #fff; }
+.missing { --face: var(--missing); --edge: #fffdf7; --figure: #fff; }
 
 .marker { cursor: pointer; outline: none; }
 .disc { fill: var(--face); stroke: var(--edge); stroke-width: 2.5; }

@@ -2,6 +2,7 @@
 import ../model/bay { Seam }
 import ../model/plane { Point, point }
 import ../model/pose { Pose }
+import ../rules/fit { Verdict }
 import ../rules/joints { Joint }
 import ../rules/survey { Answer, Crack, Gap }
 import ./figure { line, polygon, transform }
@@ -11,6 +12,9 @@ pub table Tone | label: Str {
   unseen       | "Not seen"
   closed       | "Closed"
   cracked      | "Cracked"
+  explained    | "Explained"
+  unexplained  | "Unexplained"
+  missing      | "Closed, but expected to crack"
 }
 
 pub table tone_of(answer: Answer) -> Tone {
@@ -18,6 +22,14 @@ pub table tone_of(answer: Answer) -> Tone {
   :unseen     => :unseen
   :closed     => :closed
   :cracked(_) => :cracked
+}
+
+pub table judged_tone(verdict: Verdict) -> Tone {
+  :explained      => :explained
+  :unexplained    => :unexplained
+  :missing        => :missing
+  :rightly_closed => :closed
+  :unchecked      => :unseen
 }
 
 pub view Marker(joint: Joint, pose: Pose, tone: Tone, label: Str, is_current: Bool, on.pick) {

@@ -1,9 +1,13 @@
 // The drawing that goes beside each part of the page.
-import ../model/pose { at_rest }
+import ../model/pose { Pose, at_rest }
+import ../rules/fit { Verdict, verdict }
+import ../rules/prediction { Prediction, Sign }
+import ./exaggeration { exaggerated }
+import ./movement { Arrow, Ghost, Opening, ThrustLine }
 import ../notebook
 import ../rules/joints { Joint }
 import ../wording
-import ./markers { Legend, Marker, ReportedCrack, tone_of }
+import ./markers { Legend, Marker, ReportedCrack, Tone, judged_tone, tone_of }
 import ./stonework { Elevation }
 
 // The bay as it was built, with only what the mason has said, so as not to lead the next answer.
@@ -31,6 +35,107 @@ pub view SurveySheet(on.pick: Joint) {
     <Legend tones={[:unasked, :unseen, :closed, :cracked]}/>
     <p>"Pick any number to answer for that joint, or to change your answer."</p>
   </figcaption>
+}
+
+var percent = 100
+var shows_thrust = false
+
+const growing_ms = 1100.0
+
+// The bay after one of the catalogue's movements, or as it was built if `index` is none.
+pub view MovementSheet(index: Size?, on.pick: Joint) {
+  var growth = 1.0
+  live prediction = index.map(it => notebook.patterns.predictions[it])
+  live pose = index.map(
+    it => exaggerated(notebook.patterns.poses[it], @growth * F64(@percent) / 100.0)
+  ) else at_rest()
+
+  // Seeing the stones move says more than seeing where they end up.
+  task grow {
+    restart on index
+
+    @growth = 1.0
+    if Window.matches_media("(prefers-reduced-motion: reduce)") { return }
+    @growth = 0.0
+    start = await Window.next_frame()
+    while @growth < 1.0 {
+      elapsed = min(((await Window.next_frame()) - start) / growing_ms, 1.0)
+      @growth = elapsed * elapsed * (3.0 - 2.0 * elapsed)
+    }
+  }
+
+  <Elevation pose={@pose} label={sheet_label(@prediction)}>
+    <Damage prediction={@prediction} pose={@pose}/>
+    if @shows_thrust and index is not none { <ThrustLine pose={@pose}/> }
+    for joint in Joint.all key joint.name {
+      <Marker
+        joint={joint}
+        pose={@pose}
+        tone={judged_tone(verdict_at(joint, @prediction))}
+        label={marker_label(joint)}
+        is_current={false}
+        on.pick={on.pick(joint)}
+      />
+    }
+  </Elevation>
+  <figcaption>
+    <Legend tones={tones_in_use(@prediction)}/>
+    if @prediction is some(shown) {
+      <p>
+        "Greatly exaggerated. "
+        if has_unreported_crack(shown) { "A yellow crack is predicted, but wasn't reported." }
+      </p>
+      <div class="controls">
+        <label>"Exaggeration" <input type="range" min="0" max="100" value={edit @percent}/></label>
+        <label>
+          <input type="checkbox" role="switch" checked={edit @shows_thrust}/>"Line of thrust"
+        </label>
+      </div>
+    }
+  </figcaption>
+}
+
+// The cracks that the movement makes, and over them the reported ones that it doesn't explain.
+view Damage(prediction: Prediction?, pose: Pose) {
+  if prediction is some(shown) {
+    <Ghost/>
+    for joint in Joint.all key joint.name {
+      if shown.sign(joint).is_cracked() {
+        <Opening
+          joint={joint}
+          pose={pose}
+          is_confirmed={verdict_at(joint, prediction) == :explained}
+        />
+      }
+    }
+    for movement in shown.cause.movements() key movement.name { <Arrow movement={movement}/> }
+  }
+  for joint in Joint.all key joint.name {
+    if notebook.survey.crack(joint) is some(crack)
+        and verdict_at(joint, prediction) == :unexplained {
+      <ReportedCrack joint={joint} crack={crack} pose={pose} tone={:unexplained}/>
+    }
+  }
+}
+
+// With no movement, no joint is expected to show anything.
+fn verdict_at(joint: Joint, prediction: Prediction?) -> Verdict {
+  verdict(notebook.survey.answer(joint), prediction?.sign(joint) else Sign {})
+}
+
+fn tones_in_use(prediction: Prediction?) -> List<Tone> {
+  Tone.all.filter(
+    tone => Joint.all.any(joint => judged_tone(verdict_at(joint, prediction)) == tone)
+  )
+}
+
+fn has_unreported_crack(shown: Prediction) -> Bool {
+  Joint.all.any(joint => shown.sign(joint).is_cracked() and verdict_at(joint, shown) != :explained)
+}
+
+fn sheet_label(prediction: Prediction?) -> Text {
+  shown = prediction else return "The bay, with the cracks that you've reported"
+  "The bay, exaggerated to show how it would look if {wording.cause_words(shown.cause)}"
 }
 
 fn marker_label(joint: Joint) -> Text {
