@@ -31,7 +31,7 @@ html, body { background: var(--paper); }
 
 .masthead { display: flex; flex-wrap: wrap; align-items: baseline; gap: 0.25rem 1.25rem; margin-bottom: 1rem; }
 .masthead h1 { font-size: 1.9rem; font-weight: 600; letter-spacing: -0.01em; }
-.masthead p { color: var(--muted-foreground); font: italic 1.1rem var(--font-heading); }
+.motto { flex: 1 1 auto; color: var(--muted-foreground); font: italic 1.1rem var(--font-heading); }
 
 .desk {
   display: grid;

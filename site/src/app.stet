@@ -1,6 +1,8 @@
+import widgets/dialog
 import widgets/tabs
 import ./drawing/sheets { MovementSheet, SurveySheet }
 import ./notebook { Part }
+import ./panels/example_picker { ExampleBanner }
 import ./panels/findings { Findings }
 import ./panels/interview { Interview }
 import ./rules/joints { Joint }
@@ -10,7 +12,8 @@ view Page() {
   <div class="page">
     <header class="masthead">
       <h1>"Reading Cracks in Stone"</h1>
-      <p>"Cracks tell a mason which way a building is moving."</p>
+      <p class="motto">"Cracks tell a mason which way a building is moving."</p>
+      <ExampleBanner/>
     </header>
     <main class="desk">
       <tabs.Tabs
@@ -40,6 +43,7 @@ view Page() {
         <p class="caution">{summary.caution}</p>
       </tabs.Panel>
     </main>
+    <dialog.ConfirmDialog/>
   </div>
 }
 

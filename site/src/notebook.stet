@@ -1,6 +1,7 @@
 // The survey that's open, and where the interview has got to.
 import storage
 import extra/undo
+import ./examples { Example }
 import ./model/catalogue
 import ./rules/diagnosis
 import ./rules/fit { Fit }
@@ -11,8 +12,14 @@ import ./rules/survey { Answer, Gap, Note, Survey }
 
 pub live patterns = catalogue.build()
 
-live saved = storage.slot("survey", Survey {}, on.outside_change: start_afresh())
-pub live survey = @saved.value
+live saved =
+  storage.slot("survey", Survey {}, on.outside_change: if @example is none { start_afresh() })
+
+// An example can be changed like any survey, but it's never saved over the mason's own.
+pub var example: Example? = none
+var example_survey = Survey {}
+
+pub live survey = if @example is none { @saved.value } else { @example_survey }
 
 pub live found = diagnosis.diagnose(@survey, @patterns.predictions)
 pub live proposed: Prediction? = @found.proposal.map(best => @patterns.predictions[best.index])
@@ -64,12 +71,27 @@ pub fn take_back() {
   var earlier = copy @survey
   if not @history.undo(edit earlier) { return }
   ask_about(Joint.all.first_where(joint => earlier.answer(joint) != @survey.answer(joint)))
-  @saved.set(earlier)
+  if @example is none { @saved.set(earlier) } else { @example_survey = earlier }
+}
+
+pub fn start_over() {
+  change(it => it = Survey {})
+  ask_about(none)
+}
+
+pub fn open_example(opened: Example) {
+  (@example, @example_survey, @part) = (opened, opened.survey(), :findings)
+  start_afresh()
+}
+
+pub fn close_example() {
+  (@example, @part) = (none, :interview)
+  start_afresh()
 }
 
 fn change(make_change: pure fn(edit Survey)) {
   before = copy @survey
-  @saved.change(make_change)
+  if @example is none { @saved.change(make_change) } else { make_change(edit @example_survey) }
   if @survey != before { @history.record(before) }
 }
 

@@ -1,8 +1,10 @@
 // The interview, one joint at a time.
 import icons { Icon }
+import widgets/dialog
 import ../notebook
 import ../rules/joints { joint_count }
 import ../summary
+import ./example_picker { ExamplePicker }
 import ./other_cracks { OtherCracks }
 import ./question { Question }
 
@@ -21,10 +23,26 @@ pub view Interview() {
         <Icon name={icons.arrow_left}/>"Back"
       </button>
     }
+    <button class="ghost small" disabled={notebook.survey.is_blank()} on.click={start_over()}>
+      "Start over"
+    </button>
   </div>
   if notebook.current_joint is some(joint) { <Question joint={joint}/> } else { <Finished/> }
   <SoFar/>
   <OtherCracks/>
+  <ExamplePicker/>
+}
+
+action start_over() {
+  skip if running
+
+  if await dialog.confirm(
+    "Clear every answer for this bay?",
+    accept: "Clear them",
+    is_destructive: true,
+  ) {
+    notebook.start_over()
+  }
 }
 
 fn back_to_first_question() {

@@ -92,3 +92,17 @@ test "a step is drawn with its lower side's arrow pointing down" {
   expect tab.attribute(css(".reported .slip"), "d")
     == "M 0.180 8.664 L 0.180 9.044 L 0.290 8.894 M -0.180 9.044 L -0.180 8.664 L -0.290 8.814"
 }
+
+test "starting over asks first, and can be undone" {
+  tab = open_tab("/")
+  expect tab.is_disabled("Start over")
+  tab.click("It's closed")
+  tab.click("Start over")
+  tab.press("escape")
+  expect tab.is_visible("1 of 13 joints")
+  tab.click("Start over")
+  tab.click("Clear them")
+  expect tab.is_visible("0 of 13 joints")
+  tab.click("Undo")
+  expect tab.is_visible("1 of 13 joints")
+}

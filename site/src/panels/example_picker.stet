@@ -1,0 +1,26 @@
+// Opening and closing the worked examples.
+import ../examples { Example }
+import ../notebook
+
+pub view ExamplePicker() {
+  <section class="examples">
+    <h3>"No cathedral to hand? Read a worked example"</h3>
+    <div>
+      for example in Example.all key example.name {
+        <button class="plain" aria-label={example.title} on.click={notebook.open_example(example)}>
+          <b>{example.title}</b>
+          <small>{example.story}</small>
+        </button>
+      }
+    </div>
+  </section>
+}
+
+pub view ExampleBanner() {
+  if notebook.example is some(example) {
+    <p class="example-banner">
+      <span>"Made-up example: " <b>{example.title}</b></span>
+      <button class="small" on.click={notebook.close_example()}>"Back to my bay"</button>
+    </p>
+  }
+}
