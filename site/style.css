@@ -59,7 +59,7 @@ html, body { background: var(--paper); }
 .panel { grid-area: panel; padding: 0; display: grid; grid-template-columns: minmax(0, 1fr); gap: 1.25rem; }
 .panel h2 { font: 600 1.8rem/1.15 var(--font-heading); letter-spacing: 0; }
 .panel h3 { font: 600 1rem/1.4 var(--font-sans); }
-.page p { margin: 0; }
+:where(.page) :is(h2, h3, p, section) { margin: 0; }
 
 .eyebrow { color: var(--muted-foreground); font-size: 0.75rem; font-weight: 600; letter-spacing: 0.08em; text-transform: uppercase; }
 .caution { padding-top: 0.75rem; border-top: 1px solid var(--rule); color: var(--muted-foreground); font: italic 0.95rem/1.35 var(--font-heading); }

@@ -65,6 +65,9 @@ pub view MovementSheet(index: Size?, on.pick: Joint) {
   }
 
   <Elevation pose={@pose} label={sheet_label(@prediction)}>
+    view behind_arch() {
+      <Openings joints={[Joint.wall]} prediction={@prediction} pose={@pose}/>
+    }
     <Damage prediction={@prediction} pose={@pose}/>
     if @shows_thrust and index is not none { <ThrustLine pose={@pose}/> }
     for joint in Joint.all key joint.name {
@@ -99,21 +102,25 @@ pub view MovementSheet(index: Size?, on.pick: Joint) {
 view Damage(prediction: Prediction?, pose: Pose) {
   if prediction is some(shown) {
     <Ghost/>
-    for joint in Joint.all key joint.name {
-      if shown.sign(joint).is_cracked() {
-        <Opening
-          joint={joint}
-          pose={pose}
-          is_confirmed={verdict_at(joint, prediction) == :explained}
-        />
-      }
-    }
+    <Openings
+      joints={Joint.all.filter(joint => joint != :wall)}
+      prediction={prediction}
+      pose={pose}
+    />
     for movement in shown.cause.movements() key movement.name { <Arrow movement={movement}/> }
   }
   for joint in Joint.all key joint.name {
     if notebook.survey.crack(joint) is some(crack)
         and verdict_at(joint, prediction) == :unexplained {
       <ReportedCrack joint={joint} crack={crack} pose={pose} tone={:unexplained}/>
+    }
+  }
+}
+
+view Openings(joints: [Joint], prediction: Prediction?, pose: Pose) {
+  for joint in joints key joint.name {
+    if prediction is some(shown) and shown.sign(joint).is_cracked() {
+      <Opening joint={joint} pose={pose} is_confirmed={verdict_at(joint, shown) == :explained}/>
     }
   }
 }

@@ -29,3 +29,6 @@
 .daylight { fill: #ffe9b0; opacity: 0.1; }
 .mason { fill: #171b26; }
 .limbs { fill: none; stroke: #171b26; stroke-width: 0.11; }
+
+/* The rubble behind the arch, which shows when the arch drops away from the wall. */
+.backing { fill: none; stroke: color-mix(in srgb, var(--stone-line) 55%, var(--wall)); stroke-width: 0.9; }

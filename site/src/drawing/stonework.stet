@@ -6,17 +6,26 @@ import ./figure { lancet, line, polygon, transform }
 
 const outer_face: F64 = half_span + pier_width
 
-// Draws the bay in a pose, with `children` over it in the model's coordinates.
-pub view Elevation(pose: Pose, label: Str, children: view()) {
+// Draws the bay in a pose, with `children` over it in the model's coordinates. `behind_arch` goes
+// over the wall but under the arch, which stands in front of it.
+pub view Elevation(pose: Pose, label: Str, children: view(), behind_arch: view() = view() {}) {
   <svg class="elevation" viewBox="-530 -1065 1060 1235" role="group" aria-label={label}>
     <Patterns/>
     <g transform="scale(100 -100)">
       <Aisle/>
       <Ground/>
+      for stone in 0..bay.stone_count {
+        <path
+          class="backing"
+          transform={transform(pose.stones[stone])}
+          d={line(bay.curve(stone, bay.ring_depth + 0.1))}
+        />
+      }
       <g class="left-pier" transform={transform(pose.piers.left)}><Pier/></g>
       <g class="right-pier" transform={transform(pose.piers.right)}>
         <g transform="scale(-1 1)"><Pier/></g>
       </g>
+      behind_arch()
       for stone in 0..bay.stone_count {
         <g class="voussoir" transform={transform(pose.stones[stone])}><Voussoir stone={stone}/></g>
       }
@@ -130,11 +139,9 @@ view Voussoir(stone: bay.Stone) {
   <path class="course" d={line(bay.curve(stone, 0.47))}/>
 }
 
-// The wall runs on behind the ring, so that no daylight shows between them when the arch drops.
 fn wall_outline() -> List<Point> {
-  behind_ring = bay.ring_depth * 0.6
-  List.filled_by(17, quarter => bay.on_ring(F64(quarter) / 4.0, behind_ring)) + [
-    bay.apex(behind_ring),
+  List.filled_by(17, quarter => bay.on_ring(F64(quarter) / 4.0, bay.ring_depth)) + [
+    bay.apex(bay.ring_depth),
     point(0.0, wall_top),
     point(-outer_face, wall_top),
     point(-outer_face, springing_height),
