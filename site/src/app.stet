@@ -2,6 +2,7 @@ import widgets/dialog
 import widgets/tabs
 import ./drawing/sheets { MovementSheet, SurveySheet }
 import ./notebook { Part }
+import ./panels/comparison { Comparison }
 import ./panels/example_picker { ExampleBanner }
 import ./panels/findings { Findings }
 import ./panels/interview { Interview }
@@ -33,12 +34,14 @@ view Page() {
             index={notebook.found.proposal?.index}
             on.pick={ask_about(value)}
           />
+          :comparison => <MovementSheet index={comparison.shown.index} on.pick={ask_about(value)}/>
         }
       </figure>
       <tabs.Panel id="parts" class="panel">
         match notebook.part {
           :interview => <Interview/>
           :findings => <Findings/>
+          :comparison => <Comparison/>
         }
         <p class="caution">{summary.caution}</p>
       </tabs.Panel>

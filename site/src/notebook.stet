@@ -29,6 +29,7 @@ pub live rivals: List<Fit> = @found.proposal.map(best => diagnosis.rivals(best, 
 pub table Part | title: Str {
   interview    | "Interview"
   findings     | "Findings"
+  comparison   | "Compare"
 }
 
 pub var part = Part.interview

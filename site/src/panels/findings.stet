@@ -8,13 +8,17 @@ import ../wording
 pub view Findings() {
   <Conclusion/>
   <Unexplained/>
-  <Ledger id="explained" title="Explained" joints={notebook.found.explained}/>
+  <Ledger
+    id="explained"
+    title="Explained"
+    entries={notebook.found.explained.map(joint => reported(:joint(joint)))}
+  />
   <Ledger
     id="missing"
     title="Seen closed, where a crack was expected"
-    joints={notebook.found.missing}
+    entries={notebook.found.missing.map(expected)}
   />
-  <Unchecked/>
+  <Ledger id="unchecked" title="Not seen, so counted neither way" entries={unchecked()}/>
 }
 
 pub view Conclusion() {
@@ -37,66 +41,55 @@ pub view Conclusion() {
 }
 
 pub view Unexplained() {
-  if not notebook.found.unexplained.is_empty() {
-    <section id="unexplained" class="ledger">
-      <h3>"Unexplained"</h3>
-      <ul>
-        for i, place in notebook.found.unexplained key i {
-          <li><b>{summary.place_label(place)}</b> " " <span>{seen_at(place)}</span></li>
-        }
-      </ul>
-    </section>
-  }
+  <Ledger id="unexplained" title="Unexplained" entries={notebook.found.unexplained.map(reported)}/>
 }
 
-fn seen_at(place: Place) -> Text {
-  match place {
-    :joint(joint) => wording.answer_words(joint, notebook.survey.answer(joint))
-    :elsewhere(_) => "not at a joint that the model has"
-  }
-}
+pub data Entry { place: Text, detail: Text }
 
-view Ledger(id: HtmlName, title: Str, joints: [Joint]) {
-  if not joints.is_empty() {
+// A list with a heading, which is left out while it's empty.
+pub view Ledger(id: HtmlName, title: Str, entries: [Entry]) {
+  if not entries.is_empty() {
     <section id={id} class="ledger">
       <h3>{title}</h3>
       <ul>
-        for joint in joints key joint.name {
-          <li><b>{wording.joint_label(joint)}</b> " " <span>{detail(joint)}</span></li>
+        for i, entry in entries key i {
+          <li><b>{entry.place}</b> " " <span>{entry.detail}</span></li>
         }
       </ul>
     </section>
   }
 }
 
-// What was seen at a crack, or else what the proposed movement would leave there.
-fn detail(joint: Joint) -> Text {
-  if notebook.survey.is_cracked(joint) { return seen_at(:joint(joint)) }
-  sign = notebook.proposed?.sign(joint) else return ""
-  "expected {wording.crack_words(joint, sign.gap, sign.step)}"
+fn reported(place: Place) -> Entry {
+  detail = match place {
+    :joint(joint) => wording.answer_words(joint, notebook.survey.answer(joint))
+    :elsewhere(_) => "not at a joint that the model has"
+  }
+
+  Entry { place: summary.place_label(place), detail }
 }
 
-pub view Unchecked() {
-  live joints = notebook.survey.unchecked()
-  live telling = @joints.filter(joint => notebook.proposed?.sign(joint).is_plain() else false)
-  live others = @joints.filter(joint => not @telling.has(joint)).map(joint => "{joint.number()}")
-
-  if not @joints.is_empty() {
-    <section id="unchecked" class="ledger">
-      <h3>"Not seen, so counted neither way"</h3>
-      <ul>
-        for joint in @telling key joint.name {
-          <li><b>{wording.joint_label(joint)}</b> " " <span>{detail(joint)}</span></li>
-        }
-        if not @others.is_empty() {
-          <li>
-            <b>
-              if @others.size == 1 { "Joint " } else { "Joints " } {wording.listed(@others)}
-            </b> " "
-            <span>"could be cracked or closed"</span>
-          </li>
-        }
-      </ul>
-    </section>
+fn expected(joint: Joint) -> Entry {
+  sign = notebook.proposed?.sign(joint) else panic("only a proposal expects a crack")
+  Entry {
+    place: wording.joint_label(joint),
+    detail: "expected {wording.crack_words(joint, sign.gap, sign.step)}",
   }
+}
+
+// The joints where a crack is expected come first, and the rest share a line.
+pub fn unchecked() -> List<Entry> {
+  joints = notebook.survey.unchecked()
+  telling = joints.filter(joint => notebook.proposed?.sign(joint).is_plain() else false)
+  others = joints.filter(joint => not telling.has(joint)).map(joint => "{joint.number()}")
+  var entries = telling.map(expected)
+  if not others.is_empty() {
+    noun = if others.size == 1 { "Joint" } else { "Joints" }
+    entries.push(Entry {
+      place: "{noun} {wording.listed(others)}",
+      detail: "could be cracked or closed",
+    })
+  }
+
+  entries
 }
