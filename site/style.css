@@ -21,6 +21,7 @@
   --stray: light-dark(#7a35b8, #9d5fe0);
   --missing: light-dark(#0c7483, #1592a5);
   --arrow: light-dark(#1d3a68, #2d6fd6);
+  --gauge: #1c56b8;
   --ink: #2b2a27;
   --gold: #f2b632;
 }

@@ -6,6 +6,7 @@ import ./panels/comparison { Comparison }
 import ./panels/example_picker { ExampleBanner }
 import ./panels/findings { Findings }
 import ./panels/interview { Interview }
+import ./panels/monitoring { Monitoring }
 import ./rules/joints { Joint }
 import ./summary
 
@@ -30,7 +31,7 @@ view Page() {
       <figure class="sheet">
         match notebook.part {
           :interview => <SurveySheet on.pick={ask_about(value)}/>
-          :findings => <MovementSheet
+          :findings | :plan => <MovementSheet
             index={notebook.found.proposal?.index}
             on.pick={ask_about(value)}
           />
@@ -42,6 +43,7 @@ view Page() {
           :interview => <Interview/>
           :findings => <Findings/>
           :comparison => <Comparison/>
+          :plan => <Monitoring/>
         }
         <p class="caution">{summary.caution}</p>
       </tabs.Panel>

@@ -10,7 +10,7 @@ pub table Example | title: Str          | story: Str {
 }
 
 pub fn Example.survey(self) -> Survey {
-  var survey = Survey {}
+  var survey = Survey { name: @title }
   for joint in Joint.all { survey.record(joint, answer_in(self, joint)) }
   if self == :drain {
     survey.other_cracks.push("Rust-stained split in the right capital")

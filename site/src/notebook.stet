@@ -3,7 +3,9 @@ import storage
 import extra/undo
 import ./examples { Example }
 import ./model/catalogue
+import ./model/pose
 import ./rules/diagnosis
+import ./rules/plan
 import ./rules/fit { Fit }
 import ./rules/prediction { Prediction }
 import ./rules/interview { next_joint }
@@ -23,13 +25,21 @@ pub live survey = if @example is none { @saved.value } else { @example_survey }
 
 pub live found = diagnosis.diagnose(@survey, @patterns.predictions)
 pub live proposed: Prediction? = @found.proposal.map(best => @patterns.predictions[best.index])
+
+pub live proposed_pose =
+  @found.proposal.map(best => @patterns.poses[best.index]) else pose.at_rest()
+
 pub live standings = diagnosis.standings(@survey, @patterns.predictions)
 pub live rivals: List<Fit> = @found.proposal.map(best => diagnosis.rivals(best, @standings)) else []
+
+live suspects = (@found.proposal.map(best => [best] + @rivals) else []).map(it => it.cause)
+pub live gauges = plan.gauges(@found, @suspects)
 
 pub table Part | title: Str {
   interview    | "Interview"
   findings     | "Findings"
   comparison   | "Compare"
+  plan         | "Monitoring plan"
 }
 
 pub var part = Part.interview
@@ -60,6 +70,8 @@ pub fn answer(joint: Joint, given: Answer) {
   change(it => it.record(joint, given))
   ask_about(none)
 }
+
+pub fn rename(name: Str) { change(it => it.name = name) }
 
 pub fn add_other_crack(note: Note) { change(it => it.other_cracks.push(note)) }
 

@@ -13,11 +13,7 @@ pub view Findings() {
     title="Explained"
     entries={notebook.found.explained.map(joint => reported(:joint(joint)))}
   />
-  <Ledger
-    id="missing"
-    title="Seen closed, where a crack was expected"
-    entries={notebook.found.missing.map(expected)}
-  />
+  <Missing/>
   <Ledger id="unchecked" title="Not seen, so counted neither way" entries={unchecked()}/>
 }
 
@@ -42,6 +38,14 @@ pub view Conclusion() {
 
 pub view Unexplained() {
   <Ledger id="unexplained" title="Unexplained" entries={notebook.found.unexplained.map(reported)}/>
+}
+
+pub view Missing() {
+  <Ledger
+    id="missing"
+    title="Seen closed, where a crack was expected"
+    entries={notebook.found.missing.map(expected)}
+  />
 }
 
 pub data Entry { place: Text, detail: Text }

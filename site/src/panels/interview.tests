@@ -19,7 +19,7 @@ test "a gap and a step take two more questions, and both are saved" {
   tab.click("Wider at the top")
   tab.click("The right side lower")
   expect tab.stored(:local, "survey")
-    == `{"answers":[["wall",{"cracked":{"gap":"wider_at_top","step":"right_lower"}}]],"other_cracks":[]}`
+    == `{"answers":[["wall",{"cracked":{"gap":"wider_at_top","step":"right_lower"}}]],"other_cracks":[],"name":""}`
   tab.reload()
   expect tab.is_visible("1 of 13 joints")
 }

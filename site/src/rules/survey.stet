@@ -18,7 +18,11 @@ pub const longest_note = 400
 // Where a crack is that doesn't follow any of the joints, in the mason's own words.
 pub type Note = Text where 1 <= it.size <= longest_note
 
-pub data Survey { answers: Map<Joint, Answer> = Map(), other_cracks: List<Note> = [] }
+pub data Survey {
+  answers: Map<Joint, Answer> = Map(),
+  other_cracks: List<Note> = [],
+  name: Text = "",
+}
 
 pub Survey is Json
 

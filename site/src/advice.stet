@@ -1,0 +1,132 @@
+// Puts the monitoring plan into words.
+import ./model/pose { Pose }
+import ./rules/diagnosis { Diagnosis }
+import ./rules/joints { Joint }
+import ./rules/movement { Movement }
+import ./rules/plan { Gauge }
+import ./rules/survey { Crack, Survey }
+import ./summary
+import ./wording
+
+// A to Z, and then A2 to Z2 and so on.
+pub fn tag(index: Size) -> Text {
+  letter = "ABCDEFGHIJKLMNOPQRSTUVWXYZ"[index % 26..index % 26 + 1]
+  if index < 26 { letter } else { "{letter}{index / 26 + 1}" }
+}
+
+pub fn place(gauge: Gauge) -> Text {
+  match gauge {
+    :crack(it) => summary.place_label(it)
+    :pier(movement) => wording.capitalized("{movement.side.name} pier")
+    :span => "Between the capitals"
+  }
+}
+
+pub fn instrument(gauge: Gauge, survey: Survey) -> Text {
+  match gauge {
+    :crack(:joint(joint)) => across(joint, survey.crack(joint) else panic("only cracks are gauged"))
+    :crack(:elsewhere(_)) => "Two-way tell-tale across its widest part"
+    :pier(movement) => match movement.manner {
+      :sank => "Levelling pin in the plinth, read from a benchmark outside the bay"
+      :leaned => "Plumb line from the capital"
+      :spread => "Tape from the plinth to a pin in the middle of the floor"
+    }
+    :span => "Tape or laser across the span"
+  }
+}
+
+// Studs read only opening, so anything that has slid needs a gauge that reads both ways.
+fn across(joint: Joint, crack: Crack) -> Text {
+  device = if crack.step == :flush { "Demec studs" } else { "Two-way tell-tale" }
+  match crack.gap {
+    :wider_at_top => "{device} at the {wording.top_of(joint)}"
+    :wider_at_bottom => "{device} at the {wording.bottom_of(joint)}"
+    :even | :unclear => "{device} at each end"
+    :shut => "{device} across the middle"
+  }
+}
+
+// `pose` is the proposed movement's, at its natural size.
+pub fn purpose(gauge: Gauge, found: Diagnosis, pose: Pose, has_rivals: Bool) -> Text {
+  best = found.proposal else return match gauge {
+    :crack(_) => unexplained_purpose
+    else => "A baseline, against which any later movement will show."
+  }
+
+  match gauge {
+    :crack(:joint(joint)) if found.explained.has(joint) => {
+      // Cracks don't give the sizes of two movements well enough to quote figures.
+      if best.cause.is_pair() {
+        "Should grow in step with the piers' gauges."
+      } else {
+        forecast(joint, pose)
+      }
+    }
+    :crack(_) => unexplained_purpose
+    :pier(movement) =>
+      "{question(movement)}{if has_rivals { " This helps to settle the tie." } else { "" }}"
+    :span => "Any widening flattens the arch."
+  }
+}
+
+const unexplained_purpose = "Unexplained. Growth here points to another cause."
+
+fn question(movement: Movement) -> Text {
+  doing = match movement.manner {
+    :sank => "sinking"
+    :leaned => "leaning further"
+    :spread => "moving outward"
+  }
+
+  "Shows whether the pier is {doing}."
+}
+
+fn forecast(joint: Joint, pose: Pose) -> Text {
+  parting = pose.parting(joint)
+  changes = [("open", parting.width() * 10.0), ("slide", parting.slip.abs() * 10.0)]
+    .filter(((_, millimetres)) => millimetres >= 0.1)
+    .map(
+      ((
+        verb,
+        millimetres,
+      )) => "{verb} about {millimetres.to_fixed(if millimetres < 5.0 { 1 } else { 0 })} mm"
+    )
+  "Should {wording.listed(changes)} for each 10 mm that the capital moves."
+}
+
+pub fn referral(survey: Survey) -> Text {
+  match plan.urgency(survey) {
+    :today => {
+      reason = if plan.has_slipped_stone(survey) {
+        "A stone of the arch has slid."
+      } else {
+        "The arch has cracked at four joints or more."
+      }
+
+      "{reason} Keep people out from under it, and call a structural engineer today."
+    }
+    :this_month if survey.crack_count() == 0 =>
+      "Some joints weren't seen. Have a structural engineer look at them this month."
+    :this_month =>
+      "Have a structural engineer see this bay this month, or sooner if any crack is fresh."
+    :next_inspection => "Give this record to the structural engineer at the next inspection."
+  }
+}
+
+pub fn routine(survey: Survey) -> List<Text> {
+  days = plan.urgency(survey).days_between_readings
+  how_often = if days == 1 {
+    "every day until the engineer has been, and then as directed"
+  } else {
+    "every {days} days"
+  }
+
+  [
+    "Read every gauge {how_often}. Keep on for at least a year, since cracks open and close with the seasons.",
+    "Note the temperature with each reading, and photograph each crack beside a scale.",
+    "Call the engineer at once if a gauge moves 1 mm between readings, a new crack appears, or any stone or mortar falls.",
+    "Gauges that stay still don't clear the bay. Only the engineer can end the watch.",
+  ]
+}
+
+expect tag(0) == "A" and tag(25) == "Z" and tag(26) == "A2"

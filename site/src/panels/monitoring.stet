@@ -1,0 +1,86 @@
+// The sheet that goes to the engineer.
+import fields
+import icons { Icon }
+import locale
+import extra/data_table
+import ../advice
+import ../notebook
+import ../rules/plan
+import ./findings { Conclusion, Ledger, Unexplained }
+
+data Row { tag: Text, place: Text, instrument: Text, purpose: Text }
+pub Row is fields.Fields
+
+live rows = List.filled_by(notebook.gauges.size, index => {
+  gauge = notebook.gauges[index]
+  Row {
+    tag: advice.tag(index),
+    place: advice.place(gauge),
+    instrument: advice.instrument(gauge, notebook.survey),
+    purpose: advice.purpose(
+      gauge,
+      notebook.found,
+      notebook.proposed_pose,
+      not notebook.rivals.is_empty(),
+    ),
+  }
+})
+
+pub view Monitoring() {
+  <Heading/>
+  <p id="referral" class="alert" class.danger={plan.urgency(notebook.survey) == :today}>
+    {advice.referral(notebook.survey)}
+  </p>
+  <Conclusion/>
+  <Unexplained/>
+  <Gauges/>
+  <findings.Missing/>
+  <Ledger id="unchecked" title="Not seen, so still to be inspected" entries={findings.unchecked()}/>
+  <section id="routine">
+    <h3>"Readings"</h3>
+    <ul>
+      for step in advice.routine(notebook.survey) { <li>{step}</li> }
+    </ul>
+  </section>
+  <p class="muted limits">
+    "The model is a typical pointed arch of 5.2 m span, made of rigid blocks and carrying only its own weight. It wasn't measured from this bay."
+  </p>
+}
+
+view Heading() {
+  var today = locale.local_date(Clock.now())
+
+  <div class="heading">
+    <input
+      aria-label="Building and bay"
+      placeholder="Name the building and bay"
+      value={notebook.survey.name}
+      on.change={notebook.rename(value)}
+    />
+    if @today is some(day) { <span class="muted">{locale.date(day)}</span> }
+    <button class="primary" on.click={Window.print()}><Icon name={icons.printer}/>"Print"</button>
+  </div>
+}
+
+view Gauges() {
+  live columns = [
+    data_table.column("place", "Gauge", sortable: false),
+    data_table.column("purpose", "What to expect", sortable: false),
+  ]
+  live table = data_table.table(@rows, row => row.tag, @columns, is_paged: false)
+
+  <section id="gauges">
+    <h3>"Gauges to fit"</h3>
+    <data_table.Table table={@table} label="Gauges" cards={false}>
+      view cell(row, field) {
+        if field == "place" {
+          <div class="site">
+            <i>{row.tag}</i> " " <b>{row.place}</b> " " <span>{row.instrument}</span>
+          </div>
+        } else {
+          <div class="purpose">{row.purpose}</div>
+        }
+      }
+    </data_table.Table>
+  </section>
+}

@@ -1,0 +1,82 @@
+import test_tabs { BrowserTab, css }
+import ../rules/joints { Joint }
+import ../rules/samples { gap, step, sunk, survey_of }
+import ../rules/survey { Survey }
+import ./helpers { open_with }
+
+with test_tabs
+
+fn plan_for(survey: Survey) -> BrowserTab { open_with(survey, "Monitoring plan") }
+
+test "a sunken pier's plan has a gauge on each crack, with what it should read" {
+  var survey = sunk()
+  survey.other_cracks.push("In the capital")
+  tab = plan_for(survey)
+
+  expect tab.texts(css(".site")) == [
+    "A In the capital Two-way tell-tale across its widest part",
+    "B 1. Foot of the left pier Two-way tell-tale across the middle",
+    "C 2. Left springing Demec studs at the inner edge",
+    "D 6. Left of the keystone Demec studs at the bottom",
+    "E 9. Right upper haunch Demec studs at the top",
+    "F 13. Wall above the crown Two-way tell-tale across the middle",
+    "G Left pier Levelling pin in the plinth, read from a benchmark outside the bay",
+    "H Between the capitals Tape or laser across the span",
+  ]
+  expect tab.texts(css(".purpose")) == [
+    "Unexplained. Growth here points to another cause.",
+    "Should slide about 10 mm for each 10 mm that the capital moves.",
+    "Should open about 0.7 mm for each 10 mm that the capital moves.",
+    "Should open about 0.8 mm for each 10 mm that the capital moves.",
+    "Should open about 1.5 mm for each 10 mm that the capital moves.",
+    "Should slide about 10 mm for each 10 mm that the capital moves.",
+    "Shows whether the pier is sinking.",
+    "Any widening flattens the arch.",
+  ]
+  expect tab.texts(css("#unexplained b")) == ["In the capital"]
+  expect tab.has_text(css("#referral"), "this month")
+    and tab.has_text(css("#routine"), "every 14 days")
+}
+
+test "a tie gets a gauge on each pier, and the hidden joints are left to inspect" {
+  tab = plan_for(survey_of([(Joint.wall, gap(:even))], :unseen))
+  expect tab.texts(css(".site b"))
+    == ["13. Wall above the crown", "Left pier", "Right pier", "Between the capitals"]
+  expect tab.texts(css(".purpose"))[2]
+    == "Shows whether the pier is moving outward. This helps to settle the tie."
+  expect tab.texts(css("#unchecked b")).last() == "Joints 2, 4, 5, 8, 9, 11 and 12"
+}
+
+test "a slipped stone calls for the engineer today" {
+  tab = plan_for(survey_of([(Joint.left_of_keystone, step(:right_lower))], :closed))
+  expect tab.texts(css("#referral.danger")) == [
+    "A stone of the arch has slid. Keep people out from under it, and call a structural engineer today.",
+  ]
+  expect tab.has_text(css("#routine"), "every day until the engineer has been")
+}
+
+test "a bay with no cracks is still measured and referred" {
+  tab = plan_for(survey_of([], :closed))
+  expect tab.texts(css(".site b")) == ["Left pier", "Right pier", "Between the capitals"]
+  expect tab.has_text(css("#referral"), "structural engineer")
+    and tab.has_text(css("#routine"), "every 90 days")
+}
+
+test "every gauge is listed, however many cracks there are" {
+  tab = plan_for(Survey { other_cracks: List.filled_by(60, i => "Crack {i}") })
+  expect tab.count(css(".site")) == 63
+}
+
+test "the bay's name is kept, and goes when its survey is cleared" {
+  tab = plan_for(sunk())
+  tab.type("Building and bay", "St Oswin, bay 3")
+  tab.press("enter")
+  tab.reload()
+  tab.click("Monitoring plan")
+  expect tab.value("Building and bay") == "St Oswin, bay 3"
+  tab.click("Interview")
+  tab.click("Start over")
+  tab.click("Clear them")
+  tab.click("Monitoring plan")
+  expect tab.value("Building and bay") == ""
+}
