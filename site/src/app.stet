@@ -1,6 +1,6 @@
 import widgets/dialog
 import widgets/tabs
-import ./drawing/sheets { MovementSheet, SurveySheet }
+import ./drawing/sheets { GaugeSheet, MovementSheet, SurveySheet }
 import ./notebook { Part }
 import ./panels/comparison { Comparison }
 import ./panels/example_picker { ExampleBanner }
@@ -31,11 +31,12 @@ view Page() {
       <figure class="sheet">
         match notebook.part {
           :interview => <SurveySheet on.pick={ask_about(value)}/>
-          :findings | :plan => <MovementSheet
+          :findings => <MovementSheet
             index={notebook.found.proposal?.index}
             on.pick={ask_about(value)}
           />
           :comparison => <MovementSheet index={comparison.shown.index} on.pick={ask_about(value)}/>
+          :plan => <GaugeSheet/>
         }
       </figure>
       <tabs.Panel id="parts" class="panel">

@@ -1,4 +1,6 @@
 // The drawing that goes beside each part of the page.
+import ../advice
+import ./gauges { GaugeMark }
 import ../model/pose { Pose, at_rest }
 import ../rules/fit { Verdict, verdict }
 import ../rules/prediction { Prediction, Sign }
@@ -95,6 +97,36 @@ pub view MovementSheet(index: Size?, on.pick: Joint) {
         </label>
       </div>
     }
+  </figcaption>
+}
+
+// The proposed movement with the gauges on it. It holds still, since this is the one that's
+// printed.
+pub view GaugeSheet() {
+  live pose = if notebook.proposed is none {
+    at_rest()
+  } else {
+    exaggerated(notebook.proposed_pose, 0.6)
+  }
+
+  <Elevation pose={@pose} label="{sheet_label(notebook.proposed)}, and where each gauge goes">
+    view behind_arch() {
+      <Openings joints={[Joint.wall]} prediction={notebook.proposed} pose={@pose}/>
+    }
+    <Damage prediction={notebook.proposed} pose={@pose}/>
+    for i, gauge in notebook.gauges key i {
+      <GaugeMark gauge={gauge} tag={advice.tag(i)} survey={notebook.survey} pose={@pose}/>
+    }
+  </Elevation>
+  <figcaption>
+    <p>
+      "Each letter is a gauge in the plan. "
+      if not notebook.survey.other_cracks.is_empty() {
+        "Those on cracks away from the joints aren't drawn. "
+      }
+      if notebook.proposed is not none { "The movement is greatly exaggerated. " }
+      "Red cracks are explained, purple ones aren't, and yellow ones are only predicted."
+    </p>
   </figcaption>
 }
 

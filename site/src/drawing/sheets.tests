@@ -64,3 +64,25 @@ test "picking a joint in the findings goes back to its question" {
   tab.click("5. Left shoulder: closed")
   expect tab.is_visible("Recorded so far: closed.")
 }
+
+fn wire(tab: BrowserTab, tag: Str) -> Text? {
+  tab.attribute(css(".gauge[data-tag={tag}] .wire"), "d")
+}
+
+test "each gauge is drawn at its place, under the letter that the plan gives it" {
+  var survey = sunk()
+  survey.other_cracks.push("In the capital")
+  tab = open_with(survey, "Monitoring plan")
+  expect tab.texts(css(".gauge text")) == ["B", "C", "D", "E", "F", "G", "H"]
+
+  // The left pier is drawn 0.48 lower. These are the floor's gauge, the pier's and the span's.
+  expect wire(tab, "B") == "M -2.640 -0.655 L -2.160 -0.175"
+  expect wire(tab, "G") == "M -4.000 -0.180 L -5.050 -0.180"
+  expect wire(tab, "H") == "M -2.600 2.870 L 2.600 3.350"
+}
+
+test "a rival's gauge is on the other pier" {
+  tab = open_with(survey_of([(Joint.wall, gap(:even))], :unseen), "Monitoring plan")
+  expect wire(tab, "B") == "M -2.980 0.120 L 0.000 0.120"
+  expect (wire(tab, "C") else "").starts_with("M 2.500 0.120 L")
+}
