@@ -7,7 +7,7 @@
   --font-size: 16px;
   --radius: 8px;
 
-  --paper: light-dark(#f6f1e6, #191816);
+  --background: light-dark(#f8f4ea, #191816);
   --sheet: light-dark(#fdfbf5, #22211e);
   --rule: light-dark(#ddd3be, #403c34);
 
@@ -26,11 +26,9 @@
   --gold: #f2b632;
 }
 
-html, body { background: var(--paper); }
-
 .page { max-width: 82rem; margin-inline: auto; padding: 1.25rem 2rem 2rem; }
 
-.masthead { display: flex; flex-wrap: wrap; align-items: baseline; gap: 0.25rem 1.25rem; margin-bottom: 1rem; }
+.masthead { display: flex; flex-wrap: wrap; align-items: baseline; gap: 0.25rem 1.25rem; margin-bottom: 1rem; outline: none; }
 .masthead h1 { font-size: 1.9rem; font-weight: 600; letter-spacing: -0.01em; }
 .motto { flex: 1 1 auto; color: var(--muted-foreground); font: italic 1.1rem var(--font-heading); }
 
@@ -64,3 +62,26 @@ html, body { background: var(--paper); }
 
 .eyebrow { color: var(--muted-foreground); font-size: 0.75rem; font-weight: 600; letter-spacing: 0.08em; text-transform: uppercase; }
 .caution { padding-top: 0.75rem; border-top: 1px solid var(--rule); color: var(--muted-foreground); font: italic 0.95rem/1.35 var(--font-heading); }
+
+@media screen and (max-width: 52rem) {
+  .page { padding: 0.75rem 1rem 2rem; }
+  .masthead { margin-bottom: 0.25rem; }
+  .masthead h1 { font-size: 1.45rem; }
+  .motto { display: none; }
+  .desk { grid-template: "parts" "sheet" "panel" / minmax(0, 1fr); gap: 0.75rem; }
+  .sheet { --drawing-height: 40svh; position: static; padding: 0.25rem 0.5rem 0.5rem; }
+  .parts [role="tab"] { font-size: 0.9rem; }
+  .panel { gap: 1rem; }
+  .panel h2 { font-size: 1.45rem; }
+  .panel table { font-size: 0.85rem; }
+  .panel :is(th, td) { padding-inline: 0.3rem; }
+}
+
+@media print {
+  html, body { background: none; }
+  .page { padding: 0; }
+  .desk { display: block; }
+  .parts, .motto { display: none; }
+  .sheet { --drawing-height: 12.5cm; position: static; margin-bottom: 1rem; break-inside: avoid; }
+  .panel button.primary { display: none; }
+}

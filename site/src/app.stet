@@ -12,7 +12,7 @@ import ./summary
 
 view Page() {
   <div class="page">
-    <header class="masthead">
+    <header id="top" class="masthead" tabindex="-1">
       <h1>"Reading Cracks in Stone"</h1>
       <p class="motto">"Cracks tell a mason which way a building is moving."</p>
       <ExampleBanner/>
@@ -28,7 +28,7 @@ view Page() {
       >
         view label(part) { {part.title} }
       </tabs.Tabs>
-      <figure class="sheet">
+      <figure id="sheet" class="sheet">
         match notebook.part {
           :interview => <SurveySheet on.pick={ask_about(value)}/>
           :findings => <MovementSheet

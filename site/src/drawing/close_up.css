@@ -1,4 +1,4 @@
-.close-up { width: 5rem; height: 5rem; flex: none; stroke-linejoin: round; }
+.close-up { width: var(--close-up, 5rem); aspect-ratio: 1; height: auto; flex: none; stroke-linejoin: round; }
 .stone { fill: var(--stone); stroke: var(--stone-line); stroke-width: 1.2; }
 .void { fill: var(--crack); }
 .shear { stroke: var(--crack); stroke-width: 3; }

@@ -3,3 +3,5 @@
 circle { fill: var(--gauge); stroke: #fff; stroke-width: 0.025; }
 rect { fill: var(--gauge); stroke: #fff; stroke-width: 2.5; }
 text { fill: #fff; font: 600 26px var(--font-sans); text-anchor: middle; }
+
+@media screen and (max-width: 52rem) { .tag > * { scale: 1.3; } }

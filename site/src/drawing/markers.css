@@ -25,3 +25,5 @@
 .legend li { display: flex; align-items: center; gap: 0.35rem; margin: 0; }
 .legend i { width: 0.85rem; height: 0.85rem; border: 1.5px solid var(--edge); border-radius: 50%; background: var(--face); print-color-adjust: exact; }
 .legend .unseen i { border-style: dashed; }
+
+@media screen and (max-width: 52rem) { .marker > * { scale: 1.35; } }

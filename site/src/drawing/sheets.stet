@@ -35,7 +35,7 @@ pub view SurveySheet(on.pick: Joint) {
   </Elevation>
   <figcaption>
     <Legend tones={[:unasked, :unseen, :closed, :cracked]}/>
-    <p>"Pick any number to answer for that joint, or to change your answer."</p>
+    <p class="wide-only">"Pick any number to answer for that joint, or to change your answer."</p>
   </figcaption>
 }
 

@@ -2,6 +2,7 @@
 .elevation {
   display: block;
   width: 100%;
+  overflow: visible;
   max-height: var(--drawing-height, none);
   stroke-linejoin: round;
   stroke-linecap: round;

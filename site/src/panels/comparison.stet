@@ -70,6 +70,9 @@ pub view Comparison() {
 
 fn pick(movement: Str) {
   @picked = @contenders.first_where(it => title(it) == movement)?.cause
+
+  // On a phone, the drawing is above the table and may be out of sight.
+  Window.scroll_into_view("sheet")
 }
 
 fn predicted_cracks(found: Fit) -> List<Entry> {

@@ -16,6 +16,6 @@
 .examples b { font: 600 1.05rem var(--font-heading); }
 .examples small { color: var(--muted-foreground); font-size: 0.82rem; }
 
-.example-banner { display: flex; align-items: center; gap: 0.75rem; font-size: 0.9rem; }
+.example-banner { display: flex; justify-content: space-between; align-items: center; gap: 0.75rem; font-size: 0.9rem; }
 
 @media print { .example-banner button { display: none; } }

@@ -7,7 +7,7 @@ pub view ExamplePicker() {
     <h3>"No cathedral to hand? Read a worked example"</h3>
     <div>
       for example in Example.all key example.name {
-        <button class="plain" aria-label={example.title} on.click={notebook.open_example(example)}>
+        <button class="plain" aria-label={example.title} on.click={open(example)}>
           <b>{example.title}</b>
           <small>{example.story}</small>
         </button>
@@ -16,10 +16,15 @@ pub view ExamplePicker() {
   </section>
 }
 
+fn open(example: Example) {
+  notebook.open_example(example)
+  Window.focus("top")
+}
+
 pub view ExampleBanner() {
   if notebook.example is some(example) {
     <p class="example-banner">
-      <span>"Made-up example: " <b>{example.title}</b></span>
+      <span>"Example: " <b>{example.title}</b></span>
       <button class="small" on.click={notebook.close_example()}>"Back to my bay"</button>
     </p>
   }

@@ -50,6 +50,11 @@ fn back_to_first_question() {
   Window.focus("prompt")
 }
 
+fn see_findings() {
+  notebook.turn_to(:findings)
+  Window.focus("top")
+}
+
 view Finished() {
   <section class="finished">
     <h2 id="prompt" tabindex="-1">"That's every joint"</h2>
@@ -73,9 +78,7 @@ view SoFar() {
           </p>
         }
       </div>
-      <button class.primary={@is_finished} on.click={notebook.turn_to(:findings)}>
-        "See the findings"
-      </button>
+      <button class.primary={@is_finished} on.click={see_findings()}>"See the findings"</button>
     </section>
   }
 }

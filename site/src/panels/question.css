@@ -22,3 +22,10 @@ h3 { margin: 0.75rem 0 0.35rem; font: 600 1.05rem var(--font-sans); outline: non
 }
 
 .choice:hover { border-color: var(--primary); box-shadow: 0 2px 8px #0002; }
+
+@media (max-width: 52rem) {
+  .question { --close-up: 3.4rem; }
+  .question .muted { font-size: 0.9rem; line-height: 1.3; }
+  h3 { margin-block: 0.2rem 0; }
+  .choice { min-height: 0; font-size: 0.85rem; }
+}
