@@ -41,8 +41,8 @@ fn across(joint: Joint, crack: Crack) -> Text {
   match crack.gap {
     :wider_at_top => "{device} at the {wording.top_of(joint)}"
     :wider_at_bottom => "{device} at the {wording.bottom_of(joint)}"
-    :even | :unclear => "{device} at each end"
-    :shut => "{device} across the middle"
+    :unclear => "{device} at each end, to find its shape"
+    :even | :shut => "{device} across the middle"
   }
 }
 

@@ -23,6 +23,8 @@ var example_survey = Survey {}
 
 pub live survey = if @example is none { @saved.value } else { @example_survey }
 
+pub live is_unreadable = @example is none and @saved.is_unreadable
+
 pub live found = diagnosis.diagnose(@survey, @patterns.predictions)
 pub live proposed: Prediction? = @found.proposal.map(best => @patterns.predictions[best.index])
 

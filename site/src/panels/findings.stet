@@ -4,15 +4,13 @@ import ../rules/diagnosis { Place }
 import ../rules/joints { Joint }
 import ../summary
 import ../wording
+import ./warnings { UrgentWarning }
 
 pub view Findings() {
+  <UrgentWarning/>
   <Conclusion/>
   <Unexplained/>
-  <Ledger
-    id="explained"
-    title="Explained"
-    entries={notebook.found.explained.map(joint => reported(:joint(joint)))}
-  />
+  <Explained/>
   <Missing/>
   <Ledger id="unchecked" title="Not seen, so counted neither way" entries={unchecked()}/>
 }
@@ -38,6 +36,14 @@ pub view Conclusion() {
 
 pub view Unexplained() {
   <Ledger id="unexplained" title="Unexplained" entries={notebook.found.unexplained.map(reported)}/>
+}
+
+pub view Explained() {
+  <Ledger
+    id="explained"
+    title="Explained"
+    entries={notebook.found.explained.map(joint => reported(:joint(joint)))}
+  />
 }
 
 pub view Missing() {

@@ -7,10 +7,12 @@ import ../summary
 import ./example_picker { ExamplePicker }
 import ./other_cracks { OtherCracks }
 import ./question { Question }
+import ./warnings { LostSurveyWarning, UrgentWarning }
 
 pub view Interview() {
   live answered = notebook.survey.answered_count()
 
+  <LostSurveyWarning/>
   <div class="progress">
     <progress max={joint_count} value={@answered} aria-label="Joints answered"></progress>
     <span class="muted">"{@answered} of {joint_count} joints"</span>
@@ -28,6 +30,7 @@ pub view Interview() {
     </button>
   </div>
   if notebook.current_joint is some(joint) { <Question joint={joint}/> } else { <Finished/> }
+  <UrgentWarning/>
   <SoFar/>
   <OtherCracks/>
   <ExamplePicker/>

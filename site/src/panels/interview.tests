@@ -106,3 +106,22 @@ test "starting over asks first, and can be undone" {
   tab.click("Undo")
   expect tab.is_visible("1 of 13 joints")
 }
+
+test "a slipped stone brings a warning at once" {
+  tab = open_tab("/")
+  tab.click("6. Left of the keystone: not asked yet")
+  tab.click("A step")
+  expect tab.count(css("#urgent")) == 0
+  tab.click("The keystone lower")
+  expect tab.has_text(css("#urgent"), "call a structural engineer today")
+  tab.click("See the findings")
+  expect tab.has_text(css("#urgent"), "call a structural engineer today")
+}
+
+test "a saved survey that can't be read is owned up to" {
+  tab = open_tab("/")
+  tab.store(:local, "survey", `{"answers":[["spire","closed"]]}`)
+  expect tab.has_text(css(".alert.warning"), "couldn't be read")
+  tab.click("It's closed")
+  expect tab.count(css(".alert.warning")) == 0 and tab.is_visible("1 of 13 joints")
+}

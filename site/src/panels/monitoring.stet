@@ -6,7 +6,7 @@ import extra/data_table
 import ../advice
 import ../notebook
 import ../rules/plan
-import ./findings { Conclusion, Ledger, Unexplained }
+import ./findings { Conclusion, Explained, Ledger, Missing, Unexplained }
 
 data Row { tag: Text, place: Text, instrument: Text, purpose: Text }
 pub Row is fields.Fields
@@ -32,16 +32,17 @@ pub view Monitoring() {
     {advice.referral(notebook.survey)}
   </p>
   <Conclusion/>
-  <Unexplained/>
   <Gauges/>
-  <findings.Missing/>
-  <Ledger id="unchecked" title="Not seen, so still to be inspected" entries={findings.unchecked()}/>
   <section id="routine">
     <h3>"Readings"</h3>
     <ul>
       for step in advice.routine(notebook.survey) { <li>{step}</li> }
     </ul>
   </section>
+  <Unexplained/>
+  <Explained/>
+  <Missing/>
+  <Ledger id="unchecked" title="Not seen, so still to be inspected" entries={findings.unchecked()}/>
   <p class="muted limits">
     "The model is a typical pointed arch of 5.2 m span, made of rigid blocks and carrying only its own weight. It wasn't measured from this bay."
   </p>

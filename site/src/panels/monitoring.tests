@@ -34,6 +34,7 @@ test "a sunken pier's plan has a gauge on each crack, with what it should read" 
     "Any widening flattens the arch.",
   ]
   expect tab.texts(css("#unexplained b")) == ["In the capital"]
+    and tab.count(css("#explained li")) == 5
   expect tab.has_text(css("#referral"), "this month")
     and tab.has_text(css("#routine"), "every 14 days")
 }
