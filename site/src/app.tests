@@ -1,4 +1,8 @@
 import test_tabs { css, open_tab }
+import ./examples { Example }
+import ./panels/helpers { open_with, reassures }
+import ./rules/samples { survey_of }
+import ./rules/survey { Survey }
 
 with test_tabs
 
@@ -18,4 +22,24 @@ test "each part fits a phone, and an example opens at its drawing" {
     tab.click(part)
     expect not tab.overflows_horizontally(css("html"))
   }
+}
+
+test "no part of the page declares anything safe, and each says so" {
+  set_time_limit(120s)
+  for survey in Example.all.map(it => it.survey()) + [Survey {}, survey_of([], :closed)] {
+    tab = open_with(survey, "Interview")
+    for part in Part.all {
+      tab.click(part.title)
+      expect tab.is_visible(summary.caution)
+      expect not reassures(tab.screen().replace(summary.caution, ""))
+    }
+
+    tab.close()
+  }
+}
+
+test "clicking and typing at random breaks nothing" {
+  set_time_limit(120s)
+  tab = open_tab("/")
+  tab.run_random_steps(150)
 }

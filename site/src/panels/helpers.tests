@@ -9,3 +9,11 @@ pub fn open_with(survey: Survey, part: Str) -> BrowserTab {
   tab.click(part)
   tab
 }
+
+pub fn reassures(words: Str) -> Bool {
+  [
+    "safe", "stable", "sound", "secure", "harmless", "no risk", "no danger", "no need", "all clear",
+  ].any(phrase => words.lower_ascii().contains(phrase))
+}
+
+expect reassures("The bay is Safe.")
