@@ -78,8 +78,8 @@
 }
 
 @media print {
-  html, body { background: none; }
-  .page { padding: 0; }
+  :root { --background: #fff; }
+  .page { padding: 0 0.75rem; }
   .desk { display: block; }
   .parts, .motto { display: none; }
   .sheet { --drawing-height: 12.5cm; position: static; margin-bottom: 1rem; break-inside: avoid; }

@@ -13,7 +13,7 @@
 .halo { fill: transparent; }
 .marker:hover .halo { fill: #f2b63255; }
 .marker:focus-visible .halo { stroke: var(--primary); stroke-width: 6; }
-.marker.current .halo { fill: var(--gold); animation: beckon 1.6s ease-in-out infinite alternate; }
+.marker.current .halo { fill: var(--gold); animation: beckon 0.6s ease-in-out 4 alternate; }
 
 @keyframes beckon { to { fill-opacity: 0.45; } }
 @media (prefers-reduced-motion: reduce) { .marker.current .halo { animation: none; } }
