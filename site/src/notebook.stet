@@ -73,7 +73,9 @@ pub fn answer(joint: Joint, given: Answer) {
   ask_about(none)
 }
 
-pub fn rename(name: Str) { change(it => it.name = name) }
+// Undo is on another part of the page, where a change of name wouldn't be seen, so this isn't a
+// step.
+pub fn rename(name: Str) { write(it => it.name = name) }
 
 pub fn add_other_crack(note: Note) { change(it => it.other_cracks.push(note)) }
 
@@ -86,7 +88,8 @@ pub fn take_back() {
   var earlier = copy @survey
   if not @history.undo(edit earlier) { return }
   ask_about(Joint.all.first_where(joint => earlier.answer(joint) != @survey.answer(joint)))
-  if @example is none { @saved.set(earlier) } else { @example_survey = earlier }
+  if not @survey.name.is_empty() { earlier.name = @survey.name }
+  write(it => it = copy earlier)
 }
 
 pub fn start_over() {
@@ -106,8 +109,12 @@ pub fn close_example() {
 
 fn change(make_change: pure fn(edit Survey)) {
   before = copy @survey
-  if @example is none { @saved.change(make_change) } else { make_change(edit @example_survey) }
+  write(make_change)
   if @survey != before { @history.record(before) }
+}
+
+fn write(make_change: pure fn(edit Survey)) {
+  if @example is none { @saved.change(make_change) } else { make_change(edit @example_survey) }
 }
 
 // Undo would otherwise put back a survey that isn't this one's past.

@@ -81,3 +81,15 @@ test "the bay's name is kept, and goes when its survey is cleared" {
   tab.click("Monitoring plan")
   expect tab.value("Building and bay") == ""
 }
+
+test "Undo takes back an answer, and leaves the bay's name" {
+  tab = open_with(Survey {}, "Interview")
+  tab.click("It's closed")
+  tab.click("Monitoring plan")
+  tab.type("Building and bay", "St Oswin, bay 3")
+  tab.click("Interview")
+  tab.click("Undo")
+  expect tab.is_visible("0 of 13 joints")
+  tab.click("Monitoring plan")
+  expect tab.value("Building and bay") == "St Oswin, bay 3"
+}
