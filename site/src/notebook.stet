@@ -5,11 +5,11 @@ import ./examples { Example }
 import ./model/catalogue
 import ./model/pose
 import ./rules/diagnosis
-import ./rules/plan
 import ./rules/fit { Fit }
-import ./rules/prediction { Prediction }
 import ./rules/interview { next_joint }
 import ./rules/joints { Joint }
+import ./rules/plan
+import ./rules/prediction { Prediction }
 import ./rules/survey { Answer, Gap, Note, Survey }
 
 pub live patterns = catalogue.build()

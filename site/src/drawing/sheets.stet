@@ -1,15 +1,15 @@
 // The drawing that goes beside each part of the page.
 import ../advice
-import ./gauges { GaugeMark }
 import ../model/pose { Pose, at_rest }
-import ../rules/fit { Verdict, verdict }
-import ../rules/prediction { Prediction, Sign }
-import ./exaggeration { exaggerated }
-import ./movement { Arrow, Ghost, Opening, ThrustLine }
 import ../notebook
 import ../rules/joints { Joint }
+import ../rules/prediction { Prediction }
 import ../wording
+import ./damage { Damage, Openings, verdict_at }
+import ./exaggeration { exaggerated }
+import ./gauges { GaugeMark }
 import ./markers { Legend, Marker, ReportedCrack, Tone, judged_tone, tone_of }
+import ./movement { ThrustLine }
 import ./stonework { Elevation }
 
 // The bay as it was built, with only what the mason has said, so as not to lead the next answer.
@@ -128,38 +128,6 @@ pub view GaugeSheet() {
       "Red cracks are explained, purple ones aren't, and yellow ones are only predicted."
     </p>
   </figcaption>
-}
-
-// The cracks that the movement makes, and over them the reported ones that it doesn't explain.
-view Damage(prediction: Prediction?, pose: Pose) {
-  if prediction is some(shown) {
-    <Ghost/>
-    <Openings
-      joints={Joint.all.filter(joint => joint != :wall)}
-      prediction={prediction}
-      pose={pose}
-    />
-    for movement in shown.cause.movements() key movement.name { <Arrow movement={movement}/> }
-  }
-  for joint in Joint.all key joint.name {
-    if notebook.survey.crack(joint) is some(crack)
-        and verdict_at(joint, prediction) == :unexplained {
-      <ReportedCrack joint={joint} crack={crack} pose={pose} tone={:unexplained}/>
-    }
-  }
-}
-
-view Openings(joints: [Joint], prediction: Prediction?, pose: Pose) {
-  for joint in joints key joint.name {
-    if prediction is some(shown) and shown.sign(joint).is_cracked() {
-      <Opening joint={joint} pose={pose} is_confirmed={verdict_at(joint, shown) == :explained}/>
-    }
-  }
-}
-
-// With no movement, no joint is expected to show anything.
-fn verdict_at(joint: Joint, prediction: Prediction?) -> Verdict {
-  verdict(notebook.survey.answer(joint), prediction?.sign(joint) else Sign {})
 }
 
 fn tones_in_use(prediction: Prediction?) -> List<Tone> {
