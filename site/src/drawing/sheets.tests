@@ -19,6 +19,7 @@ test "the pier that sank is drawn sinking, and the slider scales that" {
     == "matrix(1.000 0.000 0.000 1.000 0.000 -0.800)"
   expect tab.attribute(css(".right-pier"), "transform") == unmoved
   expect tab.attribute(css(".arrow"), "data-movement") == "left_sank"
+  expect tab.attribute(css(".arrow"), "transform") == "scale(1 1)"
   expect joints_matching(tab, ".opening.confirmed") == [1, 2, 6, 9, 13]
   expect tab.attribute(css(".opening[data-joint=\"1\"]"), "d")
     == "M -2.400 -1.150 L -2.400 -0.800 L -2.400 0.000 L -2.400 -0.350 Z"
@@ -79,6 +80,12 @@ test "each gauge is drawn at its place, under the letter that the plan gives it"
   expect wire(tab, "B") == "M -2.640 -0.655 L -2.160 -0.175"
   expect wire(tab, "G") == "M -4.000 -0.180 L -5.050 -0.180"
   expect wire(tab, "H") == "M -2.600 2.870 L 2.600 3.350"
+
+  // The springing's gauge is near its inner edge, at x = -2.6, where the gap is widest.
+  expect (wire(tab, "C") else "").starts_with("M -2.720 2.880 L")
+
+  // The haunch's is near its top, 4.38 from the curve's centre at 32 degrees.
+  expect (wire(tab, "E") else "").ends_with("L 2.542 5.718")
 }
 
 test "a rival's gauge is on the other pier" {

@@ -125,3 +125,15 @@ test "a saved survey that can't be read is owned up to" {
   tab.click("It's closed")
   expect tab.count(css(".alert.warning")) == 0 and tab.is_visible("1 of 13 joints")
 }
+
+test "each choice's picture shows what its words say" {
+  tab = open_tab("/")
+  tab.click("A gap and a step")
+  expect tab.texts(css(".choice:first-child span")) == ["Wider at the top"]
+  expect tab.attribute(css(".choice:first-child .void"), "d") == "M -7 -17 L 7 -17 L 1 17 L -1 17 Z"
+
+  // In this picture y points down, so the left face runs from -11 to 23.
+  tab.click("About even")
+  expect tab.texts(css(".choice:first-child span")) == ["The left side lower"]
+  expect tab.attribute(css(".choice:first-child .void"), "d") == "M -4 -11 L 4 -23 L 4 11 L -4 23 Z"
+}
