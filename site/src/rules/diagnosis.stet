@@ -82,7 +82,16 @@ pub fn diagnose(survey: Survey, predictions: [Prediction]) -> Diagnosis {
       and predictions[best.index].sign(joint).explains(crack)
   }
 
-  // Only a joint that someone saw closed is held against the movement.
+  // Nor is a crack that it would make passed off as unexplained.
+  claim every joint: Joint {
+    if result.proposal is some(best)
+        and survey.answer(joint) is :cracked(crack)
+        and predictions[best.index].sign(joint).explains(crack) {
+      result.explained.has(joint)
+    }
+  }
+
+  // A crack is missing only where someone saw the joint closed.
   claim every joint in result.missing { survey.answer(joint) == :closed }
 
   proposal = propose(survey, predictions)
