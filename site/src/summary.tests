@@ -1,0 +1,89 @@
+// The verdict, as each part of the page gives it.
+import test_tabs { BrowserTab, css }
+import ./panels/helpers { open_with }
+import ./rules/joints { Joint }
+import ./rules/samples { gap, survey_of }
+import ./rules/survey { Answer }
+
+with test_tabs
+
+const diagonal = "Diagonal crack in the wall over the left haunch"
+
+fn note_a_crack(tab: BrowserTab) {
+  tab.type("A crack somewhere else?", diagonal)
+  tab.click("Add crack")
+}
+
+// Reads the interview, the findings and the plan, and leaves the plan open.
+fn expect_verdict(tab: BrowserTab, heading: Str, words: Str) {
+  tab.click("Interview")
+  expect tab.texts(css("#so-far")) == [heading]
+  for part in ["Findings", "Monitoring plan"] {
+    tab.click(part)
+    expect tab.texts(css(".conclusion > *")) == [heading, words]
+    expect tab.count(css(".arrow, .opening")) == 0
+  }
+}
+
+fn blames_another_cause(words: Str) -> Bool {
+  ["rusting", "frost", "crushing", "another cause", "Something else"].any(it => words.contains(it))
+}
+
+test "a noted crack rules nothing out before any joint has been seen" {
+  for rest in [Answer.unasked, Answer.unseen] {
+    tab = open_with(survey_of([], rest), "Interview")
+    note_a_crack(tab)
+    expect_verdict(
+      tab,
+      "No movement can be named",
+      "A crack away from the joints can't be compared with the movements, and 13 joints weren't seen. A pier may still have moved.",
+    )
+
+    expect tab.texts(css(".site b"))
+      == [diagonal, "Left pier", "Right pier", "Between the capitals"]
+    expect tab.texts(css(".purpose"))[0] == "Unexplained. Shows whether the crack is growing."
+    expect tab.texts(css("#referral"))
+      == ["Have a structural engineer see this bay this month, or sooner if any crack is fresh."]
+    for part in ["Interview", "Findings", "Monitoring plan"] {
+      tab.click(part)
+      expect not blames_another_cause(tab.screen())
+      if part != "Interview" { expect tab.texts(css("#unexplained b")) == [diagonal] }
+    }
+
+    tab.close()
+  }
+}
+
+test "a noted crack is put down to another cause only once the last joint is seen closed" {
+  tab = open_with(survey_of([(Joint.wall, :unseen)], :closed), "Interview")
+  note_a_crack(tab)
+  expect_verdict(
+    tab,
+    "No movement can be named",
+    "A crack away from the joints can't be compared with the movements, and 1 joint wasn't seen. A pier may still have moved.",
+  )
+  expect not blames_another_cause(tab.screen())
+
+  tab.click("Interview")
+  tab.click("13. Wall above the crown: not seen")
+  tab.click("It's closed")
+  expect_verdict(tab, "None of these movements fits", nothing_accounts)
+  expect tab.texts(css(".purpose"))[0] == "Unexplained. Growth here points to another cause."
+  expect blames_another_cause(tab.screen())
+}
+
+const nothing_accounts = "No sinking, leaning or spreading of the piers accounts for what you saw. Something else may be at work, such as rusting iron, frost or crushing."
+
+test "a cracked joint that no movement would make rules them out, whatever is unseen" {
+  tab = open_with(survey_of([(Joint.wall, gap(:wider_at_bottom))], :unseen), "Interview")
+  note_a_crack(tab)
+  expect_verdict(tab, "None of these movements fits", nothing_accounts)
+}
+
+test "unseen joints alone aren't a crack" {
+  expect_verdict(
+    open_with(survey_of([], :unseen), "Interview"),
+    "No crack has been reported",
+    "So no movement is proposed. That doesn't show that there has been none.",
+  )
+}
