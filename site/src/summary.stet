@@ -8,16 +8,22 @@ import ./wording { capitalized, cause_words }
 pub const caution = "Nothing here says that the bay is safe. Cracks can be filled, hidden or still to come, so only a structural engineer on site can judge that."
 
 pub fn headline(survey: Survey, found: Diagnosis) -> Text {
-  if found.proposal is some(best) { return capitalized(cause_words(best.cause)) }
-  if survey.crack_count() == 0 {
-    "No crack has been reported"
-  } else {
-    "None of these movements fits"
+  match found.outcome(survey) {
+    :proposed(best) => capitalized(cause_words(best.cause))
+    :no_crack => "No crack has been reported"
+    :none_fits => "None of these movements fits"
   }
 }
 
 pub fn grounds(survey: Survey, found: Diagnosis) -> Text {
-  best = found.proposal else return no_grounds(survey)
+  match found.outcome(survey) {
+    :proposed(best) => grounds_for(best, survey, found)
+    :no_crack => "So no movement is proposed. That doesn't show that there has been none."
+    :none_fits => "No sinking, leaning or spreading of the piers accounts for what you saw. Something else may be at work, such as rusting iron, frost or crushing."
+  }
+}
+
+fn grounds_for(best: Fit, survey: Survey, found: Diagnosis) -> Text {
   against = if found.missing.is_empty() {
     ""
   } else {
@@ -31,14 +37,6 @@ pub fn grounds(survey: Survey, found: Diagnosis) -> Text {
   }
 
   "{opening} {share(found.explained.size, survey.crack_count())} that you reported.{against}"
-}
-
-fn no_grounds(survey: Survey) -> Text {
-  if survey.crack_count() == 0 {
-    return "So no movement is proposed. That doesn't show that there has been none."
-  }
-
-  "No sinking, leaning or spreading of the piers accounts for what you saw. Something else may be at work, such as rusting iron, frost or crushing."
 }
 
 fn share(part: Int, whole: Int) -> Text {

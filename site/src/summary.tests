@@ -1,8 +1,13 @@
 // The verdict, as each part of the page gives it.
+import json
+import random
 import test_tabs { BrowserTab, css }
+import ./notebook { Part }
 import ./panels/helpers { open_with }
+import ./rules/fit { measure }
 import ./rules/joints { Joint }
-import ./rules/samples { gap, survey_of }
+import ./rules/movement { Cause }
+import ./rules/samples { drawn_survey, gap, predictions, survey_of }
 import ./rules/survey { Answer }
 
 with test_tabs
@@ -86,4 +91,35 @@ test "unseen joints alone aren't a crack" {
     "No crack has been reported",
     "So no movement is proposed. That doesn't show that there has been none.",
   )
+}
+
+// The causes that have a pattern which fits, found without asking what's proposed.
+fn causes_that_fit(survey: Survey) -> List<Cause> {
+  predictions.filter(it => measure(survey, it, 0).is_exact()).map(it => it.cause)
+}
+
+fn rules_movements_out(words: Str) -> Bool {
+  ["None of these movements fits", "No sinking, leaning or spreading"].any(it => words.contains(it))
+}
+
+test "no part of the page says more than the survey shows" (seed: u32) {
+  set_time_limit(120s)
+  var rng = random.new(seed)
+  tab = test_tabs.open_tab("/")
+  for _ in 0..10 {
+    survey = drawn_survey(edit rng)
+    fitting = causes_that_fit(survey)
+    tab.store(:local, "survey", json.encode(survey))
+    for part in Part.all {
+      tab.click(part.title)
+      words = tab.screen()
+      if rules_movements_out(words) { expect fitting.is_empty() }
+      if words.contains("No single movement fits") { expect fitting.all(it => it.is_pair()) }
+
+      // Until a movement has been proposed or all are ruled out, nothing else gets the blame.
+      if blames_another_cause(words) and not Joint.all.any(joint => survey.is_cracked(joint)) {
+        expect fitting.is_empty()
+      }
+    }
+  }
 }

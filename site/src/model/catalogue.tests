@@ -20,6 +20,10 @@ test "every cause has a pattern, and each pattern has the pose that makes it" {
   }
 }
 
+test "every pattern has a crack that a mason wouldn't miss" {
+  expect catalogue.predictions.all(it => Joint.all.any(joint => it.sign(joint).is_plain()))
+}
+
 test "spreading makes the textbook pattern of a pointed arch" {
   expect cracks(patterns_of(:single(:left_spread))[0]) == [
     "1 even flush", "3 wider_at_top flush", "6 wider_at_bottom flush", "7 wider_at_bottom flush",

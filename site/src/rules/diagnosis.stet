@@ -22,6 +22,9 @@ pub fn propose(survey: Survey, predictions: [Prediction]) -> Fit? {
     result is some(best) and not best.cause.is_pair() and fits(predictions[best.index], survey)
   }
 
+  // If a joint is cracked and anything fits, be it one movement or two, something is proposed.
+  claim if has_crack and any one in predictions { fits(one, survey) } { result is not none }
+
   // Nobody is told that a pier has moved on the strength of no crack at all.
   claim if not has_crack { result is none }
 
@@ -39,6 +42,10 @@ pub fn propose(survey: Survey, predictions: [Prediction]) -> Fit? {
       if has_crack and not earlier.cause.is_pair() and fits(earlier, survey) {
         best is some(leader) and leader.doubt() == 0
       }
+    }
+
+    invariant every earlier in predictions[..index] {
+      if has_crack and fits(earlier, survey) { best is not none }
     }
 
     found = measure(survey, prediction, index)
@@ -105,6 +112,24 @@ pub fn diagnose(survey: Survey, predictions: [Prediction]) -> Diagnosis {
   unexplained = left_over.map(joint => Place.joint(joint))
     + survey.other_cracks.map(note => Place.elsewhere(note))
   Diagnosis { proposal, explained, unexplained, missing }
+}
+
+// What the page may conclude. Proposing nothing isn't the same as ruling everything out.
+pub type Outcome = proposed(Fit) | no_crack | none_fits
+
+pub fn Diagnosis.outcome(self, survey: Survey) -> Outcome {
+  if @proposal is some(best) { return :proposed(best) }
+  if survey.crack_count() == 0 { :no_crack } else { :none_fits }
+}
+
+// The movements are never ruled out while one still fits. A pattern with no plain crack would fit
+// a bay that's closed all over, but the catalogue has none.
+pub proof fn nothing_that_fits_is_ruled_out(survey: Survey, predictions: [Prediction]) {
+  claim if diagnose(survey, predictions).outcome(survey) == :none_fits {
+    every one in predictions {
+      if any joint: Joint { one.sign(joint).is_plain() } { not fits(one, survey) }
+    }
+  }
 }
 
 // Each cause at its best, with the likeliest first.

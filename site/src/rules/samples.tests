@@ -1,4 +1,5 @@
 // Surveys and predictions for the other tests to share.
+import random { Rng }
 import ../model/catalogue
 import ./joints { Joint }
 import ./prediction { Prediction }
@@ -35,6 +36,25 @@ pub fn seen_in(prediction: Prediction) -> Survey {
     )
   }
 
+  survey
+}
+
+// A survey as it might stand at any point of an interview. The bay has cracked as some pattern says
+// or not at all, and some joints are hidden, not yet asked about, pointed up or cracked by chance.
+pub fn drawn_survey(edit rng: Rng) -> Survey {
+  var survey = if rng.chance(0.3) {
+    survey_of([], :closed)
+  } else {
+    seen_in(predictions[rng.below(predictions.size)])
+  }
+
+  changes = [Answer.unasked, :unseen, :closed, gap(:even), step(:left_lower)]
+  kinds = if rng.chance(0.5) { 2 } else { changes.size }
+  for joint in rng.sample(Joint.all, [0, 1, 3, 8, 13][rng.below(5)]) {
+    survey.record(joint, changes[rng.below(kinds)])
+  }
+
+  if rng.chance(0.5) { survey.other_cracks.push("Through the capital") }
   survey
 }
 
