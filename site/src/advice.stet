@@ -47,8 +47,16 @@ fn across(joint: Joint, crack: Crack) -> Text {
 }
 
 // `pose` is the proposed movement's, at its natural size.
-pub fn purpose(gauge: Gauge, found: Diagnosis, pose: Pose, has_rivals: Bool) -> Text {
+pub fn purpose(
+  gauge: Gauge,
+  survey: Survey,
+  found: Diagnosis,
+  pose: Pose,
+  has_rivals: Bool,
+) -> Text {
   best = found.proposal else return match gauge {
+    :crack(_) if found.outcome(survey) == :too_little_seen =>
+      "Unexplained. Shows whether the crack is growing."
     :crack(_) => unexplained_purpose
     else => "A baseline, against which any later movement will show."
   }

@@ -14,7 +14,7 @@ test "any survey is referred to an engineer, and nothing in its plan reassures" 
     + [referral(survey), summary.headline(survey, found), summary.grounds(survey, found)]
   for gauge in plan.gauges(found, suspects) {
     sentences.push(instrument(gauge, survey))
-    sentences.push(purpose(gauge, found, pose, false))
+    sentences.push(purpose(gauge, survey, found, pose, false))
   }
 
   expect referral(survey).contains("structural engineer")

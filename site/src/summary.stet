@@ -11,6 +11,7 @@ pub fn headline(survey: Survey, found: Diagnosis) -> Text {
   match found.outcome(survey) {
     :proposed(best) => capitalized(cause_words(best.cause))
     :no_crack => "No crack has been reported"
+    :too_little_seen => "No movement can be named"
     :none_fits => "None of these movements fits"
   }
 }
@@ -19,6 +20,10 @@ pub fn grounds(survey: Survey, found: Diagnosis) -> Text {
   match found.outcome(survey) {
     :proposed(best) => grounds_for(best, survey, found)
     :no_crack => "So no movement is proposed. That doesn't show that there has been none."
+    :too_little_seen => {
+      unseen = survey.unchecked().size.with_noun("joint wasn't", "joints weren't")
+      "A crack away from the joints can't be compared with the movements, and {unseen} seen. A pier may still have moved."
+    }
     :none_fits => "No sinking, leaning or spreading of the piers accounts for what you saw. Something else may be at work, such as rusting iron, frost or crushing."
   }
 }

@@ -102,11 +102,11 @@ fn rules_movements_out(words: Str) -> Bool {
   ["None of these movements fits", "No sinking, leaning or spreading"].any(it => words.contains(it))
 }
 
-test "no part of the page says more than the survey shows" (seed: u32) {
+test "no part of the page says more than the survey shows" {
   set_time_limit(120s)
-  var rng = random.new(seed)
+  var rng = random.new(0)
   tab = test_tabs.open_tab("/")
-  for _ in 0..10 {
+  for _ in 0..40 {
     survey = drawn_survey(edit rng)
     fitting = causes_that_fit(survey)
     tab.store(:local, "survey", json.encode(survey))

@@ -92,7 +92,7 @@ test "a crack away from the joints is added, listed as unexplained, and removed"
   expect tab.value("A crack somewhere else?") == "" and tab.count(css("[role=alert].danger")) == 0
 
   tab.click("See the findings")
-  expect conclusion(tab)[0] == "None of these movements fits"
+  expect conclusion(tab)[0] == "No movement can be named"
   expect tab.texts(css("#unexplained b")) == ["Across the plinth"]
 
   tab.click("Interview")

@@ -19,6 +19,7 @@ live rows = List.filled_by(notebook.gauges.size, index => {
     instrument: advice.instrument(gauge, notebook.survey),
     purpose: advice.purpose(
       gauge,
+      notebook.survey,
       notebook.found,
       notebook.proposed_pose,
       not notebook.rivals.is_empty(),

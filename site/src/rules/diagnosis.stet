@@ -115,11 +115,20 @@ pub fn diagnose(survey: Survey, predictions: [Prediction]) -> Diagnosis {
 }
 
 // What the page may conclude. Proposing nothing isn't the same as ruling everything out.
-pub type Outcome = proposed(Fit) | no_crack | none_fits
+pub type Outcome = proposed(Fit) | no_crack | too_little_seen | none_fits
 
 pub fn Diagnosis.outcome(self, survey: Survey) -> Outcome {
+  // A crack away from the joints settles nothing while a joint that wasn't seen may be cracked too.
+  claim (result == :too_little_seen)
+    == (@proposal is none
+      and not survey.other_cracks.is_empty()
+      and (every joint: Joint { not survey.is_cracked(joint) })
+      and (any joint: Joint { survey.answer(joint) is :unasked | :unseen }))
+
   if @proposal is some(best) { return :proposed(best) }
-  if survey.crack_count() == 0 { :no_crack } else { :none_fits }
+  if Joint.all.any(joint => survey.is_cracked(joint)) { return :none_fits }
+  if survey.other_cracks.is_empty() { return :no_crack }
+  if survey.unchecked().is_empty() { :none_fits } else { :too_little_seen }
 }
 
 // The movements are never ruled out while one still fits. A pattern with no plain crack would fit
