@@ -6,7 +6,7 @@ import ./notebook { Part }
 import ./panels/helpers { open_with }
 import ./rules/fit { measure }
 import ./rules/joints { Joint }
-import ./rules/movement { Cause }
+import ./rules/movement { Cause, all_causes }
 import ./rules/samples { drawn_survey, gap, predictions, survey_of }
 import ./rules/survey { Answer }
 
@@ -120,6 +120,13 @@ test "no part of the page says more than the survey shows" {
       if blames_another_cause(words) and not Joint.all.any(joint => survey.is_cracked(joint)) {
         expect fitting.is_empty()
       }
+
+      // The comparison lists every movement, and gives none as the answer.
+      if part == :comparison { continue }
+      lines = tab.texts(css("h2, h3, p"))
+      named = all_causes().filter(cause => lines.has(capitalized(cause_words(cause))))
+      is_poor_fit = named.any(cause => not fitting.has(cause))
+      expect lines.has("Nearest movement, though not a full fit") == is_poor_fit
     }
   }
 }

@@ -11,6 +11,9 @@ pub fn propose(survey: Survey, predictions: [Prediction]) -> Fit? {
     best.index < predictions.size and best.cause == predictions[best.index].cause
   }
 
+  // The proposal passes for a full fit just when it is one.
+  claim if result is some(best) { best.is_exact() == fits(predictions[best.index], survey) }
+
   // Two movements are proposed only when no single one fits.
   claim if result is some(best) and best.cause.is_pair() {
     every other in predictions { other.cause.is_pair() or not fits(other, survey) }
@@ -160,6 +163,9 @@ fn rank(found: Fit) -> (Bool, Int) { (not found.is_credible(), found.doubt()) }
 pub fn rivals(proposal: Fit, ranked: [Fit]) -> List<Fit> {
   // So a pair is never offered beside a single movement.
   claim every rival in result { rival.cause.is_pair() == proposal.cause.is_pair() }
+
+  // Nor is a poor fit offered beside a full one, so the proposal's label holds for them all.
+  claim every rival in result { rival.is_exact() == proposal.is_exact() }
 
   ranked.filter(
     it => it.cause != proposal.cause and it.is_credible() and it.doubt() == proposal.doubt()
