@@ -16,6 +16,12 @@ pub fn headline(survey: Survey, found: Diagnosis) -> Text {
   }
 }
 
+// This goes with the headline, wherever that's shown.
+pub fn caveat(found: Diagnosis) -> Text? {
+  best = try found.proposal
+  if best.is_exact() { none } else { "Nearest movement, though not a full fit" }
+}
+
 pub fn grounds(survey: Survey, found: Diagnosis) -> Text {
   match found.outcome(survey) {
     :proposed(best) => grounds_for(best, survey, found)

@@ -17,14 +17,8 @@ pub view Findings() {
 
 pub view Conclusion() {
   <section class="conclusion">
-    if notebook.found.proposal is some(best) {
-      <p class="eyebrow">
-        if best.is_exact() {
-          "Likeliest movement"
-        } else {
-          "Nearest movement, though not a full fit"
-        }
-      </p>
+    if notebook.found.proposal is not none {
+      <p class="eyebrow">{summary.caveat(notebook.found) else "Likeliest movement"}</p>
     }
     <h2>{summary.headline(notebook.survey, notebook.found)}</h2>
     <p id="grounds">{summary.grounds(notebook.survey, notebook.found)}</p>

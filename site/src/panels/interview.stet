@@ -75,6 +75,7 @@ view SoFar() {
           if @is_finished { "What the cracks say" } else { "So far" }
         </p>
         <p id="so-far">{summary.headline(notebook.survey, notebook.found)}</p>
+        if summary.caveat(notebook.found) is some(caveat) { <p>{caveat}</p> }
         if not notebook.rivals.is_empty() {
           <p class="muted">
             "{notebook.rivals.size.with_noun("other reading is", "other readings are")} just as likely."
