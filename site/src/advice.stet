@@ -103,6 +103,12 @@ fn forecast(joint: Joint, pose: Pose) -> Text {
 }
 
 pub fn referral(survey: Survey) -> Text {
+  // No survey lets the mason do without an engineer, and an urgent one is put as urgent.
+  claim result.contains("structural engineer")
+  claim if plan.urgency(survey) == :today {
+    result.ends_with("Keep people out from under it, and call a structural engineer today.")
+  }
+
   match plan.urgency(survey) {
     :today => {
       reason = if plan.has_slipped_stone(survey) {

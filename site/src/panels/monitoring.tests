@@ -56,6 +56,22 @@ test "a slipped stone calls for the engineer today" {
   expect tab.has_text(css("#routine"), "every day until the engineer has been")
 }
 
+test "a fourth cracked joint in the arch calls for the engineer today, on three parts" {
+  var survey = sunk()
+  survey.record(:right_springing, gap(:unclear))
+  warning = "The arch has cracked at four joints or more. Keep people out from under it, and call a structural engineer today."
+  tab = plan_for(survey)
+  expect tab.texts(css("#referral.danger")) == [warning]
+  for part in ["Findings", "Interview"] {
+    tab.click(part)
+    expect tab.texts(css("#urgent")) == [warning]
+  }
+
+  tab.click("11. Right springing: a gap of unclear shape")
+  tab.click("It's closed")
+  expect tab.count(css("#urgent")) == 0
+}
+
 test "a bay with no cracks is still measured and referred" {
   tab = plan_for(survey_of([], :closed))
   expect tab.texts(css(".site b")) == ["Left pier", "Right pier", "Between the capitals"]

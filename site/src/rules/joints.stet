@@ -29,4 +29,8 @@ claim Joint.all.size == joint_count
 // The number that marks this joint on the drawing.
 pub fn Joint.number(self) -> Int { Int(self) + 1 }
 
-pub fn Joint.is_in_arch(self) -> Bool { @kind is :bed | :ring }
+pub fn Joint.is_in_arch(self) -> Bool {
+  claim result == (self is not :left_floor | :right_floor | :wall)
+
+  @kind is :bed | :ring
+}

@@ -54,9 +54,13 @@ pub fn urgency(survey: Survey) -> Urgency {
     }
   }
 
-  claim if result == :next_inspection {
-    survey.other_cracks.is_empty() and every joint: Joint { survey.answer(joint) == :closed }
-  }
+  // Four cracked joints in the arch can't wait either, and nothing else clears people out.
+  spec cracked =
+    Joint.all.count(joint => joint.is_in_arch() and survey.answer(joint) is :cracked(_))
+  claim (result == :today) == (cracked >= 4 or has_slipped_stone(survey))
+
+  claim (result == :next_inspection)
+    == (survey.other_cracks.is_empty() and every joint: Joint { survey.answer(joint) == :closed })
 
   if has_slipped_stone(survey) or cracks_in_arch(survey) >= too_many_hinges { return :today }
   if survey.crack_count() > 0 or not survey.unchecked().is_empty() {
@@ -67,6 +71,10 @@ pub fn urgency(survey: Survey) -> Urgency {
 }
 
 pub fn has_slipped_stone(survey: Survey) -> Bool {
+  claim result == any joint: Joint {
+    joint.is_in_arch() and survey.answer(joint) is :cracked(crack) and crack.step != :flush
+  }
+
   Joint.all.any(
     joint => joint.is_in_arch() and survey.crack(joint) is some(crack) and crack.step != :flush
   )
