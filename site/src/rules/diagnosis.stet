@@ -1,5 +1,5 @@
 // Chooses the movement to propose, and accounts for every crack.
-import ./fit { Fit, fits, joints_with, measure }
+import ./fit { Fit, each_crack_has_one_verdict, fits, joints_with, measure }
 import ./joints { Joint }
 import ./movement { Cause }
 import ./prediction { Prediction }
@@ -85,6 +85,10 @@ pub fn diagnose(survey: Survey, predictions: [Prediction]) -> Diagnosis {
 
   claim every note in survey.other_cracks { result.unexplained.has(:elsewhere(note)) }
 
+  // Nothing is listed twice or made up, and two cracks that were noted in the same words stay two.
+  claim result.explained.size + result.unexplained.size
+    == Joint.all.count(joint => survey.is_cracked(joint)) + survey.other_cracks.size
+
   // A crack is called explained only if the movement that's proposed would make it.
   claim every joint in result.explained {
     result.proposal is some(best)
@@ -104,16 +108,27 @@ pub fn diagnose(survey: Survey, predictions: [Prediction]) -> Diagnosis {
   // A crack is missing only where someone saw the joint closed.
   claim every joint in result.missing { survey.answer(joint) == :closed }
 
+  // Every closed joint that the proposal would plainly crack is listed, and no other.
+  claim every joint: Joint {
+    result.missing.has(joint)
+      == (result.proposal is some(best)
+        and survey.answer(joint) == :closed
+        and predictions[best.index].sign(joint).is_plain())
+  }
+
   proposal = propose(survey, predictions)
   var explained = List<Joint>(), missing = List<Joint>()
+  var left_over = Joint.all.filter(joint => survey.is_cracked(joint))
   if proposal is some(best) {
     explained = joints_with(:explained, survey, predictions[best.index])
+    left_over = joints_with(:unexplained, survey, predictions[best.index])
+    proof each_crack_has_one_verdict(survey, predictions[best.index])
     missing = joints_with(:missing, survey, predictions[best.index])
   }
 
-  left_over = Joint.all.filter(joint => survey.is_cracked(joint) and not explained.has(joint))
   unexplained = left_over.map(joint => Place.joint(joint))
     + survey.other_cracks.map(note => Place.elsewhere(note))
+  prove every joint: Joint { unexplained.has(:joint(joint)) == left_over.has(joint) }
   Diagnosis { proposal, explained, unexplained, missing }
 }
 

@@ -20,7 +20,21 @@ pub fn verdict(answer: Answer, sign: Sign) -> Verdict {
 }
 
 pub fn joints_with(wanted: Verdict, survey: Survey, prediction: Prediction) -> List<Joint> {
+  claim every joint: Joint {
+    result.has(joint) == (verdict(survey.answer(joint), prediction.sign(joint)) == wanted)
+  }
+
   Joint.all.filter(joint => verdict(survey.answer(joint), prediction.sign(joint)) == wanted)
+}
+
+pub proof fn each_crack_has_one_verdict(survey: Survey, prediction: Prediction) {
+  claim joints_with(:explained, survey, prediction).size
+      + joints_with(:unexplained, survey, prediction).size
+    == Joint.all.count(joint => survey.is_cracked(joint))
+
+  prove joints_with(:explained, survey, prediction).size == measure(survey, prediction, 0).explained
+  prove joints_with(:unexplained, survey, prediction).size
+    == measure(survey, prediction, 0).unexplained
 }
 
 pub type Count = Int where 0 <= it <= joint_count
