@@ -48,6 +48,18 @@ test "stray cracks, closed joints and hidden joints each have a list" {
   ]
 }
 
+test "a movement that explains one crack of eleven is named, and owned up to" {
+  survey = survey_of([(Joint.left_floor, :closed), (Joint.right_floor, :closed)], gap(:even))
+  tab = open_with(survey, "Findings")
+  expect conclusion(tab) == [
+    "Nearest movement, though not a full fit",
+    "The left pier spread outward",
+    "This explains 1 of the 11 cracks that you reported. It should also have cracked 1 joint that you saw closed.",
+    "It's just as likely, from what was seen, that the right pier spread outward.",
+  ]
+  expect tab.count(css("#unexplained li")) == 10
+}
+
 test "two movements come with the reason for proposing two" {
   tab = open_with(
     survey_of(

@@ -1,5 +1,5 @@
 // Chooses the movement to propose, and accounts for every crack.
-import ./fit { Fit, each_crack_has_one_verdict, fits, joints_with, measure }
+import ./fit { Fit, credible, doubt_of, each_crack_has_one_verdict, fits, joints_with, measure }
 import ./joints { Joint }
 import ./movement { Cause }
 import ./prediction { Prediction }
@@ -10,6 +10,19 @@ pub fn propose(survey: Survey, predictions: [Prediction]) -> Fit? {
   claim if result is some(best) {
     best.index < predictions.size and best.cause == predictions[best.index].cause
   }
+
+  // Something is proposed just when some pattern is credible, and none that is has less doubt.
+  claim match result {
+    some(best) => credible(predictions[best.index], survey) and every other in predictions {
+      if credible(other, survey) {
+        doubt_of(predictions[best.index], survey) <= doubt_of(other, survey)
+      }
+    }
+    none => every one in predictions { not credible(one, survey) }
+  }
+
+  // Its counts are that pattern's own.
+  claim if result is some(best) { best == measure(survey, predictions[best.index], best.index) }
 
   // The proposal passes for a full fit just when it is one.
   claim if result is some(best) { best.is_exact() == fits(predictions[best.index], survey) }
@@ -39,6 +52,16 @@ pub fn propose(survey: Survey, predictions: [Prediction]) -> Fit? {
         and leader.cause == predictions[leader.index].cause
         and leader.is_exact() == fits(predictions[leader.index], survey)
         and has_crack
+    }
+
+    invariant if best is some(leader) {
+      leader == measure(survey, predictions[leader.index], leader.index)
+    }
+
+    invariant every earlier in predictions[..index] {
+      if credible(earlier, survey) {
+        best is some(leader) and leader.doubt() <= doubt_of(earlier, survey)
+      }
     }
 
     invariant every earlier in predictions[..index] {
@@ -130,6 +153,14 @@ pub fn diagnose(survey: Survey, predictions: [Prediction]) -> Diagnosis {
     + survey.other_cracks.map(note => Place.elsewhere(note))
   prove every joint: Joint { unexplained.has(:joint(joint)) == left_over.has(joint) }
   Diagnosis { proposal, explained, unexplained, missing }
+}
+
+// No movement is named that explains none of the cracks.
+pub proof fn a_proposal_explains_a_crack(survey: Survey, predictions: [Prediction]) {
+  found = diagnose(survey, predictions)
+  claim if found.proposal is not none {
+    any joint: Joint { found.explained.has(joint) }
+  }
 }
 
 // What the page may conclude. Proposing nothing isn't the same as ruling everything out.

@@ -65,6 +65,21 @@ test "nothing is proposed for no cracks, or for one crack among closed joints" {
   expect found.proposal is none and found.unexplained == [Place.joint(:left_shoulder)]
 }
 
+test "cracks that a movement can't explain don't stop it from being proposed" {
+  survey = survey_of([(Joint.left_floor, :closed), (Joint.right_floor, :closed)], gap(:even))
+  best = propose(survey, predictions) else panic("the wall's gap is explained")
+  expect best.cause == :single(:left_spread)
+  expect (best.explained, best.unexplained, best.missing) == (1, 10, 1)
+}
+
+test "one explained crack outweighs one that's missing, but not two" {
+  spreading = predictions.filter(it => it.cause == :single(:left_spread))[..1].list()
+  var survey = survey_of([(Joint.wall, gap(:even)), (Joint.left_floor, :closed)], :unseen)
+  expect propose(survey, spreading)?.missing == 1
+  survey.record(:left_lower_haunch, :closed)
+  expect propose(survey, spreading) is none
+}
+
 test "the proposal heads the standings, and each crack is listed once" (survey: Survey) {
   found = diagnose(survey, predictions)
   ranked = standings(survey, predictions)

@@ -54,10 +54,41 @@ pub spec fn fits(prediction: Prediction, survey: Survey) -> Bool {
   }
 }
 
+// The measure that README.md gives, written out from the answers. The claims judge the code by it.
+pub spec fn cracks_explained(prediction: Prediction, survey: Survey) -> Int {
+  Joint.all.count(
+    joint => survey.answer(joint) is :cracked(crack) and prediction.sign(joint).explains(crack)
+  )
+}
+
+pub spec fn cracks_unexplained(prediction: Prediction, survey: Survey) -> Int {
+  Joint.all.count(
+    joint => survey.answer(joint) is :cracked(crack) and not prediction.sign(joint).explains(crack)
+  )
+}
+
+pub spec fn cracks_missing(prediction: Prediction, survey: Survey) -> Int {
+  Joint.all.count(joint => survey.answer(joint) == :closed and prediction.sign(joint).is_plain())
+}
+
+pub spec fn credible(prediction: Prediction, survey: Survey) -> Bool {
+  cracks_missing(prediction, survey) < 2 * cracks_explained(prediction, survey)
+}
+
+pub spec fn doubt_of(prediction: Prediction, survey: Survey) -> Int {
+  for_a_pair = if prediction.cause is :pair(_, _) { 3 } else { 0 }
+  4 * cracks_unexplained(prediction, survey) + 2 * cracks_missing(prediction, survey) + for_a_pair
+}
+
 pub fn measure(survey: Survey, prediction: Prediction, index: Size) -> Fit {
   claim result.index == index and result.cause == prediction.cause
   claim result.is_exact() == fits(prediction, survey)
   claim result.explained + result.unexplained == Joint.all.count(joint => survey.is_cracked(joint))
+  claim result.explained == cracks_explained(prediction, survey)
+  claim result.unexplained == cracks_unexplained(prediction, survey)
+  claim result.missing == cracks_missing(prediction, survey)
+  claim result.is_credible() == credible(prediction, survey)
+  claim result.doubt() == doubt_of(prediction, survey)
 
   Fit {
     index,
@@ -85,7 +116,8 @@ pub fn Fit.doubt(self) -> Int {
   4 * @unexplained + 2 * @missing + if @cause.is_pair() { 3 } else { 0 }
 }
 
-// Whether more speaks for it than against it. If not, it's better to propose nothing.
+// Whether its explained cracks outweigh its missing ones. If not, it's better to propose nothing.
+// Unexplained cracks don't count against it here, since they may have another cause.
 pub fn Fit.is_credible(self) -> Bool { 2 * @explained > @missing }
 
 // Whatever two predictions say about the joints that nobody saw, it can't favour either of them.
