@@ -5,7 +5,6 @@ import ./examples { Example }
 import ./model/catalogue
 import ./model/pose
 import ./rules/diagnosis
-import ./rules/fit { Fit }
 import ./rules/interview { next_joint }
 import ./rules/joints { Joint }
 import ./rules/plan
@@ -32,9 +31,8 @@ pub live proposed_pose =
   @found.proposal.map(best => @patterns.poses[best.index]) else pose.at_rest()
 
 pub live standings = diagnosis.standings(@survey, @patterns.predictions)
-pub live rivals: List<Fit> = @found.proposal.map(best => diagnosis.rivals(best, @standings)) else []
 
-live suspects = (@found.proposal.map(best => [best] + @rivals) else []).map(it => it.cause)
+live suspects = (@found.proposal.map(best => [best] + @found.rivals) else []).map(it => it.cause)
 pub live gauges = plan.gauges(@found, @suspects)
 
 pub table Part | title: Str {

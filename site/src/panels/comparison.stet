@@ -12,7 +12,7 @@ var picked: Cause? = none
 
 // Pairs are left out, unless one has been proposed.
 live contenders = notebook.standings.filter(it => {
-  not it.cause.is_pair() or it == notebook.found.proposal or notebook.rivals.has(it)
+  not it.cause.is_pair() or it == notebook.found.proposal or notebook.found.rivals.has(it)
 })
 
 pub live shown = @contenders.first_where(it => it.cause == @picked) else @contenders[0]

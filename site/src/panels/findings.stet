@@ -22,8 +22,8 @@ pub view Conclusion() {
     }
     <h2>{summary.headline(notebook.survey, notebook.found)}</h2>
     <p id="grounds">{summary.grounds(notebook.survey, notebook.found)}</p>
-    if not notebook.rivals.is_empty() {
-      <p id="rivals" class="aside">{summary.rivals_words(notebook.rivals)}</p>
+    if not notebook.found.rivals.is_empty() {
+      <p id="rivals" class="aside">{summary.rivals_words(notebook.found.rivals)}</p>
     }
   </section>
 }

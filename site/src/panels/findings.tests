@@ -82,6 +82,16 @@ test "a tie is owned up to" {
   expect tab.is_visible("1 other reading is just as likely.")
 }
 
+test "a tie of five names all five" {
+  tab = open_with(survey_of([(Joint.left_lower_haunch, gap(:wider_at_top))], :unseen), "Findings")
+  expect tab.texts(css("h2")) == ["The left pier leaned outward"]
+  expect tab.texts(css("#rivals")) == [
+    "It's just as likely, from what was seen, that the left pier spread outward, or that the right pier sank, or that the right pier leaned outward, or that the right pier spread outward.",
+  ]
+  tab.click("Interview")
+  expect tab.is_visible("4 other readings are just as likely.")
+}
+
 test "a bay with every joint closed isn't cleared" {
   tab = open_with(survey_of([], :closed), "Findings")
   expect conclusion(tab) == [

@@ -76,9 +76,9 @@ view SoFar() {
         </p>
         <p id="so-far">{summary.headline(notebook.survey, notebook.found)}</p>
         if summary.caveat(notebook.found) is some(caveat) { <p>{caveat}</p> }
-        if not notebook.rivals.is_empty() {
+        if not notebook.found.rivals.is_empty() {
           <p class="muted">
-            "{notebook.rivals.size.with_noun("other reading is", "other readings are")} just as likely."
+            "{notebook.found.rivals.size.with_noun("other reading is", "other readings are")} just as likely."
           </p>
         }
       </div>

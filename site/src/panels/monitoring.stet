@@ -22,7 +22,7 @@ live rows = List.filled_by(notebook.gauges.size, index => {
       notebook.survey,
       notebook.found,
       notebook.proposed_pose,
-      not notebook.rivals.is_empty(),
+      not notebook.found.rivals.is_empty(),
     ),
   }
 })

@@ -88,6 +88,8 @@ pub type Place = joint(Joint) | elsewhere(Note)
 
 pub data Diagnosis {
   proposal: Fit?,
+  // The other causes that are just as likely.
+  rivals: List<Fit>,
   explained: List<Joint>,
   unexplained: List<Place>,
   // The joints that the proposed movement should have cracked, which were seen to be closed.
@@ -96,6 +98,10 @@ pub data Diagnosis {
 
 pub fn diagnose(survey: Survey, predictions: [Prediction]) -> Diagnosis {
   claim result.proposal == propose(survey, predictions)
+  claim match result.proposal {
+    some(best) => result.rivals == rivals_of(best, survey, predictions)
+    none => result.rivals.is_empty()
+  }
 
   // Every reported crack is in just one of the two lists, and no other joint is in either.
   claim every joint: Joint {
@@ -140,9 +146,10 @@ pub fn diagnose(survey: Survey, predictions: [Prediction]) -> Diagnosis {
   }
 
   proposal = propose(survey, predictions)
-  var explained = List<Joint>(), missing = List<Joint>()
+  var rivals = List<Fit>(), explained = List<Joint>(), missing = List<Joint>()
   var left_over = Joint.all.filter(joint => survey.is_cracked(joint))
   if proposal is some(best) {
+    rivals = rivals_of(best, survey, predictions)
     explained = joints_with(:explained, survey, predictions[best.index])
     left_over = joints_with(:unexplained, survey, predictions[best.index])
     proof each_crack_has_one_verdict(survey, predictions[best.index])
@@ -152,7 +159,7 @@ pub fn diagnose(survey: Survey, predictions: [Prediction]) -> Diagnosis {
   unexplained = left_over.map(joint => Place.joint(joint))
     + survey.other_cracks.map(note => Place.elsewhere(note))
   prove every joint: Joint { unexplained.has(:joint(joint)) == left_over.has(joint) }
-  Diagnosis { proposal, explained, unexplained, missing }
+  Diagnosis { proposal, rivals, explained, unexplained, missing }
 }
 
 // No movement is named that explains none of the cracks.
@@ -190,10 +197,33 @@ pub proof fn nothing_that_fits_is_ruled_out(survey: Survey, predictions: [Predic
   }
 }
 
+spec fn is_measured(found: Fit, survey: Survey, predictions: [Prediction]) -> Bool {
+  found.index < predictions.size and found == measure(survey, predictions[found.index], found.index)
+}
+
 // Each cause at its best, with the likeliest first.
 pub fn standings(survey: Survey, predictions: [Prediction]) -> List<Fit> {
+  // Each entry has the counts of a real pattern, and no pattern of its cause would rank higher.
+  claim every entry in result { is_measured(entry, survey, predictions) }
+  claim every index, one in predictions {
+    any entry in result {
+      entry.cause == one.cause and rank(entry) <= rank(measure(survey, one, index))
+    }
+  }
+
+  claim every i in 1..result.size { rank(result[i - 1]) <= rank(result[i]) }
+
   var best = Map<Cause, Fit>()
   for index, prediction in predictions {
+    invariant every cause, entry in best {
+      entry.cause == cause and is_measured(entry, survey, predictions)
+    }
+
+    invariant every at in 0..index {
+      best.get(predictions[at].cause) is some(entry)
+        and rank(entry) <= rank(measure(survey, predictions[at], at))
+    }
+
     found = measure(survey, prediction, index)
     edit leader = best.get_or_insert(found.cause, found)
     if rank(found) < rank(leader) { leader = found }
@@ -205,15 +235,36 @@ pub fn standings(survey: Survey, predictions: [Prediction]) -> List<Fit> {
 // This orders fits as `propose` does, and puts those that it would never choose last.
 fn rank(found: Fit) -> (Bool, Int) { (not found.is_credible(), found.doubt()) }
 
+// Whether `other` is a credible pattern of another cause, with no more doubt than the proposed one.
+pub spec fn is_as_likely(other: Prediction, proposed: Prediction, survey: Survey) -> Bool {
+  other.cause != proposed.cause
+    and credible(other, survey)
+    and doubt_of(other, survey) <= doubt_of(proposed, survey)
+}
+
 // The other causes that agree with the survey just as well as the proposal.
-pub fn rivals(proposal: Fit, ranked: [Fit]) -> List<Fit> {
+fn rivals_of(proposal: Fit, survey: Survey, predictions: [Prediction]) -> List<Fit> {
+  proved require propose(survey, predictions) == proposal
+
+  // Every reading that's just as likely is named, and no other.
+  claim every other in predictions {
+    if is_as_likely(other, predictions[proposal.index], survey) {
+      any rival in result { rival.cause == other.cause }
+    }
+  }
+
+  claim every rival in result {
+    is_measured(rival, survey, predictions)
+      and is_as_likely(predictions[rival.index], predictions[proposal.index], survey)
+  }
+
   // So a pair is never offered beside a single movement.
   claim every rival in result { rival.cause.is_pair() == proposal.cause.is_pair() }
 
   // Nor is a poor fit offered beside a full one, so the proposal's label holds for them all.
   claim every rival in result { rival.is_exact() == proposal.is_exact() }
 
-  ranked.filter(
+  standings(survey, predictions).filter(
     it => it.cause != proposal.cause and it.is_credible() and it.doubt() == proposal.doubt()
   )
 }

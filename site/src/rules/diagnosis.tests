@@ -2,15 +2,14 @@ import ./samples { gap, predictions, seen_in, step, sunk, survey_of }
 
 fn cause_of(survey: Survey) -> Cause? { propose(survey, predictions)?.cause }
 
-fn rivals_of(survey: Survey) -> List<Cause> {
-  best = propose(survey, predictions) else return []
-  rivals(best, standings(survey, predictions)).map(it => it.cause)
+fn rival_causes(survey: Survey) -> List<Cause> {
+  diagnose(survey, predictions).rivals.map(it => it.cause)
 }
 
 test "each single movement is recognised from its own cracks, with no rival" {
   for prediction in predictions.filter(it => not it.cause.is_pair()) {
     expect cause_of(seen_in(prediction)) == prediction.cause
-    expect rivals_of(seen_in(prediction)).is_empty()
+    expect rival_causes(seen_in(prediction)).is_empty()
   }
 }
 
@@ -53,10 +52,10 @@ test "one crack that's been pointed up isn't enough to call for a second movemen
 test "with the floor hidden, either pier may have spread" {
   var survey = survey_of([(Joint.wall, gap(:even))], :unseen)
   expect cause_of(survey) == Cause.single(:left_spread)
-  expect rivals_of(survey) == [Cause.single(:right_spread)]
+  expect rival_causes(survey) == [Cause.single(:right_spread)]
 
   survey.record(:left_floor, :closed)
-  expect cause_of(survey) == Cause.single(:right_spread) and rivals_of(survey).is_empty()
+  expect cause_of(survey) == Cause.single(:right_spread) and rival_causes(survey).is_empty()
 }
 
 test "nothing is proposed for no cracks, or for one crack among closed joints" {

@@ -1,4 +1,4 @@
-import ./diagnosis { propose, rivals }
+import ./diagnosis { diagnose }
 import ./samples { gap, predictions, seen_in }
 
 test "the interview opens with the wall, where the movements differ most" {
@@ -20,8 +20,8 @@ test "three questions are enough to single out any one movement" {
       survey.record(joint, truth.answer(joint))
     }
 
-    best = propose(survey, predictions) else panic("there are cracks")
-    expect best.cause == prediction.cause
-    expect rivals(best, standings(survey, predictions)).is_empty()
+    found = diagnose(survey, predictions)
+    expect found.proposal?.cause == prediction.cause
+    expect found.rivals.is_empty()
   }
 }
