@@ -47,13 +47,7 @@ fn across(joint: Joint, crack: Crack) -> Text {
 }
 
 // `pose` is the proposed movement's, at its natural size.
-pub fn purpose(
-  gauge: Gauge,
-  survey: Survey,
-  found: Diagnosis,
-  pose: Pose,
-  has_rivals: Bool,
-) -> Text {
+pub fn purpose(gauge: Gauge, survey: Survey, found: Diagnosis, pose: Pose) -> Text {
   best = found.proposal else return match gauge {
     :crack(_) if found.outcome(survey) == :too_little_seen =>
       "Unexplained. Shows whether the crack is growing."
@@ -71,8 +65,7 @@ pub fn purpose(
       }
     }
     :crack(_) => unexplained_purpose
-    :pier(movement) =>
-      "{question(movement)}{if has_rivals { " This helps to settle the tie." } else { "" }}"
+    :pier(movement) => "{question(movement)}{if found.rivals.is_empty() { "" } else { " This helps to settle the tie." }}"
     :span => "Any widening flattens the arch."
   }
 }

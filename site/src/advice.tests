@@ -8,13 +8,12 @@ const patterns = catalogue.build()
 test "any survey is referred to an engineer, and nothing in its plan reassures" (survey: Survey) {
   found = diagnose(survey, patterns.predictions)
   pose = found.proposal.map(best => patterns.poses[best.index]) else at_rest()
-  suspects = found.proposal.map(best => [best.cause].list()) else []
 
   var sentences = routine(survey)
     + [referral(survey), summary.headline(survey, found), summary.grounds(survey, found)]
-  for gauge in plan.gauges(found, suspects) {
+  for gauge in plan.gauges(found) {
     sentences.push(instrument(gauge, survey))
-    sentences.push(purpose(gauge, survey, found, pose, false))
+    sentences.push(purpose(gauge, survey, found, pose))
   }
 
   expect referral(survey).contains("structural engineer")

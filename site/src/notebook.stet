@@ -31,9 +31,7 @@ pub live proposed_pose =
   @found.proposal.map(best => @patterns.poses[best.index]) else pose.at_rest()
 
 pub live standings = diagnosis.standings(@survey, @patterns.predictions)
-
-live suspects = (@found.proposal.map(best => [best] + @found.rivals) else []).map(it => it.cause)
-pub live gauges = plan.gauges(@found, @suspects)
+pub live gauges = plan.gauges(@found)
 
 pub table Part | title: Str {
   interview    | "Interview"

@@ -48,6 +48,18 @@ test "a tie gets a gauge on each pier, and the hidden joints are left to inspect
   expect tab.texts(css("#unchecked b")).last() == "Joints 2, 4, 5, 8, 9, 11 and 12"
 }
 
+test "each of five movements that tie gets a gauge of its own" {
+  tab = plan_for(survey_of([(Joint.left_lower_haunch, gap(:wider_at_top))], :unseen))
+  expect tab.texts(css(".site"))[1..] == [
+    "B Left pier Plumb line from the capital",
+    "C Left pier Tape from the plinth to a pin in the middle of the floor",
+    "D Right pier Levelling pin in the plinth, read from a benchmark outside the bay",
+    "E Right pier Plumb line from the capital",
+    "F Right pier Tape from the plinth to a pin in the middle of the floor",
+    "G Between the capitals Tape or laser across the span",
+  ]
+}
+
 test "a slipped stone calls for the engineer today" {
   tab = plan_for(survey_of([(Joint.left_of_keystone, step(:right_lower))], :closed))
   expect tab.texts(css("#referral.danger")) == [

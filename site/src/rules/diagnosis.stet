@@ -103,6 +103,13 @@ pub fn diagnose(survey: Survey, predictions: [Prediction]) -> Diagnosis {
     none => result.rivals.is_empty()
   }
 
+  // Whatever is as likely as the proposal is among its rivals.
+  claim every other in predictions {
+    if result.proposal is some(best) and is_as_likely(other, predictions[best.index], survey) {
+      any rival in result.rivals { rival.cause == other.cause }
+    }
+  }
+
   // Every reported crack is in just one of the two lists, and no other joint is in either.
   claim every joint: Joint {
     if survey.is_cracked(joint) {

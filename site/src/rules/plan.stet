@@ -1,31 +1,66 @@
 // Where to put gauges, and how soon to call the engineer.
-import ./diagnosis { Diagnosis, Place }
+import ./diagnosis { Diagnosis, Place, diagnose }
+import ./fit { credible, doubt_of }
 import ./joints { Joint }
 import ./movement { Cause, Movement }
+import ./prediction { Prediction }
 import ./survey { Survey }
 
 // `pier` measures that one movement, and `span` is the distance between the capitals.
 pub type Gauge = crack(Place) | pier(Movement) | span
 
-// `suspects` are the proposed cause and its rivals. Unexplained cracks come first, as the ones that
-// are least understood.
-pub fn gauges(found: Diagnosis, suspects: [Cause]) -> List<Gauge> {
+// Unexplained cracks come first, as the ones that are least understood.
+pub fn gauges(found: Diagnosis) -> List<Gauge> {
   // Every crack is watched, whether or not it's explained.
   claim every place in found.unexplained { result.has(:crack(place)) }
   claim every joint in found.explained { result.has(:crack(:joint(joint))) }
 
-  // Every suspected movement is measured directly, so that the readings can settle a tie.
-  claim every cause in suspects {
-    every movement in cause.movements() { result.has(:pier(movement)) }
+  // No gauge is put across a joint that isn't listed as cracked.
+  claim every joint: Joint {
+    if result.has(:crack(:joint(joint))) {
+      found.explained.has(joint) or found.unexplained.has(:joint(joint))
+    }
   }
+
+  // Every suspected movement is measured directly, so that the readings can settle a tie.
+  claim if found.proposal is some(best) {
+    is_gauged(best.cause, result) and every rival in found.rivals { is_gauged(rival.cause, result) }
+  }
+
+  claim if found.proposal is none { is_gauged(:pair(:left_sank, :right_sank), result) }
 
   // No survey is so clean that there's nothing to watch.
   claim result.has(:span)
 
+  suspects = (found.proposal.map(best => [best] + found.rivals) else []).map(it => it.cause)
   on_cracks = found.unexplained.map(place => Gauge.crack(place))
     + found.explained.map(joint => Gauge.crack(:joint(joint)))
   on_piers = Movement.all.filter(movement => is_worth_measuring(movement, suspects))
   on_cracks + on_piers.map(movement => Gauge.pier(movement)) + [Gauge.span]
+}
+
+spec fn is_gauged(cause: Cause, plan: [Gauge]) -> Bool {
+  match cause {
+    :single(only) => plan.has(:pier(only))
+    :pair(first, second) => plan.has(:pier(first)) and plan.has(:pier(second))
+  }
+}
+
+// From the survey to the plan: no reported crack goes unwatched, and nor does any movement that's
+// as likely as the proposed one.
+pub proof fn nothing_goes_unwatched(survey: Survey, predictions: [Prediction]) {
+  found = diagnose(survey, predictions)
+  plan = gauges(found)
+  claim every joint: Joint { plan.has(:crack(:joint(joint))) == survey.is_cracked(joint) }
+  claim every note in survey.other_cracks { plan.has(:crack(:elsewhere(note))) }
+  claim if found.proposal is some(best) {
+    every one in predictions {
+      if credible(one, survey)
+          and doubt_of(one, survey) <= doubt_of(predictions[best.index], survey) {
+        is_gauged(one.cause, plan)
+      }
+    }
+  }
 }
 
 // With no suspect, both piers are levelled, since the span shows only leaning and spreading.

@@ -4,7 +4,7 @@ import ./samples { gap, predictions, step, sunk, survey_of }
 test "unexplained cracks are gauged first, then the rest, then the pier and the span" {
   var survey = survey_of([(Joint.wall, gap(:even))], :unseen)
   survey.other_cracks.push("In the capital")
-  expect gauges(diagnose(survey, predictions), [:single(:left_spread), :single(:right_spread)]) == [
+  expect gauges(diagnose(survey, predictions)) == [
     Gauge.crack(:elsewhere("In the capital")),
     Gauge.crack(:joint(:wall)),
     Gauge.pier(:left_spread),
@@ -14,7 +14,7 @@ test "unexplained cracks are gauged first, then the rest, then the pier and the 
 }
 
 test "a bay with no cracks still gets a baseline" {
-  expect gauges(diagnose(survey_of([], :closed), predictions), [])
+  expect gauges(diagnose(survey_of([], :closed), predictions))
     == [Gauge.pier(:left_sank), Gauge.pier(:right_sank), Gauge.span]
 }
 
