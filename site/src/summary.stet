@@ -18,6 +18,9 @@ pub fn headline(survey: Survey, found: Diagnosis) -> Text {
 
 // This goes with the headline, wherever that's shown.
 pub fn caveat(found: Diagnosis) -> Text? {
+  claim (result is not none)
+    == (found.proposal is some(best) and best.unexplained + best.missing > 0)
+
   best = try found.proposal
   if best.is_exact() { none } else { "Nearest movement, though not a full fit" }
 }

@@ -80,6 +80,10 @@ pub fn crack_words(joint: Joint, gap: Gap, step: Step) -> Text {
 }
 
 pub fn answer_words(joint: Joint, answer: Answer) -> Text {
+  claim if answer is :unasked | :unseen {
+    result.starts_with("not ") and not result.contains("closed")
+  }
+
   match answer {
     :unasked => "not asked yet"
     :unseen => "not seen"

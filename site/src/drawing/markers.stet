@@ -32,6 +32,15 @@ pub table judged_tone(verdict: Verdict) -> Tone {
   :unchecked      => :unseen
 }
 
+// A marker shows a joint as closed only if it was seen closed, whatever was predicted there.
+claim every answer: Answer {
+  (tone_of(answer) is :closed | :missing) == (answer == :closed)
+}
+
+claim every verdict: Verdict {
+  (judged_tone(verdict) is :closed | :missing) == (verdict is :rightly_closed | :missing)
+}
+
 pub view Marker(joint: Joint, pose: Pose, tone: Tone, label: Str, is_current: Bool, on.pick) {
   <g
     class="marker {tone.name}"

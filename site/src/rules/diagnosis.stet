@@ -181,6 +181,17 @@ pub proof fn a_proposal_explains_a_crack(survey: Survey, predictions: [Predictio
 pub type Outcome = proposed(Fit) | no_crack | too_little_seen | none_fits
 
 pub fn Diagnosis.outcome(self, survey: Survey) -> Outcome {
+  claim match result {
+    :proposed(best) => @proposal == best
+    else => @proposal is none
+  }
+
+  // Nobody who has reported a crack is told that there's none.
+  claim (result == :no_crack)
+    == (@proposal is none
+      and survey.other_cracks.is_empty()
+      and every joint: Joint { not survey.is_cracked(joint) })
+
   // A crack away from the joints settles nothing while a joint that wasn't seen may be cracked too.
   claim (result == :too_little_seen)
     == (@proposal is none

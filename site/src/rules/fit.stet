@@ -12,6 +12,9 @@ pub fn verdict(answer: Answer, sign: Sign) -> Verdict {
   claim (result is :missing | :rightly_closed) == (answer == :closed)
   claim (result is :explained | :unexplained) == (answer is :cracked(_))
 
+  // A plain gap is missed, and so is a plain step, but a faint one may just have been overlooked.
+  claim (result == :missing) == (answer == :closed and (sign.is_gap_plain or sign.is_step_plain))
+
   match answer {
     :unasked | :unseen => :unchecked
     :closed => if sign.is_plain() { :missing } else { :rightly_closed }
@@ -134,6 +137,25 @@ pub proof fn hidden_joints_carry_no_weight(survey: Survey, a: Prediction, b: Pre
       Joint.all,
       joint => verdict(survey.answer(joint), a.sign(joint)) == wanted,
       joint => verdict(survey.answer(joint), b.sign(joint)) == wanted,
+    )
+  }
+}
+
+// A score goes by the joints that were seen, and by nothing else: not by whether a joint is hidden
+// or not yet asked about, nor by a crack away from the joints.
+pub proof fn only_seen_joints_count(a: Survey, b: Survey, prediction: Prediction) {
+  require every joint: Joint {
+    a.answer(joint) == b.answer(joint)
+      or (a.answer(joint) is :unasked | :unseen) and (b.answer(joint) is :unasked | :unseen)
+  }
+
+  claim measure(a, prediction, 0) == measure(b, prediction, 0)
+
+  prove every wanted: Verdict { count(wanted, a, prediction) == count(wanted, b, prediction) } by {
+    count_same(
+      Joint.all,
+      joint => verdict(a.answer(joint), prediction.sign(joint)) == wanted,
+      joint => verdict(b.answer(joint), prediction.sign(joint)) == wanted,
     )
   }
 }

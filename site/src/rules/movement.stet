@@ -16,7 +16,11 @@ pub table Movement | side: Side | manner: Manner {
 
 pub type Cause = single(Movement) | pair(Movement, Movement)
 
-pub fn Cause.is_pair(self) -> Bool { self is :pair(_, _) }
+pub fn Cause.is_pair(self) -> Bool {
+  claim result == (@movements().size == 2)
+
+  self is :pair(_, _)
+}
 
 pub fn Cause.movements(self) -> List<Movement> {
   match self {

@@ -28,6 +28,15 @@ pub fn Sign.explains(self, crack: Crack) -> Bool {
     result
   }
 
+  // All that was reported has to be predicted, and all that would be plain has to be reported.
+  spec is_gap_predicted =
+    crack.gap == :shut or @gap != :shut and (crack.gap == :unclear or crack.gap == @gap)
+  spec is_step_predicted =
+    crack.step == :flush or @step != :flush and (crack.step == :unclear or crack.step == @step)
+  spec is_overlooked =
+    @is_gap_plain and crack.gap == :shut or @is_step_plain and crack.step == :flush
+  claim result == (is_gap_predicted and is_step_predicted and not is_overlooked)
+
   gap_agrees = match crack.gap {
     :shut => not @is_gap_plain
     :unclear => @gap != :shut

@@ -26,7 +26,12 @@ pub data Survey {
 
 pub Survey is Json
 
-pub fn Survey.answer(self, joint: Joint) -> Answer { @answers.get(joint) else :unasked }
+pub fn Survey.answer(self, joint: Joint) -> Answer {
+  // A joint with no record hasn't been seen, and above all hasn't been seen closed.
+  claim if @answers.has(joint) { @answers.get(joint) == result } else { result == :unasked }
+
+  @answers.get(joint) else :unasked
+}
 
 pub fn Survey.record(edit self, joint: Joint, answer: Answer) {
   claim @answer(joint) == answer
@@ -40,7 +45,11 @@ pub fn Survey.crack(self, joint: Joint) -> Crack? {
   if @answer(joint) is :cracked(crack) { crack } else { none }
 }
 
-pub fn Survey.is_cracked(self, joint: Joint) -> Bool { @answer(joint) is :cracked(_) }
+pub fn Survey.is_cracked(self, joint: Joint) -> Bool {
+  claim result == (@answer(joint) is not :unasked | :unseen | :closed)
+
+  @answer(joint) is :cracked(_)
+}
 
 // The joints that nobody has seen, whether they were hidden or haven't been asked about yet.
 pub fn Survey.unchecked(self) -> List<Joint> {
