@@ -1,6 +1,7 @@
 import test_tabs { css, open_tab }
 import ./examples { Example }
 import ./panels/helpers { open_with, reassures }
+import ./phrases { unapproved_words }
 import ./rules/samples { survey_of }
 import ./rules/survey { Survey }
 
@@ -32,10 +33,19 @@ test "no part of the page declares anything safe, and each says so" {
       tab.click(part.title)
       expect tab.is_visible(summary.caution)
       expect not reassures(tab.screen().replace(summary.caution, ""))
+      expect unapproved_words(tab.screen()) == []
     }
 
     tab.close()
   }
+}
+
+test "the caution and the referral are still there on paper" {
+  tab = open_with(survey_of([], :closed), "Monitoring plan")
+  tab.set_printing(true)
+  expect not tab.is_visible("Print")
+  expect tab.is_visible(summary.caution)
+  expect tab.is_visible("Give this record to the structural engineer at the next inspection.")
 }
 
 test "clicking and typing at random breaks nothing" {

@@ -64,9 +64,15 @@ fn has_word(phrase: Str) -> Bool {
   plain.bytes.any(byte => byte >= 128) or words_in(plain).any(word => word.size >= 2)
 }
 
+// A screen runs two tags' text together, so a capital after a small letter also starts a word.
 fn words_in(text: Str) -> List<Text> {
-  letters = text.lower_ascii().bytes.map(byte => if byte is 'a'..='z' { byte } else { ' ' })
-  letters.words().list().map(word => word.utf8_lossy())
+  var letters = List<u8>()
+  for i, byte in text.bytes {
+    if byte is 'A'..='Z' and i > 0 and text[i - 1] is 'a'..='z' { letters.push(' ') }
+    letters.push(if byte is 'a'..='z' | 'A'..='Z' { byte } else { ' ' })
+  }
+
+  letters.lower_ascii().words().list().map(word => word.utf8_lossy())
 }
 
 fn phrases_in(source: Str) -> List<Text> {
@@ -88,6 +94,34 @@ test "every phrase in the source has been read against the rule that nothing is 
   // This also shows that the search finds what it should.
   no_longer_used = approved.filter(phrase => not written.has(phrase))
   expect no_longer_used == []
+}
+
+// Not every word comes from a string. These are the names of two movements, the month of the tests'
+// clock, and how a test's screen describes a control.
+const other_words: List<Text> = ["leaned", "spread", "mar", "disabled"]
+
+const vocabulary = Set.of(approved.flat_map(phrase => words_in(phrase)) + other_words)
+
+// The words on a screen that no approved phrase has. Single letters are the gauges' tags.
+pub fn unapproved_words(screen: Str) -> List<Text> {
+  words_in(screen).filter(word => word.size >= 2 and not vocabulary.has(word))
+}
+
+expect unapproved_words("G: The movement has STOPPED.") == ["stopped"]
+
+const index_page: Str = embed "../index.html"
+const main_styles: Str = embed "../style.css"
+
+test "the style sheets and the page's frame add no words of their own" {
+  for styles in files_ending(".css") + [main_styles] {
+    expect not styles.replace("-content", "").contains("content:")
+  }
+
+  expect index_page.contains("<body></body>")
+  expect index_page.contains("<title>Reading Cracks in Stone</title>")
+  expect index_page.contains(
+    `"description" content="Compare the cracks in a cathedral bay with those that different movements would cause, and plan where to put gauges."`
+  )
 }
 
 test "the only approved phrase that speaks of safety is the one that denies it" {

@@ -96,6 +96,12 @@ test "every gauge is listed, however many cracks there are" {
   expect tab.count(css(".site")) == 63
 }
 
+test "a plan too long to draw all at once is printed in full" {
+  tab = plan_for(Survey { other_cracks: List.filled_by(150, i => "Crack {i}") })
+  tab.set_printing(true)
+  expect tab.count(css(".site")) == 153 and tab.count(css("#unexplained li")) == 150
+}
+
 test "the bay's name is kept, and goes when its survey is cleared" {
   tab = plan_for(sunk())
   tab.type("Building and bay", "St Oswin, bay 3")
