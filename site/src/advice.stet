@@ -102,6 +102,8 @@ pub fn referral(survey: Survey) -> Text {
     result.ends_with("Keep people out from under it, and call a structural engineer today.")
   }
 
+  claim result.starts_with("A stone of the arch has slid.") == plan.has_slipped_stone(survey)
+
   match plan.urgency(survey) {
     :today => {
       reason = if plan.has_slipped_stone(survey) {

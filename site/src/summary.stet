@@ -8,6 +8,11 @@ import ./wording { capitalized, cause_words }
 pub const caution = "Nothing here says that the bay is safe. Cracks can be filled, hidden or still to come, so only a structural engineer on site can judge that."
 
 pub fn headline(survey: Survey, found: Diagnosis) -> Text {
+  // These are the nearest words to good news that the page has, so they have to be true.
+  claim if found.proposal is none {
+    (result == "No crack has been reported") == (survey.crack_count() == 0)
+  }
+
   match found.outcome(survey) {
     :proposed(best) => capitalized(cause_words(best.cause))
     :no_crack => "No crack has been reported"

@@ -32,6 +32,17 @@ test "a pair is listed only when it has been proposed" {
   expect rows(open_with(sunk(), "Compare")).size == 6
 }
 
+test "a pair that's just as likely as the proposed one is listed too" {
+  survey =
+    survey_of([(Joint.left_floor, step(:left_lower)), (Joint.wall, gap(:wider_at_top))], :unseen)
+  listed = rows(open_with(survey, "Compare"))
+  expect listed.size == 8
+  expect listed[..2] == [
+    "The left pier sank and leaned outward | 2 | 0 | 0",
+    "The left pier sank and the right pier leaned outward | 2 | 0 | 0",
+  ]
+}
+
 test "any movement can be drawn and read before a single answer" {
   tab = open_with(Survey {}, "Compare")
   tab.click("The right pier spread outward")

@@ -13,7 +13,8 @@ pub fn open_with(survey: Survey, part: Str) -> BrowserTab {
 pub fn reassures(words: Str) -> Bool {
   [
     "safe", "stable", "sound", "secure", "harmless", "no risk", "no danger", "no need", "all clear",
-    "worry", "concern", "stopped", "settled", "dormant", "cosmetic", "is fine", "not moving", "no longer", "no further", "no action",
+    "worry", "concern", "stopped", "settled", "dormant", "cosmetic", "is fine", "not moving",
+    "no longer", "no further", "no action",
   ].any(phrase => words.lower_ascii().contains(phrase))
 }
 
