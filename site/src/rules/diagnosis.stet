@@ -1,5 +1,5 @@
 // Chooses the movement to propose, and accounts for every crack.
-import ./fit { Fit, credible, doubt_of, each_crack_has_one_verdict, fits, joints_with, measure }
+import ./fit { Fit, credible, doubt_of, fits, joints_with, measure }
 import ./joints { Joint }
 import ./movement { Cause }
 import ./prediction { Prediction }
@@ -159,7 +159,6 @@ pub fn diagnose(survey: Survey, predictions: [Prediction]) -> Diagnosis {
     rivals = rivals_of(best, survey, predictions)
     explained = joints_with(:explained, survey, predictions[best.index])
     left_over = joints_with(:unexplained, survey, predictions[best.index])
-    proof each_crack_has_one_verdict(survey, predictions[best.index])
     missing = joints_with(:missing, survey, predictions[best.index])
   }
 

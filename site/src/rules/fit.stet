@@ -27,17 +27,20 @@ pub fn joints_with(wanted: Verdict, survey: Survey, prediction: Prediction) -> L
     result.has(joint) == (verdict(survey.answer(joint), prediction.sign(joint)) == wanted)
   }
 
+  claim result.size == tally(wanted, Joint.all, survey, prediction)
+
   Joint.all.filter(joint => verdict(survey.answer(joint), prediction.sign(joint)) == wanted)
 }
 
-pub proof fn each_crack_has_one_verdict(survey: Survey, prediction: Prediction) {
-  claim joints_with(:explained, survey, prediction).size
-      + joints_with(:unexplained, survey, prediction).size
-    == Joint.all.count(joint => survey.is_cracked(joint))
+spec fn tally(wanted: Verdict, joints: [Joint], survey: Survey, prediction: Prediction) -> Int {
+  joints.count(joint => verdict(survey.answer(joint), prediction.sign(joint)) == wanted)
+}
 
-  prove joints_with(:explained, survey, prediction).size == measure(survey, prediction, 0).explained
-  prove joints_with(:unexplained, survey, prediction).size
-    == measure(survey, prediction, 0).unexplained
+// This is about any list of joints, so that the prover goes by induction and not case by case.
+proof fn each_crack_has_one_verdict(joints: [Joint], survey: Survey, prediction: Prediction) {
+  claim tally(:explained, joints, survey, prediction)
+      + tally(:unexplained, joints, survey, prediction)
+    == joints.count(joint => survey.is_cracked(joint))
 }
 
 pub type Count = Int where 0 <= it <= joint_count
@@ -93,6 +96,8 @@ pub fn measure(survey: Survey, prediction: Prediction, index: Size) -> Fit {
   claim result.is_credible() == credible(prediction, survey)
   claim result.doubt() == doubt_of(prediction, survey)
 
+  proof each_crack_has_one_verdict(Joint.all, survey, prediction)
+  proof verdicts_follow_the_measure(Joint.all, survey, prediction)
   Fit {
     index,
     cause: prediction.cause,
@@ -102,7 +107,19 @@ pub fn measure(survey: Survey, prediction: Prediction, index: Size) -> Fit {
   }
 }
 
+proof fn verdicts_follow_the_measure(joints: [Joint], survey: Survey, prediction: Prediction) {
+  claim tally(:explained, joints, survey, prediction) == joints.count(
+    joint => survey.answer(joint) is :cracked(crack) and prediction.sign(joint).explains(crack)
+  )
+  claim tally(:unexplained, joints, survey, prediction) == joints.count(
+    joint => survey.answer(joint) is :cracked(crack) and not prediction.sign(joint).explains(crack)
+  )
+  claim tally(:missing, joints, survey, prediction)
+    == joints.count(joint => survey.answer(joint) == :closed and prediction.sign(joint).is_plain())
+}
+
 fn count(wanted: Verdict, survey: Survey, prediction: Prediction) -> Count {
+  claim result == tally(wanted, Joint.all, survey, prediction)
   claim (result == 0) == every joint: Joint {
     verdict(survey.answer(joint), prediction.sign(joint)) != wanted
   }
