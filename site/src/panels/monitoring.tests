@@ -127,3 +127,34 @@ test "Undo takes back an answer, and leaves the bay's name" {
   tab.click("Monitoring plan")
   expect tab.value("Building and bay") == "St Oswin, bay 3"
 }
+
+fn row_of(tab: BrowserTab, place: Str) -> List<Text> {
+  at = tab.texts(css(".site b")).find(place) else panic("it's gauged")
+  [tab.texts(css(".site span"))[at], tab.texts(css(".purpose"))[at]]
+}
+
+test "studs aren't expected to read a slide" {
+  tab = plan_for(survey_of([(Joint.wall, gap(:wider_at_top))], :unseen))
+  expect row_of(tab, "13. Wall above the crown")
+    == ["Demec studs at the top", "Should open about 24 mm for each 10 mm that the capital moves."]
+}
+
+test "a gauge across the middle of a hinge is expected to read half of its opening" {
+  // This joint opens by 0.87 mm at the bottom, and not at all at the top.
+  var survey = sunk()
+  survey.record(:left_springing, :closed)
+  survey.record(:left_of_keystone, step(:left_lower))
+  expect row_of(plan_for(survey), "6. Left of the keystone") == [
+    "Two-way tell-tale across the middle",
+    "Should open about 0.4 mm and slide about 7 mm for each 10 mm that the capital moves.",
+  ]
+}
+
+test "with a gauge at each end, the forecast says which end it's for" {
+  var survey = sunk()
+  survey.record(:left_springing, gap(:unclear))
+  expect row_of(plan_for(survey), "2. Left springing") == [
+    "Demec studs at each end, to find its shape",
+    "Should open about 0.7 mm at the inner edge for each 10 mm that the capital moves.",
+  ]
+}
