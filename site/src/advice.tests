@@ -1,7 +1,9 @@
 import ./model/catalogue
-import ./model/pose { at_rest }
+import ./model/pose { Parting, at_rest }
 import ./panels/helpers { reassures }
 import ./rules/diagnosis { diagnose }
+import ./rules/samples { seen_in }
+import ./rules/survey { Gap, Step }
 
 const patterns = catalogue.build()
 
@@ -29,4 +31,60 @@ test "a leaning pier's wall should both open and slide" {
   ]
   expect forecast(:wall, pose)
     == "Should open about 24 mm and slide about 6 mm for each 10 mm that the capital moves."
+}
+
+// How far the joint opens where these words put a gauge. It's none if they name no one place.
+fn opening_at(words: Str, parting: Parting) -> F64? {
+  if words.contains("across the middle") { return (parting.top + parting.bottom) / 2.0 }
+  if words.contains("at the top") or words.contains("at the outer edge") { return parting.top }
+  if words.contains("at the bottom") or words.contains("at the inner edge") {
+    return parting.bottom
+  }
+
+  if parting.top.is_near(parting.bottom, 0.01) { parting.top } else { none }
+}
+
+// A figure that's left out counts as zero, and one that's given is rounded.
+fn expect_figure(words: Str, verb: Str, millimetres: F64) {
+  rest = words.cut_text("{verb} about ").1 else "0"
+  figure = rest.cut(' ').0.to_float() else panic("a figure follows")
+  expect figure.is_near(millimetres, if millimetres < 5.0 { 0.1 } else { 0.5 })
+}
+
+fn every_crack() -> List<Crack> {
+  var cracks = List<Crack>()
+  for gap in Gap.all {
+    for step in Step.all {
+      if gap != :shut or step != :flush { cracks.push(Crack { gap, step }) }
+    }
+  }
+
+  cracks
+}
+
+test "each forecast is what its own gauge would read, however the crack was reported" {
+  var checked = 0
+  for index, pattern in patterns.predictions {
+    if pattern.cause.is_pair() { continue }
+    pose = patterns.poses[index]
+    for joint in Joint.all {
+      for crack in every_crack().filter(it => pattern.sign(joint).explains(it)) {
+        var survey = seen_in(pattern)
+        survey.record(joint, :cracked(crack))
+        gauge = Gauge.crack(:joint(joint))
+        fitted = instrument(gauge, survey)
+        expected = purpose(gauge, survey, diagnose(survey, [pattern]), pose)
+
+        parting = pose.parting(joint)
+        opening = opening_at("{fitted} {expected}", parting)
+        expect opening is not none
+        expect_figure(expected, "open", (opening else 0.0) * 10.0)
+        slide = if fitted.starts_with("Two-way") { parting.slip.abs() } else { 0.0 }
+        expect_figure(expected, "slide", slide * 10.0)
+        checked += 1
+      }
+    }
+  }
+
+  expect checked > 1000
 }
