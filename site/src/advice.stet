@@ -4,7 +4,7 @@ import ./rules/diagnosis { Diagnosis }
 import ./rules/joints { Joint }
 import ./rules/movement { Movement }
 import ./rules/plan { Gauge }
-import ./rules/survey { Crack, Survey }
+import ./rules/survey { Survey }
 import ./summary
 import ./wording
 
@@ -24,7 +24,7 @@ pub fn place(gauge: Gauge) -> Text {
 
 pub fn instrument(gauge: Gauge, survey: Survey) -> Text {
   match gauge {
-    :crack(:joint(joint)) => across(joint, survey.crack(joint) else panic("only cracks are gauged"))
+    :crack(:joint(joint)) => across(joint, mount_at(joint, survey))
     :crack(:elsewhere(_)) => "Two-way tell-tale across its widest part"
     :pier(movement) => match movement.manner {
       :sank => "Levelling pin in the plinth, read from a benchmark outside the bay"
@@ -35,14 +35,30 @@ pub fn instrument(gauge: Gauge, survey: Survey) -> Text {
   }
 }
 
+// How a gauge is fixed across a joint. Its description and its forecast both go by this.
+type Spot = top | bottom | middle | each_end
+data Mount { spot: Spot, reads_slide: Bool }
+
 // Studs read only opening, so anything that has slid needs a gauge that reads both ways.
-fn across(joint: Joint, crack: Crack) -> Text {
-  device = if crack.step == :flush { "Demec studs" } else { "Two-way tell-tale" }
-  match crack.gap {
-    :wider_at_top => "{device} at the {wording.top_of(joint)}"
-    :wider_at_bottom => "{device} at the {wording.bottom_of(joint)}"
-    :unclear => "{device} at each end, to find its shape"
-    :even | :shut => "{device} across the middle"
+fn mount_at(joint: Joint, survey: Survey) -> Mount {
+  crack = survey.crack(joint) else panic("only cracks are gauged")
+  spot: Spot = match crack.gap {
+    :wider_at_top => :top
+    :wider_at_bottom => :bottom
+    :unclear => :each_end
+    :even | :shut => :middle
+  }
+
+  Mount { spot, reads_slide: crack.step != :flush }
+}
+
+fn across(joint: Joint, mount: Mount) -> Text {
+  device = if mount.reads_slide { "Two-way tell-tale" } else { "Demec studs" }
+  match mount.spot {
+    :top => "{device} at the {wording.top_of(joint)}"
+    :bottom => "{device} at the {wording.bottom_of(joint)}"
+    :each_end => "{device} at each end, to find its shape"
+    :middle => "{device} across the middle"
   }
 }
 
@@ -61,7 +77,7 @@ pub fn purpose(gauge: Gauge, survey: Survey, found: Diagnosis, pose: Pose) -> Te
       if best.cause.is_pair() {
         "Should grow in step with the piers' gauges."
       } else {
-        forecast(joint, pose)
+        forecast(joint, mount_at(joint, survey), pose)
       }
     }
     :crack(_) => unexplained_purpose
@@ -82,17 +98,33 @@ fn question(movement: Movement) -> Text {
   "Shows whether the pier is {doing}."
 }
 
-fn forecast(joint: Joint, pose: Pose) -> Text {
+// In millimetres, for each 10 mm that the capital moves. Anything less isn't worth quoting.
+const least_reading = 0.1
+
+fn forecast(joint: Joint, mount: Mount, pose: Pose) -> Text {
   parting = pose.parting(joint)
-  changes = [("open", parting.width() * 10.0), ("slide", parting.slip.abs() * 10.0)]
-    .filter(((_, millimetres)) => millimetres >= 0.1)
-    .map(
-      ((
-        verb,
-        millimetres,
-      )) => "{verb} about {millimetres.to_fixed(if millimetres < 5.0 { 1 } else { 0 })} mm"
-    )
+  (top, bottom, slide) = (parting.top * 10.0, parting.bottom * 10.0, parting.slip.abs() * 10.0)
+  opening = match mount.spot {
+    :top => top
+    :bottom => bottom
+    :middle => (top + bottom) / 2.0
+    :each_end => max(top, bottom)
+  }
+
+  var changes = List<Text>()
+  if mount.spot == :each_end and (top - bottom).abs() >= least_reading {
+    wider_end = if top > bottom { wording.top_of(joint) } else { wording.bottom_of(joint) }
+    changes.push("{reading("open", opening)} at the {wider_end}")
+  } else if opening >= least_reading {
+    changes.push(reading("open", opening))
+  }
+
+  if mount.reads_slide and slide >= least_reading { changes.push(reading("slide", slide)) }
   "Should {wording.listed(changes)} for each 10 mm that the capital moves."
+}
+
+fn reading(verb: Str, millimetres: F64) -> Text {
+  "{verb} about {millimetres.to_fixed(if millimetres < 5.0 { 1 } else { 0 })} mm"
 }
 
 pub fn referral(survey: Survey) -> Text {

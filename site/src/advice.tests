@@ -3,7 +3,7 @@ import ./model/pose { Parting, at_rest }
 import ./panels/helpers { reassures }
 import ./rules/diagnosis { diagnose }
 import ./rules/samples { seen_in }
-import ./rules/survey { Gap, Step }
+import ./rules/survey { Crack, Gap, Step }
 
 const patterns = catalogue.build()
 
@@ -29,7 +29,7 @@ test "a leaning pier's wall should both open and slide" {
     patterns.predictions.find_where(it => it.cause == :single(:left_leaned))
       else panic("it's catalogued")
   ]
-  expect forecast(:wall, pose)
+  expect forecast(:wall, Mount { spot: :top, reads_slide: true }, pose)
     == "Should open about 24 mm and slide about 6 mm for each 10 mm that the capital moves."
 }
 
