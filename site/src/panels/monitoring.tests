@@ -158,3 +158,27 @@ test "with a gauge at each end, the forecast says which end it's for" {
     "Should open about 0.7 mm at the inner edge for each 10 mm that the capital moves.",
   ]
 }
+
+const growth_is_open = "Unexplained. Shows whether the crack is growing."
+
+test "a hinge that the proposed movement could have made isn't put down to another cause" {
+  // A sinking left pier hinges the arch at joint 9 or at joint 10, and both patterns fit as well.
+  var survey = sunk()
+  survey.record(:right_lower_haunch, gap(:wider_at_top))
+  tab = plan_for(survey)
+  expect tab.texts(css(".conclusion h2")) == ["The left pier sank"]
+  expect row_of(tab, "10. Right lower haunch")[1] == growth_is_open
+}
+
+test "a noted crack isn't put down to another cause than the proposed movement" {
+  var survey = sunk()
+  survey.other_cracks.push("Diagonal crack over the left haunch")
+  expect row_of(plan_for(survey), "Diagonal crack over the left haunch")[1] == growth_is_open
+}
+
+test "a crack that the proposed movement never makes points to another cause" {
+  var survey = sunk()
+  survey.record(:right_floor, gap(:wider_at_bottom))
+  expect row_of(plan_for(survey), "12. Foot of the right pier")[1]
+    == "Unexplained. Growth here points to another cause."
+}
