@@ -1,8 +1,10 @@
+import random
 import ./model/catalogue
 import ./model/pose { Parting, at_rest }
 import ./panels/helpers { reassures }
 import ./rules/diagnosis { diagnose }
-import ./rules/samples { seen_in }
+import ./rules/fit
+import ./rules/samples { drawn_survey, seen_in }
 import ./rules/survey { Crack, Gap, Step }
 
 const patterns = catalogue.build()
@@ -87,4 +89,32 @@ test "each forecast is what its own gauge would read, however the crack was repo
   }
 
   expect checked > 1000
+}
+
+// The joints where some pattern that needs no other movement than these has the reported crack.
+fn cracks_within(movements: [Movement], survey: Survey) -> List<Joint> {
+  patterns.predictions
+    .filter(it => it.cause.movements().all(movement => movements.has(movement)))
+    .flat_map(it => fit.joints_with(:explained, survey, it))
+}
+
+test "beside a proposal, another cause is blamed for just the cracks that it can't make" {
+  var rng = random.new(2), blamed = 0, spared = 0
+  for _ in 0..300 {
+    var survey = drawn_survey(edit rng)
+    stray = rng.sample(every_crack(), 1)[0]
+    survey.record(Joint.all[rng.below(Joint.all.size)], :cracked(stray))
+    found = diagnose(survey, patterns.predictions)
+    best = found.proposal else continue
+    possible = cracks_within(best.cause.movements(), survey)
+    for crack in found.unexplained {
+      is_impossible = crack is :joint(joint) and not possible.has(joint)
+      words = purpose(:crack(crack), survey, found, patterns.poses[best.index])
+      expect words.starts_with("Unexplained.")
+      expect words.contains("another cause") == is_impossible
+      if is_impossible { blamed += 1 } else if crack is :joint(_) { spared += 1 }
+    }
+  }
+
+  expect blamed > 10 and spared > 10
 }
