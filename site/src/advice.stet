@@ -65,9 +65,8 @@ fn across(joint: Joint, mount: Mount) -> Text {
 // `pose` is the proposed movement's, at its natural size.
 pub fn purpose(gauge: Gauge, survey: Survey, found: Diagnosis, pose: Pose) -> Text {
   best = found.proposal else return match gauge {
-    :crack(_) if found.outcome(survey) == :too_little_seen =>
-      "Unexplained. Shows whether the crack is growing."
-    :crack(_) => unexplained_purpose
+    :crack(_) if found.outcome(survey) == :none_fits => blames_another_cause
+    :crack(_) => blames_nothing
     else => "A baseline, against which any later movement will show."
   }
 
@@ -80,13 +79,15 @@ pub fn purpose(gauge: Gauge, survey: Survey, found: Diagnosis, pose: Pose) -> Te
         forecast(joint, mount_at(joint, survey), pose)
       }
     }
-    :crack(_) => unexplained_purpose
+    :crack(:joint(joint)) if found.foreign.has(joint) => blames_another_cause
+    :crack(_) => blames_nothing
     :pier(movement) => "{question(movement)}{if found.rivals.is_empty() { "" } else { " This helps to settle the tie." }}"
     :span => "Any widening flattens the arch."
   }
 }
 
-const unexplained_purpose = "Unexplained. Growth here points to another cause."
+const blames_another_cause = "Unexplained. Growth here points to another cause."
+const blames_nothing = "Unexplained. Shows whether the crack is growing."
 
 fn question(movement: Movement) -> Text {
   doing = match movement.manner {

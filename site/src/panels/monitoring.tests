@@ -6,6 +6,8 @@ import ./helpers { open_with }
 
 with test_tabs
 
+const growth_is_open = "Unexplained. Shows whether the crack is growing."
+
 fn plan_for(survey: Survey) -> BrowserTab { open_with(survey, "Monitoring plan") }
 
 test "a sunken pier's plan has a gauge on each crack, with what it should read" {
@@ -24,7 +26,7 @@ test "a sunken pier's plan has a gauge on each crack, with what it should read" 
     "H Between the capitals Tape or laser across the span",
   ]
   expect tab.texts(css(".purpose")) == [
-    "Unexplained. Growth here points to another cause.",
+    growth_is_open,
     "Should slide about 10 mm for each 10 mm that the capital moves.",
     "Should open about 0.7 mm for each 10 mm that the capital moves.",
     "Should open about 0.8 mm for each 10 mm that the capital moves.",
@@ -158,8 +160,6 @@ test "with a gauge at each end, the forecast says which end it's for" {
     "Should open about 0.7 mm at the inner edge for each 10 mm that the capital moves.",
   ]
 }
-
-const growth_is_open = "Unexplained. Shows whether the crack is growing."
 
 test "a hinge that the proposed movement could have made isn't put down to another cause" {
   // A sinking left pier hinges the arch at joint 9 or at joint 10, and both patterns fit as well.

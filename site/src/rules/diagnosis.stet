@@ -94,6 +94,8 @@ pub data Diagnosis {
   unexplained: List<Place>,
   // The joints that the proposed movement should have cracked, which were seen to be closed.
   missing: List<Joint>,
+  // The unexplained joints that the proposed movement wouldn't crack that way in any pattern.
+  foreign: List<Joint>,
 }
 
 pub fn diagnose(survey: Survey, predictions: [Prediction]) -> Diagnosis {
@@ -152,20 +154,36 @@ pub fn diagnose(survey: Survey, predictions: [Prediction]) -> Diagnosis {
         and predictions[best.index].sign(joint).is_plain())
   }
 
+  // A crack isn't put down to something else if the proposed movement could have made it.
+  claim every joint in result.foreign {
+    result.proposal is some(best)
+      and survey.answer(joint) is :cracked(crack)
+      and every one in predictions {
+        one.cause != best.cause or not one.sign(joint).explains(crack)
+      }
+  }
+
   proposal = propose(survey, predictions)
   var rivals = List<Fit>(), explained = List<Joint>(), missing = List<Joint>()
+  var foreign = List<Joint>()
   var left_over = Joint.all.filter(joint => survey.is_cracked(joint))
   if proposal is some(best) {
     rivals = rivals_of(best, survey, predictions)
     explained = joints_with(:explained, survey, predictions[best.index])
     left_over = joints_with(:unexplained, survey, predictions[best.index])
     missing = joints_with(:missing, survey, predictions[best.index])
+    foreign = left_over.filter(joint => not could_make(best.cause, joint, survey, predictions))
   }
 
   unexplained = left_over.map(joint => Place.joint(joint))
     + survey.other_cracks.map(note => Place.elsewhere(note))
   prove every joint: Joint { unexplained.has(:joint(joint)) == left_over.has(joint) }
-  Diagnosis { proposal, rivals, explained, unexplained, missing }
+  Diagnosis { proposal, rivals, explained, unexplained, missing, foreign }
+}
+
+fn could_make(cause: Cause, joint: Joint, survey: Survey, predictions: [Prediction]) -> Bool {
+  survey.answer(joint) is :cracked(crack)
+    and predictions.any(it => it.sign(joint).explains(crack) and it.cause.is_within(cause))
 }
 
 // No movement is named that explains none of the cracks.

@@ -29,6 +29,13 @@ pub fn Cause.movements(self) -> List<Movement> {
   }
 }
 
+// Whether this needs no movement that `other` doesn't have.
+pub fn Cause.is_within(self, other: Cause) -> Bool {
+  claim if self == other { result }
+
+  @movements().all(movement => other.movements().has(movement))
+}
+
 // The six movements, and then each two of them.
 pub fn all_causes() -> List<Cause> {
   var causes = Movement.all.map(movement => Cause.single(movement))
