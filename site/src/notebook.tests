@@ -21,3 +21,58 @@ test "the bay's name is kept without leaving its field" {
   tab.click("Monitoring plan")
   expect tab.value("Building and bay") == "St Oswin, bay 3"
 }
+
+// A step's target has to match one element, so a part that gains a second field fails here too.
+const text_field = "input:not([type=range], [type=checkbox]), textarea"
+
+type Detour = reload | close | other_part | example | other_tab
+
+fn take_detour(tab: BrowserTab, detour: Detour) -> BrowserTab {
+  match detour {
+    :reload => tab.reload()
+    :close => {
+      tab.close()
+      return open_tab("/")
+    }
+    :other_part => tab.click("Compare")
+    :example => {
+      tab.click("Interview")
+      tab.click("The lost buttress")
+      for part in Part.all {
+        tab.click(part.title)
+        if tab.count(css(text_field)) > 0 {
+          expect not tab.value(css(text_field)).starts_with("Mine")
+          tab.type(css(text_field), "Only an example")
+        }
+      }
+
+      tab.click("Back to my bay")
+    }
+    :other_tab => {
+      other = open_tab("/")
+      other.click("It's closed")
+      other.close()
+    }
+  }
+
+  tab
+}
+
+test "whatever is typed in any field is still there after any detour" {
+  set_time_limit(120s)
+  var tab = open_tab("/"), fields = 0
+  for part in Part.all {
+    tab.click(part.title)
+    if tab.count(css(text_field)) == 0 { continue }
+    fields += 1
+    for detour in Detour.all {
+      words = "Mine, before {detour.name}"
+      tab.type(css(text_field), words)
+      tab = take_detour(tab, detour)
+      tab.click(part.title)
+      expect tab.value(css(text_field)) == words
+    }
+  }
+
+  expect fields == 2
+}
