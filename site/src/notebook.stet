@@ -22,6 +22,16 @@ var example_survey = Survey {}
 
 pub live survey = if @example is none { @saved.value } else { @example_survey }
 
+// What's been typed about a crack that hasn't been added yet.
+live saved_draft = storage.slot("draft", Text(""))
+var example_draft = ""
+
+pub live draft = if @example is none { @saved_draft.value } else { @example_draft }
+
+pub fn set_draft(words: Str) {
+  if @example is none { @saved_draft.set(words) } else { @example_draft = words }
+}
+
 pub live is_unreadable = @example is none and @saved.is_unreadable
 
 pub live found = diagnosis.diagnose(@survey, @patterns.predictions)
@@ -94,7 +104,7 @@ pub fn start_over() {
 }
 
 pub fn open_example(opened: Example) {
-  (@example, @example_survey, @part) = (opened, opened.survey(), :findings)
+  (@example, @example_survey, @example_draft, @part) = (opened, opened.survey(), "", :findings)
   start_afresh()
 }
 

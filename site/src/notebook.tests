@@ -76,3 +76,12 @@ test "whatever is typed in any field is still there after any detour" {
 
   expect fields == 2
 }
+
+test "a crack can be typed and added while nothing can be saved" {
+  tab = open_tab("/")
+  tab.set_storage_full(true)
+  tab.type("A crack somewhere else?", "Through the capital")
+  tab.click("Add crack")
+  expect tab.texts(css(".other-cracks li")) == ["Through the capital"]
+  expect tab.value("A crack somewhere else?") == ""
+}

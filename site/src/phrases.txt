@@ -263,6 +263,7 @@ scale(1 1)
 scale(-1 1)
 (prefers-reduced-motion: reduce)
 survey
+draft
 movement
 explained
 unexplained

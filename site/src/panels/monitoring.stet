@@ -51,7 +51,7 @@ view Heading() {
       aria-label="Building and bay"
       placeholder="Name the building and bay"
       value={notebook.survey.name}
-      on.change={notebook.rename(value)}
+      on.input={notebook.rename(value)}
     />
     if @today is some(day) { <span class="muted">{locale.date(day)}</span> }
     <button class="primary" on.click={Window.print()}><Icon name={icons.printer}/>"Print"</button>

@@ -5,11 +5,10 @@ import ../notebook
 import ../rules/survey { Note }
 
 pub view OtherCracks() {
-  var draft = ""
   var problem = ""
 
   fn add() {
-    words = unicode.trim(@draft)
+    words = unicode.trim(notebook.draft)
     note = Note.of(words) else {
       @problem = if words.is_empty() {
         "Say where the crack is."
@@ -21,7 +20,8 @@ pub view OtherCracks() {
     }
 
     notebook.add_other_crack(note)
-    (@draft, @problem) = ("", "")
+    notebook.set_draft("")
+    @problem = ""
   }
 
   <section class="other-cracks">
@@ -31,7 +31,8 @@ pub view OtherCracks() {
         id="other-crack"
         placeholder="Such as: straight through the left capital"
         autocomplete="off"
-        value={edit @draft}
+        value={notebook.draft}
+        on.input={notebook.set_draft(value)}
       />
       <button>"Add crack"</button>
     </form>
