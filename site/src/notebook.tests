@@ -1,4 +1,5 @@
 // Nothing that the mason has put in is lost.
+import json
 import test_tabs { BrowserTab, css, open_tab }
 import ./panels/helpers { open_with }
 import ./rules/samples { sunk }
@@ -84,4 +85,36 @@ test "a crack can be typed and added while nothing can be saved" {
   tab.click("Add crack")
   expect tab.texts(css(".other-cracks li")) == ["Through the capital"]
   expect tab.value("A crack somewhere else?") == ""
+}
+
+fn name_the_bay(tab: BrowserTab, name: Str) {
+  tab.click("Monitoring plan")
+  tab.type("Building and bay", name)
+  tab.click("Interview")
+}
+
+fn start_another_bay(tab: BrowserTab) {
+  tab.click("Start over")
+  tab.click("Clear them")
+}
+
+fn saved_survey(tab: BrowserTab) -> Survey {
+  json.decode<Survey>(tab.stored(:local, "survey") else "\{}")
+}
+
+test "a bay that Undo brings back has its own name, and not the next bay's" {
+  third = Survey { ..sunk(), name: "Bay 3" }
+  tab = open_with(third, "Interview")
+  start_another_bay(tab)
+  name_the_bay(tab, "Bay 4")
+  tab.click("Undo")
+  expect saved_survey(tab) == third
+}
+
+test "Undo doesn't bring back a name that was rubbed out" {
+  tab = open_with(Survey { name: "The wrong bay" }, "Interview")
+  tab.click("It's closed")
+  name_the_bay(tab, "")
+  tab.click("Undo")
+  expect saved_survey(tab) == Survey {}
 }
