@@ -1,7 +1,9 @@
 // Nothing that the mason has put in is lost.
 import json
+import random
 import test_tabs { BrowserTab, css, open_tab }
 import ./panels/helpers { open_with }
+import ./rules/joints { joint_count }
 import ./rules/samples { sunk }
 
 with test_tabs
@@ -117,4 +119,45 @@ test "Undo doesn't bring back a name that was rubbed out" {
   name_the_bay(tab, "")
   tab.click("Undo")
   expect saved_survey(tab) == Survey {}
+}
+
+// The bays that have been surveyed in turn, each with the name that it was last given.
+data Bay { name: Text = "", answers: Int = 0 }
+
+test "through any run of answers, names, fresh starts and Undos, each bay keeps its own name" {
+  set_time_limit(120s)
+  var rng = random.new(0), bays: List<Bay> = [Bay {}], returns = 0
+  tab = open_tab("/")
+  for step in 0..80 {
+    last = bays.size - 1
+    match rng.below(5) {
+      0 if bays[last].answers < joint_count => {
+        tab.click("It's closed")
+        bays[last].answers += 1
+      }
+      1 => {
+        bays[last].name = if rng.chance(0.3) { "" } else { "Bay {step}" }
+        name_the_bay(tab, bays[last].name)
+      }
+      2 if bays[last].answers > 0 => {
+        start_another_bay(tab)
+        bays.push(Bay {})
+      }
+      3 if bays[last].answers > 0 => {
+        tab.click("Undo")
+        bays[last].answers -= 1
+      }
+      3 if last > 0 => {
+        tab.click("Undo")
+        bays.truncate(last)
+        returns += 1
+      }
+      else => continue
+    }
+
+    kept = saved_survey(tab)
+    expect bays.last() == Bay { name: kept.name, answers: kept.answered_count() }
+  }
+
+  expect returns >= 3
 }
