@@ -54,7 +54,10 @@ pub var part = Part.interview
 
 pub fn turn_to(next: Part) { @part = next }
 
-var history = undo.History<Survey>.new()
+// Undo leaves the name alone, unless it goes back to the bay before this one.
+data Change { before: Survey, is_new_bay: Bool = false }
+
+var history = undo.History<Change>.new()
 pub live can_undo = @history.can_undo()
 
 // A joint that the mason picked, which goes ahead of the interview's own choice.
@@ -91,15 +94,15 @@ pub fn remove_other_crack(note: Note) {
 
 // Takes back the last change. If that was an answer, its joint is asked about again.
 pub fn take_back() {
-  var earlier = copy @survey
-  if not @history.undo(edit earlier) { return }
+  var last = Change { before: @survey }
+  if not @history.undo(edit last) { return }
+  earlier = if last.is_new_bay { last.before } else { Survey { ..last.before, name: @survey.name } }
   ask_about(Joint.all.first_where(joint => earlier.answer(joint) != @survey.answer(joint)))
-  if not @survey.name.is_empty() { earlier.name = @survey.name }
   write(it => it = copy earlier)
 }
 
 pub fn start_over() {
-  change(it => it = Survey {})
+  change(it => it = Survey {}, is_new_bay: true)
   ask_about(none)
 }
 
@@ -113,10 +116,10 @@ pub fn close_example() {
   start_afresh()
 }
 
-fn change(make_change: pure fn(edit Survey)) {
+fn change(make_change: pure fn(edit Survey), is_new_bay: Bool = false) {
   before = copy @survey
   write(make_change)
-  if @survey != before { @history.record(before) }
+  if @survey != before { @history.record(Change { before, is_new_bay }) }
 }
 
 fn write(make_change: pure fn(edit Survey)) {
