@@ -182,3 +182,20 @@ test "a crack that the proposed movement never makes points to another cause" {
   expect row_of(plan_for(survey), "12. Foot of the right pier")[1]
     == "Unexplained. Growth here points to another cause."
 }
+
+const long_name =
+  "Cathedral Church of St Peter and St Wilfrid, north nave arcade, third bay from the crossing"
+
+// An A4 sheet is about this wide inside its margins.
+fn on_paper(survey: Survey) -> BrowserTab {
+  tab = plan_for(survey)
+  tab.resize(720, 1000)
+  tab.set_printing(true)
+  tab
+}
+
+test "a long name is printed to its end" {
+  tab = on_paper(Survey { ..sunk(), name: long_name })
+  expect not tab.overflows_horizontally(css(".heading > *"))
+  expect tab.is_visible(long_name)
+}
