@@ -1,7 +1,7 @@
 import test_tabs { BrowserTab, css }
 import ../rules/joints { Joint }
 import ../rules/samples { gap, step, sunk, survey_of }
-import ../rules/survey { Survey }
+import ../rules/survey { Survey, longest_note }
 import ./helpers { open_with }
 
 with test_tabs
@@ -198,4 +198,14 @@ test "a long name is printed to its end" {
   tab = on_paper(Survey { ..sunk(), name: long_name })
   expect not tab.overflows_horizontally(css(".heading > *"))
   expect tab.is_visible(long_name)
+}
+
+test "on paper, nothing that the mason wrote is cut off or left in a field" {
+  for words in ["x".repeat(longest_note), "A crack. ".repeat(44).trim()] {
+    tab = on_paper(Survey { ..sunk(), name: words.upper_ascii(), other_cracks: [words] })
+    expect not tab.overflows_horizontally(css("html, .panel, .panel :is(div, p, li, td, b, input)"))
+    expect not tab.is_visible(css("input, textarea"))
+    expect tab.is_visible(words.upper_ascii()) and tab.is_visible(words)
+    tab.close()
+  }
 }
