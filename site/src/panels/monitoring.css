@@ -1,5 +1,6 @@
 .heading { display: flex; align-items: center; gap: 0.75rem; white-space: nowrap; }
 .heading input { flex: 1; min-width: 0; }
+.printed-name { display: none; flex: 1; min-width: 0; font-weight: 600; white-space: normal; overflow-wrap: anywhere; }
 .alert { font-weight: 500; }
 
 #gauges { display: grid; grid-template-columns: minmax(0, 1fr); gap: 0.25rem; }
@@ -23,3 +24,9 @@
 #routine { break-inside: avoid; }
 #routine ul { margin: 0.25rem 0 0; padding-left: 1.2rem; font-size: 0.93rem; }
 .limits { font-size: 0.85rem; }
+
+/* A field would cut a long name off. */
+@media print {
+  .heading input { display: none; }
+  .printed-name { display: block; }
+}

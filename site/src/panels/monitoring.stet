@@ -53,6 +53,7 @@ view Heading() {
       value={notebook.survey.name}
       on.input={notebook.rename(value)}
     />
+    <p class="printed-name">{notebook.survey.name}</p>
     if @today is some(day) { <span class="muted">{locale.date(day)}</span> }
     <button class="primary" on.click={Window.print()}><Icon name={icons.printer}/>"Print"</button>
   </div>

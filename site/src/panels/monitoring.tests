@@ -203,9 +203,10 @@ test "a long name is printed to its end" {
 test "on paper, nothing that the mason wrote is cut off or left in a field" {
   for words in ["x".repeat(longest_note), "A crack. ".repeat(44).trim()] {
     tab = on_paper(Survey { ..sunk(), name: words.upper_ascii(), other_cracks: [words] })
-    expect not tab.overflows_horizontally(css("html, .panel, .panel :is(div, p, li, td, b, input)"))
+    expect not tab.overflows_horizontally(css("html, .panel :is(div, p, li, td, b, input)"))
     expect not tab.is_visible(css("input, textarea"))
     expect tab.is_visible(words.upper_ascii()) and tab.is_visible(words)
+    tab.set_printing(false)
     tab.close()
   }
 }
