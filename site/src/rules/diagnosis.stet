@@ -123,6 +123,10 @@ pub fn diagnose(survey: Survey, predictions: [Prediction]) -> Diagnosis {
 
   claim every note in survey.other_cracks { result.unexplained.has(:elsewhere(note)) }
 
+  claim every place in result.unexplained {
+    if place is :elsewhere(note) { survey.other_cracks.has(note) }
+  }
+
   // Nothing is listed twice or made up, and two cracks that were noted in the same words stay two.
   claim result.explained.size + result.unexplained.size
     == Joint.all.count(joint => survey.is_cracked(joint)) + survey.other_cracks.size

@@ -15,6 +15,9 @@ pub fn gauges(found: Diagnosis) -> List<Gauge> {
   claim every place in found.unexplained { result.has(:crack(place)) }
   claim every joint in found.explained { result.has(:crack(:joint(joint))) }
 
+  // Two cracks that were noted in the same words get a gauge each.
+  claim result.count(gauge => gauge is :crack(_)) == found.unexplained.size + found.explained.size
+
   // No gauge is put across a joint that isn't listed as cracked.
   claim every joint: Joint {
     if result.has(:crack(:joint(joint))) {
@@ -32,11 +35,22 @@ pub fn gauges(found: Diagnosis) -> List<Gauge> {
   // No survey is so clean that there's nothing to watch.
   claim result.has(:span)
 
-  suspects = (found.proposal.map(best => [best] + found.rivals) else []).map(it => it.cause)
   on_cracks = found.unexplained.map(place => Gauge.crack(place))
     + found.explained.map(joint => Gauge.crack(:joint(joint)))
-  on_piers = Movement.all.filter(movement => is_worth_measuring(movement, suspects))
-  on_cracks + on_piers.map(movement => Gauge.pier(movement)) + [Gauge.span]
+  on_cracks + on_piers(found) + [Gauge.span]
+}
+
+fn on_piers(found: Diagnosis) -> List<Gauge> {
+  claim every gauge in result { gauge is :pier(_) }
+  claim if found.proposal is some(best) {
+    is_gauged(best.cause, result) and every rival in found.rivals { is_gauged(rival.cause, result) }
+  }
+
+  claim if found.proposal is none { is_gauged(:pair(:left_sank, :right_sank), result) }
+
+  suspects = (found.proposal.map(best => [best] + found.rivals) else []).map(it => it.cause)
+  measured = Movement.all.filter(movement => is_worth_measuring(movement, suspects))
+  measured.map(movement => Gauge.pier(movement))
 }
 
 spec fn is_gauged(cause: Cause, plan: [Gauge]) -> Bool {
