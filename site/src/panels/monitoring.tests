@@ -1,6 +1,6 @@
 import test_tabs { BrowserTab, css }
 import ../rules/joints { Joint }
-import ../rules/samples { gap, step, sunk, survey_of }
+import ../rules/samples { gap, hiding, step, sunk, survey_of, three_hinges }
 import ../rules/survey { Survey, longest_note }
 import ./helpers { open_with }
 
@@ -84,6 +84,34 @@ test "a fourth cracked joint in the arch calls for the engineer today, on three 
   tab.click("11. Right springing: a gap of unclear shape")
   tab.click("It's closed")
   expect tab.count(css("#urgent")) == 0
+}
+
+test "three cracks in the arch call for today while a fourth could be hidden, on three parts" {
+  for (survey, joints) in [
+    (hiding([:left_shoulder], three_hinges(:closed)), "5"),
+    (three_hinges(:unasked), "2, 3, 5, 7, 8, 10 or 11"),
+  ] {
+    warning = "The arch has cracked at three joints, and a fourth crack could be hidden at joint {joints}. Unless you can rule that out now, keep people out from under it, and call a structural engineer today."
+    tab = plan_for(survey)
+    expect tab.texts(css("#referral.danger")) == [warning]
+    expect tab.has_text(css("#routine"), "every day until the engineer has been")
+    for part in ["Findings", "Interview"] {
+      tab.click(part)
+      expect tab.texts(css("#urgent")) == [warning]
+    }
+
+    tab.close()
+  }
+}
+
+test "a hidden joint that couldn't be the arch's fourth crack leaves it at this month" {
+  outside_the_arch = hiding([:left_floor, :right_floor, :wall], three_hinges(:closed))
+  for survey in [outside_the_arch, hiding([:right_upper_haunch], outside_the_arch)] {
+    tab = plan_for(survey)
+    expect tab.texts(css("#referral:not(.danger)"))
+      == ["Have a structural engineer see this bay this month, or sooner if any crack is fresh."]
+    tab.close()
+  }
 }
 
 test "a bay with no cracks is still measured and referred" {

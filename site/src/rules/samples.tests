@@ -71,3 +71,20 @@ pub fn sunk() -> Survey {
     :closed,
   )
 }
+
+// Gaps at the tops of joints 4 and 9 and the bottom of 6, with `rest` for every other joint.
+pub fn three_hinges(rest: Answer) -> Survey {
+  survey_of(
+    [
+      (:left_upper_haunch, gap(:wider_at_top)),
+      (:left_of_keystone, gap(:wider_at_bottom)),
+      (:right_upper_haunch, gap(:wider_at_top)),
+    ],
+    rest,
+  )
+}
+
+pub fn hiding(joints: [Joint], take survey: Survey) -> Survey {
+  for joint in joints { survey.record(joint, :unseen) }
+  survey
+}
