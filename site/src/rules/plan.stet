@@ -119,6 +119,26 @@ pub fn urgency(survey: Survey) -> Urgency {
   }
 }
 
+// An unseen joint never counts as closed. If a look at any one joint could show four cracks in the
+// arch, the call for an engineer doesn't wait for that look.
+pub proof fn no_hidden_crack_delays_the_call(survey: Survey, hidden: Joint, after_a_look: Survey) {
+  require survey.answer(hidden) is :unasked | :unseen
+  require every joint: Joint {
+    joint == hidden or after_a_look.answer(joint) == survey.answer(joint)
+  }
+
+  claim if Joint.all.count(joint => joint.is_in_arch() and after_a_look.is_cracked(joint)) >= 4 {
+    urgency(survey) == :today
+  }
+
+  count_differs_at(
+    Joint.all,
+    Int(hidden),
+    joint => joint.is_in_arch() and survey.is_cracked(joint),
+    joint => joint.is_in_arch() and after_a_look.is_cracked(joint),
+  )
+}
+
 pub fn has_slipped_stone(survey: Survey) -> Bool {
   claim result == any joint: Joint {
     joint.is_in_arch() and survey.answer(joint) is :cracked(crack) and crack.step != :flush
