@@ -133,11 +133,23 @@ pub fn referral(survey: Survey) -> Text {
   claim result.contains("structural engineer")
   claim if plan.urgency(survey) == :today {
     result.ends_with("Keep people out from under it, and call a structural engineer today.")
+      or result.ends_with("keep people out from under it, and call a structural engineer today.")
+  }
+
+  // Only a crack that may be hidden leaves room for an "unless".
+  claim if plan.has_slipped_stone(survey)
+      or plan.urgency(survey) == :today and plan.could_hide_fourth_crack(survey).is_empty() {
+    result.ends_with("Keep people out from under it, and call a structural engineer today.")
   }
 
   claim result.starts_with("A stone of the arch has slid.") == plan.has_slipped_stone(survey)
 
+  hidden = plan.could_hide_fourth_crack(survey)
   match plan.urgency(survey) {
+    :today if not hidden.is_empty() and not plan.has_slipped_stone(survey) => {
+      joints = wording.listed(hidden.map(joint => "{joint.number()}"), conjunction: "or")
+      "The arch has cracked at three joints, and a fourth crack could be hidden at joint {joints}. Unless you can rule that out now, keep people out from under it, and call a structural engineer today."
+    }
     :today => {
       reason = if plan.has_slipped_stone(survey) {
         "A stone of the arch has slid."

@@ -4,7 +4,7 @@ import ./model/pose { Parting, at_rest }
 import ./panels/helpers { reassures }
 import ./rules/diagnosis { diagnose }
 import ./rules/fit
-import ./rules/samples { drawn_survey, seen_in }
+import ./rules/samples { drawn_survey, seen_in, step, three_hinges }
 import ./rules/survey { Crack, Gap, Step }
 
 const patterns = catalogue.build()
@@ -22,6 +22,13 @@ test "any survey is referred to an engineer, and nothing in its plan reassures" 
 
   expect referral(survey).contains("structural engineer")
   expect not sentences.any(sentence => reassures(sentence))
+}
+
+test "a stone that has slid is given as the reason, even where a fourth crack could be hidden" {
+  var survey = three_hinges(:unseen)
+  survey.record(:left_of_keystone, step(:unclear))
+  expect referral(survey)
+    == "A stone of the arch has slid. Keep people out from under it, and call a structural engineer today."
 }
 
 test "a leaning pier's wall should both open and slide" {

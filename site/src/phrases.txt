@@ -33,6 +33,8 @@ open
 slide
 … about … mm
 Should … for each 10 mm that the capital moves.
+or
+The arch has cracked at three joints, and a fourth crack could be hidden at joint …. Unless you can rule that out now, keep people out from under it, and call a structural engineer today.
 A stone of the arch has slid.
 The arch has cracked at four joints or more.
 … Keep people out from under it, and call a structural engineer today.
@@ -214,7 +216,7 @@ all … cracks
 It's just as likely, from what was seen, that ….
 
 # wording.stet
-… and …
+and
 Look at the upright joint that runs from the point of the arch to the top of the wall.
 Look where the paving meets the plinth. Lift any matting first.
 Look at the flat bed where the arch sits on its capital.
@@ -253,6 +255,7 @@ sank
 
 # Never shown: keys, transforms, and strings in claims.
 structural engineer
+keep people out from under it, and call a structural engineer today.
 Keep people out from under it, and call a structural engineer today.
 not
 prompt

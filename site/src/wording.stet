@@ -8,9 +8,9 @@ pub fn capitalized(words: Str) -> Text {
 }
 
 // As in "a, b and c".
-pub fn listed(items: [Text]) -> Text {
+pub fn listed(items: [Text], conjunction: Str = "and") -> Text {
   last = items.last() else return ""
-  if items.size == 1 { last } else { "{items[..items.size - 1].join(", ")} and {last}" }
+  if items.size == 1 { last } else { "{items[..items.size - 1].join(", ")} {conjunction} {last}" }
 }
 
 pub fn joint_label(joint: Joint) -> Text { "{joint.number()}. {joint.title}" }

@@ -103,15 +103,22 @@ pub fn urgency(survey: Survey) -> Urgency {
     }
   }
 
-  // Four cracked joints in the arch can't wait either, and nothing else clears people out.
+  // Four cracked joints in the arch can't wait either, nor can three while another of its joints is
+  // unseen. Nothing else clears people out.
   spec cracked =
     Joint.all.count(joint => joint.is_in_arch() and survey.answer(joint) is :cracked(_))
-  claim (result == :today) == (cracked >= 4 or has_slipped_stone(survey))
+  spec is_partly_hidden = any joint: Joint {
+    joint.is_in_arch() and survey.answer(joint) is :unasked | :unseen
+  }
+
+  claim (result == :today)
+    == (cracked >= 4 or cracked == 3 and is_partly_hidden or has_slipped_stone(survey))
 
   claim (result == :next_inspection)
     == (survey.other_cracks.is_empty() and every joint: Joint { survey.answer(joint) == :closed })
 
   if has_slipped_stone(survey) or cracks_in_arch(survey) >= too_many_hinges { return :today }
+  if not could_hide_fourth_crack(survey).is_empty() { return :today }
   if survey.crack_count() > 0 or not survey.unchecked().is_empty() {
     :this_month
   } else {
@@ -147,6 +154,19 @@ pub fn has_slipped_stone(survey: Survey) -> Bool {
   Joint.all.any(
     joint => joint.is_in_arch() and survey.crack(joint) is some(crack) and crack.step != :flush
   )
+}
+
+// The joints that nobody has seen, where a crack would be the arch's fourth.
+pub fn could_hide_fourth_crack(survey: Survey) -> List<Joint> {
+  spec cracked =
+    Joint.all.count(joint => joint.is_in_arch() and survey.answer(joint) is :cracked(_))
+  claim every joint: Joint {
+    result.has(joint)
+      == (cracked == 3 and joint.is_in_arch() and survey.answer(joint) is :unasked | :unseen)
+  }
+
+  if cracks_in_arch(survey) != too_many_hinges - 1 { return [] }
+  survey.unchecked().filter(joint => joint.is_in_arch())
 }
 
 fn cracks_in_arch(survey: Survey) -> Int {
