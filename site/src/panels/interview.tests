@@ -35,6 +35,46 @@ test "a half-given answer records nothing" {
   expect tab.is_visible("It's closed") and tab.stored(:local, "survey") is none
 }
 
+test "a step counts after a reload, though its direction was never given" {
+  tab = open_tab("/")
+  tab.click("5. Left shoulder: not asked yet")
+  tab.click("A step")
+  tab.reload()
+  tab.click("Findings")
+  expect tab.texts(css("#explained li, #unexplained li"))
+    == ["5. Left shoulder a step of unclear direction"]
+  expect tab.texts(css("#urgent")).join("").starts_with("A stone of the arch has slid.")
+}
+
+test "what was said of a crack is in the findings, and the rest is unclear" {
+  tab = open_tab("/")
+  tab.click("5. Left shoulder: not asked yet")
+  for label in ["A gap and a step", "Wider at the top", "Findings"] { tab.click(label) }
+  expect tab.texts(css("#explained li, #unexplained li"))
+    == ["5. Left shoulder a gap wider at the top, and a step of unclear direction"]
+}
+
+const closed_shoulder = "5. Left shoulder: closed"
+
+test "Back leaves the joint as it was, and Undo too" {
+  tab = open_tab("/")
+  for label in ["5. Left shoulder: not asked yet", "It's closed"] { tab.click(label) }
+  for label in [closed_shoulder, "A step", "Back"] { tab.click(label) }
+  expect tab.is_visible(closed_shoulder) and tab.count(css("#urgent")) == 0
+  tab.click("Undo")
+  expect tab.is_visible("0 of 13 joints") and tab.is_disabled("Undo")
+}
+
+test "one Undo takes back an answer of three parts" {
+  tab = open_with(survey_of([(Joint.left_shoulder, :closed)], :unasked), "Interview")
+  tab.click(closed_shoulder)
+  for label in ["A gap and a step", "About even", "The upper stone slid inward", "Undo"] {
+    tab.click(label)
+  }
+
+  expect tab.is_visible(closed_shoulder) and tab.is_disabled("Undo")
+}
+
 test "a double click answers for one joint only" {
   tab = open_tab("/")
   tab.double_click("It's closed")
