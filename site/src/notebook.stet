@@ -9,7 +9,7 @@ import ./rules/interview { next_joint }
 import ./rules/joints { Joint }
 import ./rules/plan
 import ./rules/prediction { Prediction }
-import ./rules/survey { Answer, Gap, Note, Survey }
+import ./rules/survey { Answer, Crack, Gap, Note, Survey }
 
 pub live patterns = catalogue.build()
 
@@ -63,19 +63,46 @@ pub live can_undo = @history.can_undo()
 // A joint that the mason picked, which goes ahead of the interview's own choice.
 var chosen: Joint? = none
 
-pub live current_joint: Joint? = if @chosen is none {
+// A further question about a crack, with what's been said of it so far.
+pub type FollowUp = gap(has_step: Bool) | step(gap: Gap)
+
+// Whatever hasn't been said yet counts as "I can't tell".
+table crack_so_far(question: FollowUp) -> Crack {
+  :gap(false) => Crack { gap: :unclear }
+  :gap(true)  => Crack { gap: :unclear, step: :unclear }
+  :step(gap)  => Crack { gap, step: :unclear }
+}
+
+// A crack that's still being described. It's in the survey already, in place of `earlier`, but
+// becomes a step for Undo only when its question is answered or left.
+data Unfinished { joint: Joint, earlier: Answer, question: FollowUp }
+
+var unfinished: Unfinished? = none
+pub live follow_up = @unfinished?.question
+
+pub live current_joint: Joint? = if @unfinished is some(unfinished) {
+  unfinished.joint
+} else if @chosen is none {
   next_joint(@survey, @patterns.predictions)
 } else {
   @chosen
 }
 
-// The question that's being asked about the current joint. Nothing is recorded until the last one.
-pub type Stage = state | gap(has_step: Bool) | step(gap: Gap)
-pub var stage = Stage.state
+pub fn ask_about(joint: Joint?) {
+  before = without_unfinished()
+  (@chosen, @unfinished) = (joint, none)
+  add_step(before)
+}
 
-pub fn ask_about(joint: Joint?) { (@chosen, @stage) = (joint, :state) }
+pub fn ask_further(joint: Joint, question: FollowUp) {
+  @unfinished = Unfinished { joint, earlier: without_unfinished().answer(joint), question }
+  write(it => it.record(joint, :cracked(crack_so_far(question))))
+}
 
-pub fn go_to(next: Stage) { @stage = next }
+pub fn drop_unfinished() {
+  Unfinished { joint, earlier, .. } = @unfinished.take() else return
+  write(it => it.record(joint, earlier))
+}
 
 pub fn answer(joint: Joint, given: Answer) {
   change(it => it.record(joint, given))
@@ -102,8 +129,8 @@ pub fn take_back() {
 }
 
 pub fn start_over() {
-  change(it => it = Survey {}, is_new_bay: true)
   ask_about(none)
+  change(it => it = Survey {}, is_new_bay: true)
 }
 
 pub fn open_example(opened: Example) {
@@ -117,9 +144,20 @@ pub fn close_example() {
 }
 
 fn change(make_change: pure fn(edit Survey), is_new_bay: Bool = false) {
-  before = copy @survey
+  before = without_unfinished()
   write(make_change)
-  if @survey != before { @history.record(Change { before, is_new_bay }) }
+  add_step(before, is_new_bay: is_new_bay)
+}
+
+fn add_step(before: Survey, is_new_bay: Bool = false) {
+  if without_unfinished() != before { @history.record(Change { before, is_new_bay }) }
+}
+
+// Undo's steps go by this, so that none of them can bring back a crack that Back has dropped.
+fn without_unfinished() -> Survey {
+  var settled = @survey
+  if @unfinished is some(unfinished) { settled.record(unfinished.joint, unfinished.earlier) }
+  settled
 }
 
 fn write(make_change: pure fn(edit Survey)) {
@@ -128,6 +166,6 @@ fn write(make_change: pure fn(edit Survey)) {
 
 // Undo would otherwise put back a survey that isn't this one's past.
 fn start_afresh() {
-  @history.clear()
   ask_about(none)
+  @history.clear()
 }

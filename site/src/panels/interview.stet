@@ -16,7 +16,7 @@ pub view Interview() {
   <div class="progress">
     <progress max={joint_count} value={@answered} aria-label="Joints answered"></progress>
     <span class="muted">"{@answered} of {joint_count} joints"</span>
-    if notebook.stage == :state {
+    if notebook.follow_up is none {
       <button class="ghost small" disabled={not notebook.can_undo} on.click={notebook.take_back()}>
         <Icon name={icons.undo_2}/>"Undo"
       </button>
@@ -49,7 +49,7 @@ action start_over() {
 }
 
 fn back_to_first_question() {
-  notebook.go_to(:state)
+  notebook.drop_unfinished()
   Window.focus("prompt")
 }
 

@@ -10,7 +10,8 @@ test "a gap is followed by a question about its shape, and then by the next join
   expect tab.is_visible("13. Wall above the crown") and tab.is_visible("0 of 13 joints")
   tab.click("A gap")
   expect tab.has_text(css("#prompt"), "Is the gap wider at the top?")
-  expect tab.is_visible("0 of 13 joints")
+  expect tab.is_visible("13. Wall above the crown") and tab.is_visible("1 of 13 joints")
+  expect tab.is_visible("Recorded so far: a gap of unclear shape.")
   tab.click("About even")
   expect tab.is_visible("1. Foot of the left pier") and tab.is_visible("1 of 13 joints")
   expect tab.is_focused(css("#prompt"))
@@ -27,12 +28,13 @@ test "a gap and a step take two more questions, and both are saved" {
   expect tab.is_visible("1 of 13 joints")
 }
 
-test "a half-given answer records nothing" {
+test "Back leaves no record of a half-given answer" {
   tab = open_tab("/")
   tab.click("A gap and a step")
   tab.click("About even")
   tab.click("Back")
-  expect tab.is_visible("It's closed") and tab.stored(:local, "survey") is none
+  expect tab.is_visible("It's closed") and tab.is_disabled("Undo")
+  expect tab.stored(:local, "survey") == `{"answers":[],"other_cracks":[],"name":""}`
 }
 
 test "a step counts after a reload, though its direction was never given" {
@@ -52,6 +54,15 @@ test "what was said of a crack is in the findings, and the rest is unclear" {
   for label in ["A gap and a step", "Wider at the top", "Findings"] { tab.click(label) }
   expect tab.texts(css("#explained li, #unexplained li"))
     == ["5. Left shoulder a gap wider at the top, and a step of unclear direction"]
+}
+
+test "a crack that's left for another joint counts, and one Undo takes it back" {
+  tab = open_tab("/")
+  for label in ["A gap", "2. Left springing: not asked yet"] { tab.click(label) }
+  expect tab.is_visible("13. Wall above the crown: a gap of unclear shape")
+  expect tab.texts(css("#prompt")) == ["Left springing: What do you see at this joint?"]
+  tab.click("Undo")
+  expect tab.is_visible("0 of 13 joints") and tab.is_disabled("Undo")
 }
 
 const closed_shoulder = "5. Left shoulder: closed"
@@ -99,18 +110,17 @@ test "the interview asks about each joint once, and Undo goes back through them"
   expect tab.is_disabled("Undo") and tab.is_visible("0 of 13 joints")
 }
 
-test "an answer in another tab is kept, and drops this tab's half-given one" {
+test "an answer in another tab is kept, and so is this tab's half-given one" {
   (first, second) = (open_tab("/"), open_tab("/"))
   first.click("It's closed")
   first.click("A gap")
   second.click("I can't see it")
-  expect first.is_visible("2 of 13 joints") and first.is_visible("It's closed")
+  expect first.is_visible("3 of 13 joints") and first.is_visible("It's closed")
   expect first.is_disabled("Undo")
 }
 
 test "a joint can be picked on the drawing, and its answer changed" {
   tab = open_tab("/")
-  tab.click("A gap")
   tab.click("2. Left springing: not asked yet")
   tab.click("A gap")
   expect tab.has_text(css("#prompt"), "Is the gap wider at the outer edge?")
@@ -153,8 +163,9 @@ test "starting over asks first, and can be undone" {
 test "a slipped stone brings a warning at once" {
   tab = open_tab("/")
   tab.click("6. Left of the keystone: not asked yet")
-  tab.click("A step")
   expect tab.count(css("#urgent")) == 0
+  tab.click("A step")
+  expect tab.has_text(css("#urgent"), "call a structural engineer today")
   tab.click("The keystone lower")
   expect tab.has_text(css("#urgent"), "call a structural engineer today")
   tab.click("See the findings")

@@ -6,33 +6,33 @@ import ../rules/survey { Answer, Crack, Gap, Step }
 import ../wording
 
 pub view Question(joint: Joint) {
-  live earlier = notebook.survey.answer(joint)
+  live recorded = notebook.survey.answer(joint)
 
   <section class="question">
     <h2>{wording.joint_label(joint)}</h2>
     <p class="muted">{wording.where_to_look(joint)}</p>
-    if @earlier != :unasked {
-      <p class="earlier">"Recorded so far: {wording.answer_words(joint, @earlier)}."</p>
+    if @recorded != :unasked {
+      <p class="earlier">"Recorded so far: {wording.answer_words(joint, @recorded)}."</p>
     }
     <h3 id="prompt" tabindex="-1">
       <span class="sr-only">"{joint.title}: "</span>
-      {prompt(joint, notebook.stage)}
+      {prompt(joint, notebook.follow_up)}
     </h3>
     <div class="choices" role="group" aria-labelledby="prompt">
-      match notebook.stage {
-        :state => <StateChoices joint={joint}/>
-        :gap(has_step) => <GapChoices joint={joint} has_step={has_step}/>
-        :step(gap) => <StepChoices joint={joint} gap={gap}/>
+      match notebook.follow_up {
+        none => <StateChoices joint={joint}/>
+        some(:gap(has_step)) => <GapChoices joint={joint} has_step={has_step}/>
+        some(:step(gap)) => <StepChoices joint={joint} gap={gap}/>
       }
     </div>
   </section>
 }
 
-fn prompt(joint: Joint, stage: notebook.Stage) -> Text {
-  match stage {
-    :state => "What do you see at this joint?"
-    :gap(_) => "Is the gap wider at the {wording.top_of(joint)}?"
-    :step(_) => "Which way has it slid?"
+fn prompt(joint: Joint, follow_up: notebook.FollowUp?) -> Text {
+  match follow_up {
+    none => "What do you see at this joint?"
+    some(:gap(_)) => "Is the gap wider at the {wording.top_of(joint)}?"
+    some(:step(_)) => "Which way has it slid?"
   }
 }
 
@@ -40,13 +40,13 @@ view StateChoices(joint: Joint) {
   <Choice label="It's closed" on.choose={notebook.answer(joint, :closed)}>
     <CloseUp joint={joint}/>
   </Choice>
-  <Choice label="A gap" on.choose={notebook.go_to(:gap(false))}>
+  <Choice label="A gap" on.choose={notebook.ask_further(joint, :gap(false))}>
     <CloseUp joint={joint} gap={:even}/>
   </Choice>
-  <Choice label="A step" on.choose={notebook.go_to(:step(:shut))}>
+  <Choice label="A step" on.choose={notebook.ask_further(joint, :step(:shut))}>
     <CloseUp joint={joint} step={:left_lower}/>
   </Choice>
-  <Choice label="A gap and a step" on.choose={notebook.go_to(:gap(true))}>
+  <Choice label="A gap and a step" on.choose={notebook.ask_further(joint, :gap(true))}>
     <CloseUp joint={joint} gap={:even} step={:left_lower}/>
   </Choice>
   <Choice label="I can't see it" on.choose={notebook.answer(joint, :unseen)}>
@@ -57,7 +57,7 @@ view StateChoices(joint: Joint) {
 view GapChoices(joint: Joint, has_step: Bool) {
   fn choose(gap: Gap) {
     if has_step {
-      notebook.go_to(:step(gap))
+      notebook.ask_further(joint, :step(gap))
     } else {
       notebook.answer(joint, :cracked(Crack { gap }))
     }

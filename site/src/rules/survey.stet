@@ -38,7 +38,7 @@ pub fn Survey.record(edit self, joint: Joint, answer: Answer) {
   claim every other: Joint { other == joint or @answer(other) == old @answer(other) }
   claim @other_cracks == old @other_cracks
 
-  @answers[joint] = answer
+  if answer == :unasked { _ = @answers.swap_remove(joint) } else { @answers[joint] = answer }
 }
 
 pub fn Survey.crack(self, joint: Joint) -> Crack? {
