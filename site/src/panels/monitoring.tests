@@ -1,6 +1,6 @@
 import test_tabs { BrowserTab, css }
 import ../rules/joints { Joint }
-import ../rules/samples { gap, hiding, step, sunk, survey_of, three_hinges }
+import ../rules/samples { gap, hiding, partly_sunk, step, sunk, survey_of, three_hinges }
 import ../rules/survey { Survey, longest_note }
 import ./helpers { open_with }
 
@@ -187,6 +187,25 @@ test "with a gauge at each end, the forecast says which end it's for" {
     "Demec studs at each end, to find its shape",
     "Should open about 0.7 mm at the inner edge for each 10 mm that the capital moves.",
   ]
+}
+
+test "a forecast covers every pattern of the movement that fits as well" {
+  expect plan_for(partly_sunk(:unseen)).texts(css(".purpose"))[..3] == [
+    "Should slide about 10 mm for each 10 mm that the capital moves.",
+    "Should open about 0.3 to 2.2 mm for each 10 mm that the capital moves.",
+    "Should slide about 10 mm for each 10 mm that the capital moves.",
+  ]
+}
+
+test "a forecast covers each of four movements that tie" {
+  tab = plan_for(hiding([:left_floor, :right_floor, :wall], three_hinges(:closed)))
+  expect tab.texts(css(".purpose"))[..3] == [
+    "Should open about 2.0 to 4.5 mm for each 10 mm that the capital moves.",
+    "Should open about 3.0 to 4.5 mm for each 10 mm that the capital moves.",
+    "Should open about 1.0 to 3.0 mm for each 10 mm that the capital moves.",
+  ]
+  tab.click("Interview")
+  expect tab.is_visible("3 other readings are just as likely.")
 }
 
 test "a hinge that the proposed movement could have made isn't put down to another cause" {

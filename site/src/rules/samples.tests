@@ -88,3 +88,15 @@ pub fn hiding(joints: [Joint], take survey: Survey) -> Survey {
   for joint in joints { survey.record(joint, :unseen) }
   survey
 }
+
+// Steps at joints 1 and 13 and a gap at the bottom of 6, with `rest` for every other joint.
+pub fn partly_sunk(rest: Answer) -> Survey {
+  survey_of(
+    [
+      (:left_floor, step(:left_lower)),
+      (:left_of_keystone, gap(:wider_at_bottom)),
+      (:wall, step(:left_lower)),
+    ],
+    rest,
+  )
+}
