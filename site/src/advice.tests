@@ -1,4 +1,4 @@
-import random
+import random { Rng }
 import ./model/catalogue
 import ./model/pose { Parting, at_rest }
 import ./panels/helpers { reassures }
@@ -96,6 +96,106 @@ test "each forecast is what its own gauge would read, however the crack was repo
   }
 
   expect checked > 1000
+}
+
+// The ends of the range that follows this verb. A single figure is both ends.
+fn quoted_range(words: Str, verb: Str) -> (F64, F64)? {
+  rest = try words.cut_text("{verb} about ").1
+  figures = rest.cut_text(" mm").0.split_text(" to ").list()
+  expect not figures.any(figure => figure.starts_with("-"))
+  ends = figures.map(figure => figure.to_float() else panic("it's a figure"))
+  expect ends.size == 1 or ends.size == 2 and ends[0] < ends[1]
+  (ends[0], ends[ends.size - 1])
+}
+
+fn rounds_to(figure: F64, millimetres: F64) -> Bool {
+  figure.is_near(millimetres, if millimetres < 5.0 { 0.0501 } else { 0.5001 })
+}
+
+// The words have to cover each of these readings, and no more. Returns whether they give a range.
+fn expect_range(words: Str, verb: Str, readings: [F64]) -> Bool {
+  (least, most) =
+    (readings.min() else panic("there's one"), readings.max() else panic("there's one"))
+  quoted = quoted_range(words, verb)
+  expect (quoted is not none) == (most >= 0.1)
+  (from, to) = quoted else return false
+  expect rounds_to(from, least) and rounds_to(to, most)
+  from != to
+}
+
+// How a joint parts in each pattern that has its crack, and has no more doubt than any other.
+fn likeliest_partings(joint: Joint, survey: Survey) -> List<Parting> {
+  credible = List
+    .filled_by(patterns.predictions.size, i => fit.measure(survey, patterns.predictions[i], i))
+    .filter(it => it.is_credible())
+  least_doubt = credible.map(it => it.doubt()).min()
+  crack = survey.crack(joint) else panic("it's cracked")
+  credible
+    .filter(
+      it => it.doubt() == least_doubt and patterns.predictions[it.index].sign(joint).explains(crack)
+    )
+    .map(it => patterns.poses[it.index].parting(joint))
+}
+
+// One movement's cracks, with many joints hidden, many shapes unclear, and perhaps a stray crack.
+fn vague_survey(edit rng: Rng) -> Survey {
+  singles = patterns.predictions.filter(it => not it.cause.is_pair())
+  var survey = seen_in(singles[rng.below(singles.size)])
+  for joint in Joint.all {
+    if rng.chance(0.6) {
+      survey.record(joint, :unseen)
+    } else if survey.crack(joint) is some(crack) and crack.gap != :shut and rng.chance(0.5) {
+      survey.record(joint, :cracked(Crack { ..crack, gap: :unclear }))
+    } else if rng.chance(0.1) {
+      survey.record(joint, :cracked(rng.sample(every_crack(), 1)[0]))
+    }
+  }
+
+  survey
+}
+
+test "a pier that moves in any of the likeliest ways gives readings within the forecast" {
+  set_time_limit(120s)
+  var rng = random.new(3), ranges = 0, ends_named = 0, ends_disputed = 0
+  for _ in 0..400 {
+    survey = vague_survey(edit rng)
+    found = diagnose(survey, patterns.predictions)
+    best = found.proposal else continue
+    for joint in found.explained {
+      gauge = Gauge.crack(:joint(joint))
+      (fitted, words) =
+        (instrument(gauge, survey), purpose(gauge, survey, found, patterns.poses[best.index]))
+      if best.cause.is_pair() {
+        expect not words.contains("mm")
+        continue
+      }
+
+      partings = likeliest_partings(joint, survey)
+      is_at_each_end = fitted.contains("at each end")
+      openings = partings.map(it => if is_at_each_end {
+        it.width()
+      } else {
+        opening_at(fitted, it) else panic("it has a place")
+      })
+
+      slides = partings.map(it => if fitted.starts_with("Two-way") { it.slip.abs() } else { 0.0 })
+      if expect_range(words, "open", openings.map(it => it * 10.0)) { ranges += 1 }
+      if expect_range(words, "slide", slides.map(it => it * 10.0)) { ranges += 1 }
+
+      tapers = partings.map(it => (it.top - it.bottom) * 10.0)
+      names_top = words.contains("at the {wording.top_of(joint)}")
+      names_bottom = words.contains("at the {wording.bottom_of(joint)}")
+      expect names_top == (is_at_each_end and tapers.all(it => it >= 0.1))
+      expect names_bottom == (is_at_each_end and tapers.all(it => it <= -0.1))
+      if names_top or names_bottom {
+        ends_named += 1
+      } else if is_at_each_end and tapers.any(it => it.abs() >= 0.1) {
+        ends_disputed += 1
+      }
+    }
+  }
+
+  expect ranges > 100 and ends_named > 10 and ends_disputed > 10
 }
 
 // The joints where some pattern that needs no other movement than these has the reported crack.
