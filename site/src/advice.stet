@@ -1,6 +1,7 @@
 // Puts the monitoring plan into words.
-import ./model/pose { Pose }
-import ./rules/diagnosis { Diagnosis }
+import ./model/catalogue { Catalogue }
+import ./model/pose { Parting }
+import ./rules/diagnosis { Diagnosis, likeliest_explanations }
 import ./rules/joints { Joint }
 import ./rules/movement { Movement }
 import ./rules/plan { Gauge }
@@ -62,8 +63,8 @@ fn across(joint: Joint, mount: Mount) -> Text {
   }
 }
 
-// `pose` is the proposed movement's, at its natural size.
-pub fn purpose(gauge: Gauge, survey: Survey, found: Diagnosis, pose: Pose) -> Text {
+// `patterns` is the catalogue that the diagnosis was made from.
+pub fn purpose(gauge: Gauge, survey: Survey, found: Diagnosis, patterns: Catalogue) -> Text {
   best = found.proposal else return match gauge {
     :crack(_) if found.outcome(survey) == :none_fits => blames_another_cause
     :crack(_) => blames_nothing
@@ -76,7 +77,9 @@ pub fn purpose(gauge: Gauge, survey: Survey, found: Diagnosis, pose: Pose) -> Te
       if best.cause.is_pair() {
         "Should grow in step with the piers' gauges."
       } else {
-        forecast(joint, mount_at(joint, survey), pose)
+        partings = likeliest_explanations(joint, best, survey, patterns.predictions)
+          .map(index => patterns.poses[index].parting(joint))
+        forecast(joint, mount_at(joint, survey), partings)
       }
     }
     :crack(:joint(joint)) if found.foreign.has(joint) => blames_another_cause
@@ -102,30 +105,57 @@ fn question(movement: Movement) -> Text {
 // In millimetres, for each 10 mm that the capital moves. Anything less isn't worth quoting.
 const least_reading = 0.1
 
-fn forecast(joint: Joint, mount: Mount, pose: Pose) -> Text {
-  parting = pose.parting(joint)
-  (top, bottom, slide) = (parting.top * 10.0, parting.bottom * 10.0, parting.slip.abs() * 10.0)
-  opening = match mount.spot {
-    :top => top
-    :bottom => bottom
-    :middle => (top + bottom) / 2.0
-    :each_end => max(top, bottom)
-  }
+// Nothing in the survey chooses between these partings, so the forecast covers them all.
+fn forecast(joint: Joint, mount: Mount, partings: [Parting]) -> Text {
+  openings = partings.map(it => opening(mount.spot, it) * 10.0)
+  slides = partings.map(it => it.slip.abs() * 10.0)
 
   var changes = List<Text>()
-  if mount.spot == :each_end and (top - bottom).abs() >= least_reading {
-    wider_end = if top > bottom { wording.top_of(joint) } else { wording.bottom_of(joint) }
-    changes.push("{reading("open", opening)} at the {wider_end}")
-  } else if opening >= least_reading {
-    changes.push(reading("open", opening))
+  if mount.spot == :each_end and wider_end(joint, partings) is some(end) {
+    changes.push("{reading("open", openings)} at the {end}")
+  } else if openings.any(it => it >= least_reading) {
+    changes.push(reading("open", openings))
   }
 
-  if mount.reads_slide and slide >= least_reading { changes.push(reading("slide", slide)) }
+  if mount.reads_slide and slides.any(it => it >= least_reading) {
+    changes.push(reading("slide", slides))
+  }
+
   "Should {wording.listed(changes)} for each 10 mm that the capital moves."
 }
 
-fn reading(verb: Str, millimetres: F64) -> Text {
-  "{verb} about {millimetres.to_fixed(if millimetres < 5.0 { 1 } else { 0 })} mm"
+fn opening(spot: Spot, parting: Parting) -> F64 {
+  match spot {
+    :top => parting.top
+    :bottom => parting.bottom
+    :middle => (parting.top + parting.bottom) / 2.0
+    :each_end => parting.width()
+  }
+}
+
+// It's none unless every parting is wider at the same end.
+fn wider_end(joint: Joint, partings: [Parting]) -> Text? {
+  tapers = partings.map(it => (it.top - it.bottom) * 10.0)
+  if tapers.all(it => it >= least_reading) { return wording.top_of(joint) }
+  if tapers.all(it => it <= -least_reading) { wording.bottom_of(joint) } else { none }
+}
+
+fn reading(verb: Str, millimetres: [F64]) -> Text {
+  (some(least), some(most)) =
+    (millimetres.min(), millimetres.max()) else panic("the proposal's own pattern gives one")
+  (from, to) = (rounded(least), rounded(most))
+
+  // They're compared as numbers, since 4.96 is written "5.0" and 5.2 is written "5".
+  if from.to_float() == to.to_float() {
+    "{verb} about {to} mm"
+  } else {
+    "{verb} about {from} to {to} mm"
+  }
+}
+
+// A joint that stays shut can come out a hair below zero, which would be written "-0.0".
+fn rounded(millimetres: F64) -> Text {
+  millimetres.abs().to_fixed(if millimetres < 5.0 { 1 } else { 0 })
 }
 
 pub fn referral(survey: Survey) -> Text {

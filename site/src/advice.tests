@@ -1,6 +1,4 @@
 import random { Rng }
-import ./model/catalogue
-import ./model/pose { Parting, at_rest }
 import ./panels/helpers { reassures }
 import ./rules/diagnosis { diagnose }
 import ./rules/fit
@@ -11,13 +9,12 @@ const patterns = catalogue.build()
 
 test "any survey is referred to an engineer, and nothing in its plan reassures" (survey: Survey) {
   found = diagnose(survey, patterns.predictions)
-  pose = found.proposal.map(best => patterns.poses[best.index]) else at_rest()
 
   var sentences = routine(survey)
     + [referral(survey), summary.headline(survey, found), summary.grounds(survey, found)]
   for gauge in plan.gauges(found) {
     sentences.push(instrument(gauge, survey))
-    sentences.push(purpose(gauge, survey, found, pose))
+    sentences.push(purpose(gauge, survey, found, patterns))
   }
 
   expect referral(survey).contains("structural engineer")
@@ -38,8 +35,15 @@ test "a leaning pier's wall should both open and slide" {
     patterns.predictions.find_where(it => it.cause == :single(:left_leaned))
       else panic("it's catalogued")
   ]
-  expect forecast(:wall, Mount { spot: :top, reads_slide: true }, pose)
+  expect forecast(:wall, Mount { spot: :top, reads_slide: true }, [pose.parting(:wall)])
     == "Should open about 24 mm and slide about 6 mm for each 10 mm that the capital moves."
+}
+
+test "each end of a range is rounded by itself, and ends that round alike are one figure" {
+  expect reading("open", [6.6, 0.44, 2.0]) == "open about 0.4 to 7 mm"
+  expect reading("open", [0.76, 0.84]) == "open about 0.8 mm"
+  expect reading("slide", [4.96, 5.2]) == "slide about 5 mm"
+  expect reading("open", [-1e-15, 0.4]) == "open about 0.0 to 0.4 mm"
 }
 
 // How far the joint opens where these words put a gauge. It's none if they name no one place.
@@ -82,7 +86,10 @@ test "each forecast is what its own gauge would read, however the crack was repo
         survey.record(joint, :cracked(crack))
         gauge = Gauge.crack(:joint(joint))
         fitted = instrument(gauge, survey)
-        expected = purpose(gauge, survey, diagnose(survey, [pattern]), pose)
+        expected = purpose(gauge, survey, diagnose(survey, [pattern]), Catalogue {
+          predictions: [pattern],
+          poses: [pose],
+        })
 
         parting = pose.parting(joint)
         opening = opening_at("{fitted} {expected}", parting)
@@ -163,8 +170,7 @@ test "a pier that moves in any of the likeliest ways gives readings within the f
     best = found.proposal else continue
     for joint in found.explained {
       gauge = Gauge.crack(:joint(joint))
-      (fitted, words) =
-        (instrument(gauge, survey), purpose(gauge, survey, found, patterns.poses[best.index]))
+      (fitted, words) = (instrument(gauge, survey), purpose(gauge, survey, found, patterns))
       if best.cause.is_pair() {
         expect not words.contains("mm")
         continue
@@ -216,7 +222,7 @@ test "beside a proposal, another cause is blamed for just the cracks that it can
     possible = cracks_within(best.cause.movements(), survey)
     for crack in found.unexplained {
       is_impossible = crack is :joint(joint) and not possible.has(joint)
-      words = purpose(:crack(crack), survey, found, patterns.poses[best.index])
+      words = purpose(:crack(crack), survey, found, patterns)
       expect words.starts_with("Unexplained.")
       expect words.contains("another cause") == is_impossible
       if is_impossible { blamed += 1 } else if crack is :joint(_) { spared += 1 }

@@ -32,6 +32,7 @@ Shows whether the pier is ….
 open
 slide
 … about … mm
+… about … to … mm
 Should … for each 10 mm that the capital moves.
 or
 The arch has cracked at three joints, and a fourth crack could be hidden at joint …. Unless you can rule that out now, keep people out from under it, and call a structural engineer today.

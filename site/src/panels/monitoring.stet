@@ -17,7 +17,7 @@ live rows = List.filled_by(notebook.gauges.size, index => {
     tag: advice.tag(index),
     place: advice.place(gauge),
     instrument: advice.instrument(gauge, notebook.survey),
-    purpose: advice.purpose(gauge, notebook.survey, notebook.found, notebook.proposed_pose),
+    purpose: advice.purpose(gauge, notebook.survey, notebook.found, notebook.patterns),
   }
 })
 

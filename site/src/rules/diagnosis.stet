@@ -307,3 +307,31 @@ fn rivals_of(proposal: Fit, survey: Survey, predictions: [Prediction]) -> List<F
     it => it.cause != proposal.cause and it.is_credible() and it.doubt() == proposal.doubt()
   )
 }
+
+// The places in the catalogue of the patterns that explain this joint's crack, and are as likely as
+// the proposal. They may be of its own cause or of any other.
+pub fn likeliest_explanations(
+  joint: Joint,
+  proposal: Fit,
+  survey: Survey,
+  predictions: [Prediction],
+) -> List<Size> {
+  claim every index in result { index < predictions.size }
+  claim every index, one in predictions {
+    result.has(index)
+      == (credible(one, survey)
+        and doubt_of(one, survey) == proposal.doubt()
+        and survey.answer(joint) is :cracked(crack)
+        and one.sign(joint).explains(crack))
+  }
+
+  crack = survey.crack(joint) else return []
+  var places = List<Size>()
+  for index, prediction in predictions {
+    if not prediction.sign(joint).explains(crack) { continue }
+    found = measure(survey, prediction, index)
+    if found.is_credible() and found.doubt() == proposal.doubt() { places.push(index) }
+  }
+
+  places
+}
