@@ -85,6 +85,25 @@ test "a cracked joint that no movement would make rules them out, whatever is un
   expect_verdict(tab, "None of these movements fits", nothing_accounts)
 }
 
+test "the cracks of a pier that moved inward aren't just put down to rust or frost" {
+  survey = survey_of(
+    [
+      (:left_springing, gap(:wider_at_bottom)),
+      (:left_of_keystone, gap(:wider_at_top)),
+      (:right_of_keystone, gap(:wider_at_top)),
+      (:right_springing, gap(:wider_at_bottom)),
+    ],
+    :closed,
+  )
+  tab = open_with(survey, "Interview")
+  expect_verdict(
+    tab,
+    "None of these movements fits",
+    "No sinking or outward movement of the piers accounts for what you saw. A pier may have moved inward, which this page can't compare. Or something else may be at work, such as rusting iron, frost or crushing.",
+  )
+  expect tab.texts(css(".limits")).join("").ends_with(" Its piers only sink or move outward.")
+}
+
 test "unseen joints alone aren't a crack" {
   expect_verdict(
     open_with(survey_of([], :unseen), "Interview"),
