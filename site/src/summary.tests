@@ -2,12 +2,13 @@
 import json
 import random
 import test_tabs { BrowserTab, css }
+import ./model/catalogue { inward_patterns }
 import ./notebook { Part }
 import ./panels/helpers { open_with }
 import ./rules/fit { measure }
 import ./rules/joints { Joint }
 import ./rules/movement { Cause, all_causes }
-import ./rules/samples { drawn_survey, gap, predictions, survey_of }
+import ./rules/samples { drawn_survey, gap, predictions, seen_in, survey_of }
 import ./rules/survey { Answer }
 
 with test_tabs
@@ -104,6 +105,19 @@ test "the cracks of a pier that moved inward aren't just put down to rust or fro
   expect tab.texts(css(".limits")).join("").ends_with(" Its piers only sink or move outward.")
 }
 
+test "wherever a pier has really moved inward, the page proposes a movement or allows for that" {
+  var unmatched = 0
+  for pattern in inward_patterns() {
+    survey = seen_in(pattern)
+    found = diagnosis.diagnose(survey, predictions)
+    if found.proposal is not none { continue }
+    expect grounds(survey, found).contains("may have moved inward")
+    unmatched += 1
+  }
+
+  expect unmatched > 0
+}
+
 test "unseen joints alone aren't a crack" {
   expect_verdict(
     open_with(survey_of([], :unseen), "Interview"),
@@ -134,6 +148,12 @@ test "no part of the page says more than the survey shows" {
       words = tab.screen()
       if rules_movements_out(words) { expect fitting.is_empty() }
       if words.contains("No single movement fits") { expect fitting.all(it => it.is_pair()) }
+
+      // The model has no inward movement, so the page can't rule that out, and every plan says so.
+      if rules_movements_out(words) { expect words.contains("may have moved inward") }
+      if part == :plan {
+        expect words.contains("Its piers only sink or move outward.")
+      }
 
       // Until a movement has been proposed or all are ruled out, nothing else gets the blame.
       if blames_another_cause(words) and not Joint.all.any(joint => survey.is_cracked(joint)) {

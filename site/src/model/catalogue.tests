@@ -1,3 +1,5 @@
+import ./bay
+import ./plane
 import ../rules/movement { Movement }
 
 const catalogue = build()
@@ -70,5 +72,20 @@ test "the right pier's patterns are the left pier's in a mirror" {
         right => Joint.all.all(joint => right.sign(joint) == mirrored_sign(left, joint))
       )
     }
+  }
+}
+
+// What a pier would do if it leaned or slid toward the arch. The catalogue has none of these.
+pub fn inward_patterns() -> List<Prediction> {
+  Movement.all
+    .filter(it => it.manner != :sank)
+    .flat_map(it => poses(piers_after(it) * -1.0).map(found => predict(:single(it), found)))
+}
+
+test "the model's piers only sink or move outward, as the plan says" {
+  capital = plane.point(bay.half_span, bay.springing_height)
+  for found in build().poses {
+    (left, right) = (found.piers.left.at(capital.mirrored()), found.piers.right.at(capital))
+    expect left.x <= 0.0 and right.x >= 0.0 and left.y <= 0.0 and right.y <= 0.0
   }
 }
