@@ -143,7 +143,7 @@ See the findings
 # panels/monitoring.stet
 Readings
 Not seen, so still to be inspected
-The model is a typical pointed arch of 5.2 m span, made of rigid blocks and carrying only its own weight. It wasn't measured from this bay.
+The model is a typical pointed arch of 5.2 m span, made of rigid blocks and carrying only its own weight. It wasn't measured from this bay. Its piers only sink or move outward.
 Building and bay
 Name the building and bay
 Print
@@ -202,7 +202,7 @@ So no movement is proposed. That doesn't show that there has been none.
 joint wasn't
 joints weren't
 A crack away from the joints can't be compared with the movements, and … seen. A pier may still have moved.
-No sinking, leaning or spreading of the piers accounts for what you saw. Something else may be at work, such as rusting iron, frost or crushing.
+No sinking or outward movement of the piers accounts for what you saw. A pier may have moved inward, which this page can't compare. Or something else may be at work, such as rusting iron, frost or crushing.
 joint
 joints
 It should also have cracked … that you saw closed.

@@ -38,7 +38,7 @@ pub fn grounds(survey: Survey, found: Diagnosis) -> Text {
       unseen = survey.unchecked().size.with_noun("joint wasn't", "joints weren't")
       "A crack away from the joints can't be compared with the movements, and {unseen} seen. A pier may still have moved."
     }
-    :none_fits => "No sinking, leaning or spreading of the piers accounts for what you saw. Something else may be at work, such as rusting iron, frost or crushing."
+    :none_fits => "No sinking or outward movement of the piers accounts for what you saw. A pier may have moved inward, which this page can't compare. Or something else may be at work, such as rusting iron, frost or crushing."
   }
 }
 

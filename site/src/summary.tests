@@ -32,7 +32,9 @@ fn expect_verdict(tab: BrowserTab, heading: Str, words: Str) {
 }
 
 fn blames_another_cause(words: Str) -> Bool {
-  ["rusting", "frost", "crushing", "another cause", "Something else"].any(it => words.contains(it))
+  ["rusting", "frost", "crushing", "another cause", "something else"].any(
+    it => words.lower_ascii().contains(it)
+  )
 }
 
 test "a noted crack rules nothing out before any joint has been seen" {
@@ -78,7 +80,7 @@ test "a noted crack is put down to another cause only once the last joint is see
   expect blames_another_cause(tab.screen())
 }
 
-const nothing_accounts = "No sinking, leaning or spreading of the piers accounts for what you saw. Something else may be at work, such as rusting iron, frost or crushing."
+const nothing_accounts = "No sinking or outward movement of the piers accounts for what you saw. A pier may have moved inward, which this page can't compare. Or something else may be at work, such as rusting iron, frost or crushing."
 
 test "a cracked joint that no movement would make rules them out, whatever is unseen" {
   tab = open_with(survey_of([(Joint.wall, gap(:wider_at_bottom))], :unseen), "Interview")
@@ -97,11 +99,7 @@ test "the cracks of a pier that moved inward aren't just put down to rust or fro
     :closed,
   )
   tab = open_with(survey, "Interview")
-  expect_verdict(
-    tab,
-    "None of these movements fits",
-    "No sinking or outward movement of the piers accounts for what you saw. A pier may have moved inward, which this page can't compare. Or something else may be at work, such as rusting iron, frost or crushing.",
-  )
+  expect_verdict(tab, "None of these movements fits", nothing_accounts)
   expect tab.texts(css(".limits")).join("").ends_with(" Its piers only sink or move outward.")
 }
 
@@ -132,7 +130,7 @@ fn causes_that_fit(survey: Survey) -> List<Cause> {
 }
 
 fn rules_movements_out(words: Str) -> Bool {
-  ["None of these movements fits", "No sinking, leaning or spreading"].any(it => words.contains(it))
+  ["None of these movements fits", "No sinking"].any(it => words.contains(it))
 }
 
 test "no part of the page says more than the survey shows" {
@@ -150,7 +148,11 @@ test "no part of the page says more than the survey shows" {
       if words.contains("No single movement fits") { expect fitting.all(it => it.is_pair()) }
 
       // The model has no inward movement, so the page can't rule that out, and every plan says so.
-      if rules_movements_out(words) { expect words.contains("may have moved inward") }
+      // The interview gives just the headline, which speaks only of "these movements".
+      if rules_movements_out(words) and part != :interview or words.contains("rusting") {
+        expect words.contains("may have moved inward")
+      }
+
       if part == :plan {
         expect words.contains("Its piers only sink or move outward.")
       }

@@ -39,7 +39,7 @@ pub view Monitoring() {
   <Missing/>
   <Ledger id="unchecked" title="Not seen, so still to be inspected" entries={findings.unchecked()}/>
   <p class="muted limits">
-    "The model is a typical pointed arch of 5.2 m span, made of rigid blocks and carrying only its own weight. It wasn't measured from this bay."
+    "The model is a typical pointed arch of 5.2 m span, made of rigid blocks and carrying only its own weight. It wasn't measured from this bay. Its piers only sink or move outward."
   </p>
 }
 
