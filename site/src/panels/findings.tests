@@ -74,6 +74,17 @@ test "two movements come with the reason for proposing two" {
   ]
 }
 
+test "two movements that miss a crack are spoken of as two" {
+  var survey = survey_of([], :closed)
+  for joint in Joint.all.filter(it => it.number() is 1..=4 | 12 | 13) {
+    survey.record(joint, gap(:even))
+  }
+
+  expect open_with(survey, "Findings").texts(css("#grounds")) == [
+    "No single movement fits. Together, these two explain 3 of the 6 cracks that you reported. They should also have cracked 2 joints that you saw closed.",
+  ]
+}
+
 test "a tie is owned up to" {
   tab = open_with(survey_of([(Joint.wall, gap(:even))], :unseen), "Findings")
   expect tab.texts(css("#rivals"))
