@@ -171,3 +171,18 @@ test "no part of the page says more than the survey shows" {
     }
   }
 }
+
+test "the grounds speak of one movement as one throughout, and of two as two" {
+  var rng = random.new(4), kinds = Set<(Bool, Bool)>()
+  for _ in 0..300 {
+    survey = drawn_survey(edit rng)
+    found = diagnosis.diagnose(survey, predictions)
+    best = found.proposal else continue
+    words = grounds(survey, found).lower_ascii().words().list()
+    expect words.any(word => word is "these" | "they" | "them") == best.cause.is_pair()
+    expect words.any(word => word is "this" | "it" | "its") == not best.cause.is_pair()
+    kinds.add((best.cause.is_pair(), found.missing.is_empty()))
+  }
+
+  expect kinds.size == 4
+}
