@@ -205,7 +205,9 @@ A crack away from the joints can't be compared with the movements, and … seen.
 No sinking or outward movement of the piers accounts for what you saw. A pier may have moved inward, which this page can't compare. Or something else may be at work, such as rusting iron, frost or crushing.
 joint
 joints
-It should also have cracked … that you saw closed.
+They
+It
+… should also have cracked … that you saw closed.
 No single movement fits. Together, these two explain
 This explains
 … … that you reported.…

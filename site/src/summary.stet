@@ -43,10 +43,11 @@ pub fn grounds(survey: Survey, found: Diagnosis) -> Text {
 }
 
 fn grounds_for(best: Fit, survey: Survey, found: Diagnosis) -> Text {
+  subject = if best.cause.is_pair() { "They" } else { "It" }
   against = if found.missing.is_empty() {
     ""
   } else {
-    " It should also have cracked {found.missing.size.with_noun("joint", "joints")} that you saw closed."
+    " {subject} should also have cracked {found.missing.size.with_noun("joint", "joints")} that you saw closed."
   }
 
   opening = if best.cause.is_pair() {
