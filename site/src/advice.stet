@@ -84,7 +84,10 @@ pub fn purpose(gauge: Gauge, survey: Survey, found: Diagnosis, patterns: Catalog
     }
     :crack(:joint(joint)) if found.foreign.has(joint) => blames_another_cause
     :crack(_) => blames_nothing
-    :pier(movement) => "{question(movement)}{if found.rivals.is_empty() { "" } else { " This helps to settle the tie." }}"
+    :pier(movement) => {
+      is_tied = not found.rivals.is_empty() and plan.is_part_of(movement, found.suspects())
+      "{question(movement)}{if is_tied { " This helps to settle the tie." } else { "" }}"
+    }
     :span => "Any widening flattens the arch."
   }
 }

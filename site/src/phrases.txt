@@ -217,6 +217,8 @@ both cracks
 all … cracks
 , or that
 It's just as likely, from what was seen, that ….
+, or
+Two movements together would fit fully: ….
 
 # wording.stet
 and

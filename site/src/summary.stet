@@ -73,6 +73,16 @@ pub fn rivals_words(rivals: [Fit]) -> Text {
   "It's just as likely, from what was seen, that {others}."
 }
 
+// A pair that fits is mentioned just when a single movement was proposed ahead of it.
+pub fn pairs_words(found: Diagnosis) -> Text? {
+  claim (result is not none)
+    == (found.proposal is some(best) and not best.cause.is_pair() and not found.fitting_pairs.is_empty())
+
+  best = try found.proposal
+  if best.cause.is_pair() or found.fitting_pairs.is_empty() { return none }
+  "Two movements together would fit fully: {found.fitting_pairs.map(cause_words).join(", or ")}."
+}
+
 pub fn place_label(place: Place) -> Text {
   match place {
     :joint(joint) => wording.joint_label(joint)

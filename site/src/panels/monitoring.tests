@@ -62,6 +62,83 @@ test "each of five movements that tie gets a gauge of its own" {
   ]
 }
 
+const left_pin = "Left pier Levelling pin in the plinth, read from a benchmark outside the bay"
+const left_tape = "Left pier Tape from the plinth to a pin in the middle of the floor"
+
+// The gauges on the piers, without their letters.
+fn pier_gauges(tab: BrowserTab) -> List<Text> {
+  tab.texts(css(".site"))
+    .map(row => Text(row[2..]))
+    .filter(row => row.starts_with("Left pier") or row.starts_with("Right pier"))
+}
+
+test "a pair that fits is named and gauged beside a single movement that nearly does" {
+  var survey = partly_sunk(:closed)
+  survey.record(:right_upper_haunch, gap(:wider_at_top))
+  tab = plan_for(survey)
+  expect pier_gauges(tab) == [left_pin, left_tape]
+  for part in ["Monitoring plan", "Findings"] {
+    tab.click(part)
+    expect tab.texts(css(".conclusion > *")) == [
+      "Nearest movement, though not a full fit",
+      "The left pier sank",
+      "This explains all 4 cracks that you reported. It should also have cracked 1 joint that you saw closed.",
+      "Two movements together would fit fully: the left pier sank and spread outward.",
+    ]
+    expect tab.texts(css("#missing b")) == ["2. Left springing"]
+  }
+
+  tab.click("Compare")
+  expect tab.count(css(".comparison button.link")) == 6
+
+  for label in ["2. Left springing: closed", "I can't see it", "Findings"] { tab.click(label) }
+  expect tab.count(css("#pairs")) == 0
+  tab.click("Monitoring plan")
+  expect tab.count(css("#pairs")) == 0 and pier_gauges(tab) == [left_pin]
+}
+
+test "each pair that fits is named once, and a gauge for a pair alone isn't said to settle a tie" {
+  survey = survey_of(
+    [
+      (:left_springing, :closed),
+      (:left_lower_haunch, gap(:wider_at_top)),
+      (:left_upper_haunch, :closed),
+      (:left_of_keystone, gap(:wider_at_bottom)),
+      (:right_shoulder, :closed),
+      (:right_upper_haunch, :closed),
+      (:right_lower_haunch, :closed),
+    ],
+    :unseen,
+  )
+  tab = plan_for(survey)
+  expect tab.texts(css("#pairs")) == [
+    "Two movements together would fit fully: the left pier leaned outward and the right pier sank, or the left pier spread outward and the right pier sank, or the right pier sank and spread outward.",
+  ]
+  expect tab.texts(css(".purpose"))[2..7] == [
+    "Shows whether the pier is leaning further. This helps to settle the tie.",
+    "Shows whether the pier is moving outward. This helps to settle the tie.",
+    "Shows whether the pier is sinking.",
+    "Shows whether the pier is leaning further. This helps to settle the tie.",
+    "Shows whether the pier is moving outward. This helps to settle the tie.",
+  ]
+}
+
+test "a pair whose cracks could all be hidden is gauged, but isn't named" {
+  // Any single movement would crack one of the closed joints. A left pier that sank, and also
+  // leaned or spread, wouldn't.
+  tab = plan_for(
+    hiding([:left_floor, :left_lower_haunch, :right_shoulder, :wall], survey_of([], :closed))
+  )
+  expect pier_gauges(tab) == [
+    left_pin,
+    "Left pier Plumb line from the capital",
+    left_tape,
+    "Right pier Levelling pin in the plinth, read from a benchmark outside the bay",
+  ]
+  expect tab.texts(css(".conclusion h2")) == ["No crack has been reported"]
+  expect tab.count(css("#pairs")) == 0
+}
+
 test "a slipped stone calls for the engineer today" {
   tab = plan_for(survey_of([(Joint.left_of_keystone, step(:right_lower))], :closed))
   expect tab.texts(css("#referral.danger")) == [

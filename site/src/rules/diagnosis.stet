@@ -90,6 +90,8 @@ pub data Diagnosis {
   proposal: Fit?,
   // The other causes that are just as likely.
   rivals: List<Fit>,
+  // The pairs that fit fully, if no single movement does. A single one may still be the likelier.
+  fitting_pairs: List<Cause>,
   explained: List<Joint>,
   unexplained: List<Place>,
   // The joints that the proposed movement should have cracked, which were seen to be closed.
@@ -104,6 +106,8 @@ pub fn diagnose(survey: Survey, predictions: [Prediction]) -> Diagnosis {
     some(best) => result.rivals == rivals_of(best, survey, predictions)
     none => result.rivals.is_empty()
   }
+
+  claim result.fitting_pairs == pairs_that_fit(survey, predictions)
 
   // Whatever is as likely as the proposal is among its rivals.
   claim every other in predictions {
@@ -182,7 +186,43 @@ pub fn diagnose(survey: Survey, predictions: [Prediction]) -> Diagnosis {
   unexplained = left_over.map(joint => Place.joint(joint))
     + survey.other_cracks.map(note => Place.elsewhere(note))
   prove every joint: Joint { unexplained.has(:joint(joint)) == left_over.has(joint) }
-  Diagnosis { proposal, rivals, explained, unexplained, missing, foreign }
+  fitting_pairs = pairs_that_fit(survey, predictions)
+  Diagnosis { proposal, rivals, fitting_pairs, explained, unexplained, missing, foreign }
+}
+
+pub spec fn no_single_fits(survey: Survey, predictions: [Prediction]) -> Bool {
+  every one in predictions { one.cause.is_pair() or not fits(one, survey) }
+}
+
+fn pairs_that_fit(survey: Survey, predictions: [Prediction]) -> List<Cause> {
+  claim if no_single_fits(survey, predictions) {
+    every one in predictions { if fits(one, survey) { result.has(one.cause) } }
+  } else {
+    result.is_empty()
+  }
+
+  claim every cause in result {
+    cause.is_pair() and any one in predictions { one.cause == cause and fits(one, survey) }
+  }
+
+  // Each is named once, however many of its patterns fit.
+  claim every later in 0..result.size {
+    every earlier in 0..later { result[earlier] != result[later] }
+  }
+
+  var pairs = List<Cause>()
+  for index, prediction in predictions {
+    if not measure(survey, prediction, index).is_exact() { continue }
+    if not prediction.cause.is_pair() { return [] }
+    pairs.push_unique(prediction.cause)
+  }
+
+  pairs
+}
+
+// The proposed cause, and those that are just as likely.
+pub fn Diagnosis.suspects(self) -> List<Cause> {
+  (@proposal.map(best => [best] + @rivals) else []).map(it => it.cause)
 }
 
 fn could_make(cause: Cause, joint: Joint, survey: Survey, predictions: [Prediction]) -> Bool {

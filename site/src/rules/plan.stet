@@ -1,6 +1,6 @@
 // Where to put gauges, and how soon to call the engineer.
-import ./diagnosis { Diagnosis, Place, diagnose }
-import ./fit { credible, doubt_of }
+import ./diagnosis { Diagnosis, Place, diagnose, no_single_fits }
+import ./fit { credible, doubt_of, fits }
 import ./joints { Joint }
 import ./movement { Cause, Movement }
 import ./prediction { Prediction }
@@ -31,6 +31,7 @@ pub fn gauges(found: Diagnosis) -> List<Gauge> {
   }
 
   claim if found.proposal is none { is_gauged(:pair(:left_sank, :right_sank), result) }
+  claim every pair in found.fitting_pairs { is_gauged(pair, result) }
 
   // No survey is so clean that there's nothing to watch.
   claim result.has(:span)
@@ -47,9 +48,12 @@ fn on_piers(found: Diagnosis) -> List<Gauge> {
   }
 
   claim if found.proposal is none { is_gauged(:pair(:left_sank, :right_sank), result) }
+  claim every pair in found.fitting_pairs { is_gauged(pair, result) }
 
-  suspects = (found.proposal.map(best => [best] + found.rivals) else []).map(it => it.cause)
-  measured = Movement.all.filter(movement => is_worth_measuring(movement, suspects))
+  suspects = found.suspects()
+  measured = Movement.all.filter(
+    movement => is_worth_measuring(movement, suspects) or is_part_of(movement, found.fitting_pairs)
+  )
   measured.map(movement => Gauge.pier(movement))
 }
 
@@ -77,10 +81,24 @@ pub proof fn nothing_goes_unwatched(survey: Survey, predictions: [Prediction]) {
   }
 }
 
+// Whatever is proposed, two movements that would account for everything are both measured, unless
+// one alone would do.
+pub proof fn no_pair_that_fits_goes_unwatched(survey: Survey, predictions: [Prediction]) {
+  claim if no_single_fits(survey, predictions) {
+    every one in predictions {
+      if fits(one, survey) { is_gauged(one.cause, gauges(diagnose(survey, predictions))) }
+    }
+  }
+}
+
 // With no suspect, both piers are levelled, since the span shows only leaning and spreading.
 fn is_worth_measuring(movement: Movement, suspects: [Cause]) -> Bool {
   if suspects.is_empty() { return movement.manner == :sank }
-  suspects.any(cause => cause.movements().has(movement))
+  is_part_of(movement, suspects)
+}
+
+pub fn is_part_of(movement: Movement, causes: [Cause]) -> Bool {
+  causes.any(cause => cause.movements().has(movement))
 }
 
 // There's no case for a bay that needs no engineer, or no more readings.
