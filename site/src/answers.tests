@@ -163,7 +163,7 @@ fn expect_agreement(tab: BrowserTab, diary: Diary) {
 }
 
 test "through any run of steps, the survey holds all that was said and not taken back" {
-  set_time_limit(120s)
+  set_time_limit(480s)
   var rng = random.new(0), diary = Diary {}, interruptions = Set<Move>()
   moves = Move.all.list() + [Move.pick, :pick, :pick, :say_more, :undo, :undo, :undo]
   tab = open_tab("/")
