@@ -76,7 +76,9 @@ pub fn rivals_words(rivals: [Fit]) -> Text {
 // A pair that fits is mentioned just when a single movement was proposed ahead of it.
 pub fn pairs_words(found: Diagnosis) -> Text? {
   claim (result is not none)
-    == (found.proposal is some(best) and not best.cause.is_pair() and not found.fitting_pairs.is_empty())
+    == (found.proposal is some(best)
+      and not best.cause.is_pair()
+      and not found.fitting_pairs.is_empty())
 
   best = try found.proposal
   if best.cause.is_pair() or found.fitting_pairs.is_empty() { return none }

@@ -25,7 +25,9 @@ pub view Conclusion() {
     if not notebook.found.rivals.is_empty() {
       <p id="rivals" class="aside">{summary.rivals_words(notebook.found.rivals)}</p>
     }
-    if summary.pairs_words(notebook.found) is some(words) { <p id="pairs" class="aside">{words}</p> }
+    if summary.pairs_words(notebook.found) is some(words) {
+      <p id="pairs" class="aside">{words}</p>
+    }
   </section>
 }
 

@@ -196,7 +196,9 @@ pub spec fn no_single_fits(survey: Survey, predictions: [Prediction]) -> Bool {
 
 fn pairs_that_fit(survey: Survey, predictions: [Prediction]) -> List<Cause> {
   claim if no_single_fits(survey, predictions) {
-    every one in predictions { if fits(one, survey) { result.has(one.cause) } }
+    every one in predictions {
+      if fits(one, survey) { result.has(one.cause) }
+    }
   } else {
     result.is_empty()
   }
