@@ -2,9 +2,10 @@
 import ./model/catalogue { Catalogue }
 import ./model/pose { Parting }
 import ./rules/diagnosis { Diagnosis, likeliest_explanations }
+import ./rules/gauge { Gauge, Mount, Spot }
 import ./rules/joints { Joint }
 import ./rules/movement { Movement }
-import ./rules/plan { Gauge }
+import ./rules/plan
 import ./rules/survey { Survey }
 import ./summary
 import ./wording
@@ -16,17 +17,17 @@ pub fn tag(index: Size) -> Text {
 }
 
 pub fn place(gauge: Gauge) -> Text {
-  match gauge {
+  match plan.target_of(gauge) {
     :crack(it) => summary.place_label(it)
     :pier(movement) => wording.capitalized("{movement.side.name} pier")
     :span => "Between the capitals"
   }
 }
 
-pub fn instrument(gauge: Gauge, survey: Survey) -> Text {
+pub fn instrument(gauge: Gauge) -> Text {
   match gauge {
-    :crack(:joint(joint)) => across(joint, mount_at(joint, survey))
-    :crack(:elsewhere(_)) => "Two-way tell-tale across its widest part"
+    :across(joint, mount) => across(joint, mount)
+    :noted(_, _) => "Two-way tell-tale across its widest part"
     :pier(movement) => match movement.manner {
       :sank => "Levelling pin in the plinth, read from a benchmark outside the bay"
       :leaned => "Plumb line from the capital"
@@ -34,23 +35,6 @@ pub fn instrument(gauge: Gauge, survey: Survey) -> Text {
     }
     :span => "Tape or laser across the span"
   }
-}
-
-// How a gauge is fixed across a joint. Its description and its forecast both go by this.
-type Spot = top | bottom | middle | each_end
-data Mount { spot: Spot, reads_slide: Bool }
-
-// Studs read only opening, so anything that has slid needs a gauge that reads both ways.
-fn mount_at(joint: Joint, survey: Survey) -> Mount {
-  crack = survey.crack(joint) else panic("only cracks are gauged")
-  spot: Spot = match crack.gap {
-    :wider_at_top => :top
-    :wider_at_bottom => :bottom
-    :unclear => :each_end
-    :even | :shut => :middle
-  }
-
-  Mount { spot, reads_slide: crack.step != :flush }
 }
 
 fn across(joint: Joint, mount: Mount) -> Text {
@@ -65,25 +49,25 @@ fn across(joint: Joint, mount: Mount) -> Text {
 
 // `patterns` is the catalogue that the diagnosis was made from.
 pub fn purpose(gauge: Gauge, survey: Survey, found: Diagnosis, patterns: Catalogue) -> Text {
-  best = found.proposal else return match gauge {
+  best = found.proposal else return match plan.target_of(gauge) {
     :crack(_) if found.outcome(survey) == :none_fits => blames_another_cause
     :crack(_) => blames_nothing
     else => "A baseline, against which any later movement will show."
   }
 
   match gauge {
-    :crack(:joint(joint)) if found.explained.has(joint) => {
+    :across(joint, mount) if found.explained.has(joint) => {
       // Cracks don't give the sizes of two movements well enough to quote figures.
       if best.cause.is_pair() {
         "Should grow in step with the piers' gauges."
       } else {
         partings = likeliest_explanations(joint, best, survey, patterns.predictions)
           .map(index => patterns.poses[index].parting(joint))
-        forecast(joint, mount_at(joint, survey), partings)
+        forecast(joint, mount, partings)
       }
     }
-    :crack(:joint(joint)) if found.foreign.has(joint) => blames_another_cause
-    :crack(_) => blames_nothing
+    :across(joint, _) if found.foreign.has(joint) => blames_another_cause
+    :across(_, _) | :noted(_, _) => blames_nothing
     :pier(movement) => {
       is_tied = not found.rivals.is_empty() and plan.is_part_of(movement, found.suspects())
       "{question(movement)}{if is_tied { " This helps to settle the tie." } else { "" }}"

@@ -1,7 +1,8 @@
 import random { Rng }
 import ./panels/helpers { reassures }
-import ./rules/diagnosis { diagnose }
+import ./rules/diagnosis { Place, diagnose }
 import ./rules/fit
+import ./rules/gauge { mount_for }
 import ./rules/samples { drawn_survey, seen_in, step, three_hinges }
 import ./rules/survey { Crack, Gap, Step }
 
@@ -12,8 +13,8 @@ test "any survey is referred to an engineer, and nothing in its plan reassures" 
 
   var sentences = routine(survey)
     + [referral(survey), summary.headline(survey, found), summary.grounds(survey, found)]
-  for gauge in plan.gauges(found) {
-    sentences.push(instrument(gauge, survey))
+  for gauge in plan.gauges(survey, found) {
+    sentences.push(instrument(gauge))
     sentences.push(purpose(gauge, survey, found, patterns))
   }
 
@@ -64,6 +65,13 @@ fn expect_figure(words: Str, verb: Str, millimetres: F64) {
   expect figure.is_near(millimetres, if millimetres < 5.0 { 0.1 } else { 0.5 })
 }
 
+fn gauge_on(crack: Place, survey: Survey) -> Gauge {
+  match crack {
+    :joint(joint) => :across(joint, mount_for(survey.crack(joint) else panic("it's cracked")))
+    :elsewhere(note) => :noted(note, twin: 0)
+  }
+}
+
 fn every_crack() -> List<Crack> {
   var cracks = List<Crack>()
   for gap in Gap.all {
@@ -84,8 +92,8 @@ test "each forecast is what its own gauge would read, however the crack was repo
       for crack in every_crack().filter(it => pattern.sign(joint).explains(it)) {
         var survey = seen_in(pattern)
         survey.record(joint, :cracked(crack))
-        gauge = Gauge.crack(:joint(joint))
-        fitted = instrument(gauge, survey)
+        gauge = gauge_on(:joint(joint), survey)
+        fitted = instrument(gauge)
         expected = purpose(gauge, survey, diagnose(survey, [pattern]), Catalogue {
           predictions: [pattern],
           poses: [pose],
@@ -169,8 +177,8 @@ test "a pier that moves in any of the likeliest ways gives readings within the f
     found = diagnose(survey, patterns.predictions)
     best = found.proposal else continue
     for joint in found.explained {
-      gauge = Gauge.crack(:joint(joint))
-      (fitted, words) = (instrument(gauge, survey), purpose(gauge, survey, found, patterns))
+      gauge = gauge_on(:joint(joint), survey)
+      (fitted, words) = (instrument(gauge), purpose(gauge, survey, found, patterns))
       if best.cause.is_pair() {
         expect not words.contains("mm")
         continue
@@ -222,7 +230,7 @@ test "beside a proposal, another cause is blamed for just the cracks that it can
     possible = cracks_within(best.cause.movements(), survey)
     for crack in found.unexplained {
       is_impossible = crack is :joint(joint) and not possible.has(joint)
-      words = purpose(:crack(crack), survey, found, patterns)
+      words = purpose(gauge_on(crack, survey), survey, found, patterns)
       expect words.starts_with("Unexplained.")
       expect words.contains("another cause") == is_impossible
       if is_impossible { blamed += 1 } else if crack is :joint(_) { spared += 1 }

@@ -41,7 +41,7 @@ pub live proposed_pose =
   @found.proposal.map(best => @patterns.poses[best.index]) else pose.at_rest()
 
 pub live standings = diagnosis.standings(@survey, @patterns.predictions)
-pub live gauges = plan.gauges(@found)
+pub live gauges = plan.gauges(@survey, @found)
 
 pub table Part | title: Str {
   interview    | "Interview"

@@ -112,7 +112,7 @@ test "the page shows all that was found, and draws no unseen joint as closed" {
 
     tab.click("Monitoring plan")
     expect_account(tab, survey, diagnosed)
-    expect tab.texts(css(".site b")) == plan.gauges(diagnosed).map(advice.place)
+    expect tab.texts(css(".site b")) == plan.gauges(survey, diagnosed).map(advice.place)
     expect tab.texts(css("#referral")) == [advice.referral(survey)]
     seen.push(diagnosed)
   }

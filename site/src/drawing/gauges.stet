@@ -2,18 +2,17 @@
 import ../model/bay { half_span, plinth_face, springing_height }
 import ../model/plane { Motion, Point, point }
 import ../model/pose { Pose }
+import ../rules/gauge { Gauge, Spot }
 import ../rules/joints { Joint }
 import ../rules/movement { Movement }
-import ../rules/plan { Gauge }
-import ../rules/survey { Survey }
 import ./figure { line, upright_at }
 import ./markers { marker_place }
 
 // A gauge is drawn as a line between its two fixings, with its letter nearby.
 data Fitting { from: Point, to: Point, label_at: Point }
 
-pub view GaugeMark(gauge: Gauge, tag: Str, survey: Survey, pose: Pose) {
-  if fitting(gauge, survey, pose) is some(it) {
+pub view GaugeMark(gauge: Gauge, tag: Str, pose: Pose) {
+  if fitting(gauge, pose) is some(it) {
     <g class="gauge" data-tag={tag}>
       <path class="edging" d={line([it.from, it.to])}/>
       <path class="wire" d={line([it.from, it.to])}/>
@@ -27,10 +26,10 @@ pub view GaugeMark(gauge: Gauge, tag: Str, survey: Survey, pose: Pose) {
 }
 
 // It's none for a crack away from the joints, whose place is known only in words.
-fn fitting(gauge: Gauge, survey: Survey, pose: Pose) -> Fitting? {
+fn fitting(gauge: Gauge, pose: Pose) -> Fitting? {
   match gauge {
-    :crack(:elsewhere(_)) => none
-    :crack(:joint(joint)) => across_joint(joint, survey, pose)
+    :noted(_, _) => none
+    :across(joint, mount) => across_joint(joint, mount.spot, pose)
     :pier(movement) => on_pier(movement, pose)
     :span => {
       capital = point(half_span, springing_height - 0.25)
@@ -43,12 +42,12 @@ fn fitting(gauge: Gauge, survey: Survey, pose: Pose) -> Fitting? {
   }
 }
 
-fn across_joint(joint: Joint, survey: Survey, pose: Pose) -> Fitting {
+fn across_joint(joint: Joint, spot: Spot, pose: Pose) -> Fitting {
   seam = bay.seam(joint)
-  share = match survey.crack(joint)?.gap {
-    some(:wider_at_top) => 0.8
-    some(:wider_at_bottom) => 0.2
-    else => 0.5
+  share = match spot {
+    :top => 0.8
+    :bottom => 0.2
+    :middle | :each_end => 0.5
   }
 
   middle = seam.bottom + (seam.top - seam.bottom) * share

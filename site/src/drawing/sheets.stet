@@ -115,7 +115,7 @@ pub view GaugeSheet() {
     }
     <Damage prediction={notebook.proposed} pose={@pose}/>
     for i, gauge in notebook.gauges key i {
-      <GaugeMark gauge={gauge} tag={advice.tag(i)} survey={notebook.survey} pose={@pose}/>
+      <GaugeMark gauge={gauge} tag={advice.tag(i)} pose={@pose}/>
     }
   </Elevation>
   <figcaption>

@@ -16,7 +16,7 @@ live rows = List.filled_by(notebook.gauges.size, index => {
   Row {
     tag: advice.tag(index),
     place: advice.place(gauge),
-    instrument: advice.instrument(gauge, notebook.survey),
+    instrument: advice.instrument(gauge),
     purpose: advice.purpose(gauge, notebook.survey, notebook.found, notebook.patterns),
   }
 })

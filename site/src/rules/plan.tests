@@ -1,21 +1,22 @@
 import ./diagnosis { diagnose }
+import ./gauge { Mount }
 import ./samples { gap, predictions, step, sunk, survey_of }
 
 test "unexplained cracks are gauged first, then the rest, then the pier and the span" {
   var survey = survey_of([(Joint.wall, gap(:even))], :unseen)
   survey.other_cracks.push("In the capital")
-  expect gauges(diagnose(survey, predictions)) == [
-    Gauge.crack(:elsewhere("In the capital")),
-    Gauge.crack(:joint(:wall)),
-    Gauge.pier(:left_spread),
-    Gauge.pier(:right_spread),
-    Gauge.span,
+  expect targets(diagnose(survey, predictions)) == [
+    Target.crack(:elsewhere("In the capital")),
+    Target.crack(:joint(:wall)),
+    Target.pier(:left_spread),
+    Target.pier(:right_spread),
+    Target.span,
   ]
 }
 
 test "a bay with no cracks still gets a baseline" {
-  expect gauges(diagnose(survey_of([], :closed), predictions))
-    == [Gauge.pier(:left_sank), Gauge.pier(:right_sank), Gauge.span]
+  expect targets(diagnose(survey_of([], :closed), predictions))
+    == [Target.pier(:left_sank), Target.pier(:right_sank), Target.span]
 }
 
 test "a fourth crack in the arch is urgent, but steps in the wall and the floor aren't" {
@@ -32,4 +33,15 @@ test "one slipped stone is urgent, even if nobody can tell which way it went" {
 test "only a bay that was seen closed all over can wait for its next inspection" {
   expect urgency(survey_of([], :closed)) == :next_inspection
   expect urgency(survey_of([(Joint.wall, :unseen)], :closed)) == :this_month
+}
+
+test "a gauge is known by its instrument and spot, and twin cracks have one each" {
+  var survey = survey_of([(Joint.wall, gap(:even))], :unseen)
+  survey.other_cracks = ["In the capital", "In the plinth", "In the capital"]
+  expect gauges(survey, diagnose(survey, predictions))[..4] == [
+    Gauge.noted("In the capital", twin: 0),
+    Gauge.noted("In the plinth", twin: 0),
+    Gauge.noted("In the capital", twin: 1),
+    Gauge.across(:wall, Mount { spot: :middle, reads_slide: false }),
+  ]
 }
