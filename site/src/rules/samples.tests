@@ -1,5 +1,6 @@
 // Surveys and predictions for the other tests to share.
 import random { Rng }
+import time { Date }
 import ../model/catalogue
 import ./joints { Joint }
 import ./prediction { Prediction }
@@ -99,4 +100,9 @@ pub fn partly_sunk(rest: Answer) -> Survey {
     ],
     rest,
   )
+}
+
+// A day of 2026, written as "10-15".
+pub fn day(month_and_day: Str) -> Date {
+  Date.parse("2026-{month_and_day}") else panic("it's a date")
 }

@@ -1,6 +1,7 @@
-// What the mason saw.
+// What the mason saw and measured.
 import json { Json }
 import ./joints { Joint }
+import ./logbook { Logbook }
 
 // At a bed, the top is the outer edge and the bottom is the inner edge.
 pub type Gap = shut | wider_at_top | wider_at_bottom | even | unclear
@@ -22,6 +23,7 @@ pub data Survey {
   answers: Map<Joint, Answer> = Map(),
   other_cracks: List<Note> = [],
   name: Text = "",
+  logbook: Logbook = Logbook(),
 }
 
 pub Survey is Json
@@ -37,6 +39,7 @@ pub fn Survey.record(edit self, joint: Joint, answer: Answer) {
   claim @answer(joint) == answer
   claim every other: Joint { other == joint or @answer(other) == old @answer(other) }
   claim @other_cracks == old @other_cracks
+  claim identical(@logbook, old @logbook)
 
   if answer == :unasked { _ = @answers.swap_remove(joint) } else { @answers[joint] = answer }
 }

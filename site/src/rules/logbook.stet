@@ -1,0 +1,102 @@
+// The visits at which gauges were read, and the gauge that each letter stands for.
+import json { Json }
+import time { Date }
+import ./gauge { Gauge }
+
+pub type Millimetres = Decimal(2)
+pub type Figure = Millimetres where -100_000 < it < 100_000
+pub type Celsius = F64 where -40.0 <= it <= 60.0
+
+// A gauge's letter, with 0 for A.
+pub type Letter = Size
+
+// A reading has a figure for each of its gauge's channels. A gauge that wasn't read has no entry.
+pub data Visit { date: Date, temperature: Celsius? = none, readings: Map<Letter, List<Figure>> }
+
+pub type Logbook {
+  pub readonly visits: List<Visit> = [],
+  pub readonly fitted: Map<Letter, Gauge> = Map(),
+}
+  // Visits are in date order, and no two share a date.
+  claim every later in 1..@visits.size { @visits[later - 1].date < @visits[later].date }
+  // Every reading is a whole one, of a gauge that's fitted.
+  claim every visit in @visits {
+    every letter, figures in visit.readings {
+      @fitted.get(letter) is some(gauge) and figures.size == gauge.channels().size
+    }
+  }
+  // Only a gauge with a reading is fitted.
+  // allow(slow-guard): each gauge is fixed by hand, so a bay has dozens at most.
+  claim every letter, _ in @fitted {
+    any visit in @visits { visit.readings.has(letter) }
+  }
+  // A gauge has just one letter.
+  // allow(slow-guard): as above.
+  claim every letter, gauge in @fitted {
+    every other, its_gauge in @fitted { letter == other or gauge != its_gauge }
+  }
+  // No change moves a gauge to another letter, or a letter to another gauge.
+  claim every method { keeps_letters(old self, self) }
+
+pub Logbook is Json
+
+spec fn keeps_letters(was: Logbook, now: Logbook) -> Bool {
+  every letter, gauge in was.fitted {
+    every other, its_gauge in now.fitted { (letter == other) == (gauge == its_gauge) }
+  }
+}
+
+pub fn Logbook.new() -> Logbook { Logbook {} }
+
+pub fn Logbook.visit_on(self, date: Date) -> Visit? { @visits.first_where(it => it.date == date) }
+
+// `plan_changed` takes another tab, which has fitted a gauge since this one drew its plan.
+pub type Clash = date_taken | plan_changed
+
+// Adds a visit, or corrects the one that's dated `replacing`. `plan` has the letters that it used.
+pub fn Logbook.save(edit self, visit: Visit, plan: Map<Letter, Gauge>, replacing: Date? = none) {
+  claim if fails { identical(self, old self) }
+
+  // Each new reading belongs to the gauge that the mason saw under its letter.
+  claim if succeeds {
+    (any kept in @visits { identical(kept, visit) })
+      and every letter, _ in visit.readings { @fitted.get(letter) == plan.get(letter) }
+  }
+
+  // Every other visit stays as it was, and none is made up.
+  claim every earlier in old @visits {
+    earlier.date == replacing or any kept in @visits { identical(kept, earlier) }
+  }
+
+  claim if succeeds {
+    every kept in @visits {
+      identical(kept, visit)
+        or kept.date != replacing and any earlier in old @visits { identical(kept, earlier) }
+    }
+  }
+
+  var visits = @visits.filter(it => it.date != replacing)
+  if visits.any(it => it.date == visit.date) { fail Clash.date_taken }
+
+  var fitted = copy @fitted
+  for letter, figures in visit.readings {
+    gauge = plan.get(letter) else fail Clash.plan_changed
+    is_mistaken = fitted.any((other, its_gauge) => (letter == other) != (gauge == its_gauge))
+    if is_mistaken or figures.size != gauge.channels().size { fail Clash.plan_changed }
+    fitted[letter] = gauge
+  }
+
+  visits.insert(visits.find_where(it => it.date > visit.date) else visits.size, visit)
+  self = Logbook { fitted: still_read(fitted, visits), visits }
+}
+
+pub fn Logbook.delete(edit self, date: Date) {
+  claim identical(@visits, (old @visits).filter(it => it.date != date))
+
+  visits = @visits.filter(it => it.date != date)
+  self = Logbook { fitted: still_read(@fitted, visits), visits }
+}
+
+fn still_read(fitted: Map<Letter, Gauge>, visits: [Visit]) -> Map<Letter, Gauge> {
+  fitted.filter((letter, _) => visits.any(visit => visit.readings.has(letter)))
+}
