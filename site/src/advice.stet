@@ -4,6 +4,7 @@ import ./model/pose { Parting }
 import ./rules/diagnosis { Diagnosis, likeliest_explanations }
 import ./rules/gauge { Gauge, Mount, Spot }
 import ./rules/joints { Joint }
+import ./rules/logbook { Letter }
 import ./rules/movement { Movement }
 import ./rules/plan
 import ./rules/survey { Survey }
@@ -11,7 +12,7 @@ import ./summary
 import ./wording
 
 // A to Z, and then A2 to Z2 and so on.
-pub fn tag(index: Size) -> Text {
+pub fn tag(index: Letter) -> Text {
   letter = "ABCDEFGHIJKLMNOPQRSTUVWXYZ"[index % 26..index % 26 + 1]
   if index < 26 { letter } else { "{letter}{index / 26 + 1}" }
 }
@@ -75,6 +76,8 @@ pub fn purpose(gauge: Gauge, survey: Survey, found: Diagnosis, patterns: Catalog
     :span => "Any widening flattens the arch."
   }
 }
+
+pub const dropped = "No longer called for. Keep reading it until the engineer says otherwise."
 
 const blames_another_cause = "Unexplained. Growth here points to another cause."
 const blames_nothing = "Unexplained. Shows whether the crack is growing."

@@ -7,6 +7,7 @@ import ./model/pose
 import ./rules/diagnosis
 import ./rules/interview { next_joint }
 import ./rules/joints { Joint }
+import ./rules/lettering { lettered }
 import ./rules/plan
 import ./rules/prediction { Prediction }
 import ./rules/survey { Answer, Crack, Gap, Note, Survey }
@@ -41,7 +42,8 @@ pub live proposed_pose =
   @found.proposal.map(best => @patterns.poses[best.index]) else pose.at_rest()
 
 pub live standings = diagnosis.standings(@survey, @patterns.predictions)
-pub live gauges = plan.gauges(@survey, @found)
+pub live called_for = plan.gauges(@survey, @found)
+pub live gauges = lettered(@called_for, @survey.logbook)
 
 pub table Part | title: Str {
   interview    | "Interview"

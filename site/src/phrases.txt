@@ -48,6 +48,7 @@ Read every gauge …. Keep on for at least a year, since cracks open and close w
 Note the temperature with each reading, and photograph each crack beside a scale.
 Call the engineer at once if a gauge moves 1 mm between readings, a new crack appears, or any stone or mortar falls.
 Gauges that stay still don't clear the bay. Only the engineer can end the watch.
+No longer called for. Keep reading it until the engineer says otherwise.
 
 # app.stet
 Reading Cracks in Stone

@@ -11,8 +11,9 @@ import ./markers { marker_place }
 // A gauge is drawn as a line between its two fixings, with its letter nearby.
 data Fitting { from: Point, to: Point, label_at: Point }
 
-pub view GaugeMark(gauge: Gauge, tag: Str, pose: Pose) {
-  if fitting(gauge, pose) is some(it) {
+// `neighbours` counts the gauges that are drawn before it at the same joint.
+pub view GaugeMark(gauge: Gauge, tag: Str, neighbours: Int, pose: Pose) {
+  if fitting(gauge, neighbours, pose) is some(it) {
     <g class="gauge" data-tag={tag}>
       <path class="edging" d={line([it.from, it.to])}/>
       <path class="wire" d={line([it.from, it.to])}/>
@@ -26,10 +27,10 @@ pub view GaugeMark(gauge: Gauge, tag: Str, pose: Pose) {
 }
 
 // It's none for a crack away from the joints, whose place is known only in words.
-fn fitting(gauge: Gauge, pose: Pose) -> Fitting? {
+fn fitting(gauge: Gauge, neighbours: Int, pose: Pose) -> Fitting? {
   match gauge {
     :noted(_, _) => none
-    :across(joint, mount) => across_joint(joint, mount.spot, pose)
+    :across(joint, mount) => across_joint(joint, mount.spot, neighbours, pose)
     :pier(movement) => on_pier(movement, pose)
     :span => {
       capital = point(half_span, springing_height - 0.25)
@@ -42,7 +43,7 @@ fn fitting(gauge: Gauge, pose: Pose) -> Fitting? {
   }
 }
 
-fn across_joint(joint: Joint, spot: Spot, pose: Pose) -> Fitting {
+fn across_joint(joint: Joint, spot: Spot, neighbours: Int, pose: Pose) -> Fitting {
   seam = bay.seam(joint)
   share = match spot {
     :top => 0.8
@@ -55,7 +56,17 @@ fn across_joint(joint: Joint, spot: Spot, pose: Pose) -> Fitting {
   Fitting {
     from: left + pose.motion(seam.left).at(left),
     to: right + pose.motion(seam.right).at(right),
-    label_at: marker_place(joint, pose),
+    label_at: marker_place(joint, pose) + to_next_label(joint) * F64(neighbours),
+  }
+}
+
+// The letters at one joint stand in a line, which runs to where there's room.
+fn to_next_label(joint: Joint) -> Point {
+  match joint.kind {
+    :floor => point(0.0, 0.66)
+    :bed => point(0.0, -0.66)
+    :ring => bay.seam(joint).along() * 0.85
+    :wall => point(0.66, 0.0)
   }
 }
 

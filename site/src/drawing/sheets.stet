@@ -3,6 +3,7 @@ import ../advice
 import ../model/pose { Pose, at_rest }
 import ../notebook
 import ../rules/joints { Joint }
+import ../rules/plan { target_of }
 import ../rules/prediction { Prediction }
 import ../wording
 import ./damage { Damage, Openings, verdict_at }
@@ -114,14 +115,19 @@ pub view GaugeSheet() {
       <Openings joints={[Joint.wall]} prediction={notebook.proposed} pose={@pose}/>
     }
     <Damage prediction={notebook.proposed} pose={@pose}/>
-    for i, gauge in notebook.gauges key i {
-      <GaugeMark gauge={gauge} tag={advice.tag(i)} pose={@pose}/>
+    for i, row in notebook.gauges {
+      <GaugeMark
+        gauge={row.gauge}
+        tag={advice.tag(row.letter)}
+        neighbours={notebook.gauges[..i].count(it => target_of(it.gauge) == target_of(row.gauge))}
+        pose={@pose}
+      />
     }
   </Elevation>
   <figcaption>
     <p>
       "Each letter is a gauge in the plan. "
-      if not notebook.survey.other_cracks.is_empty() {
+      if notebook.gauges.any(it => it.gauge is :noted(_, _)) {
         "Those on cracks away from the joints aren't drawn. "
       }
       if notebook.proposed is not none { "The movement is greatly exaggerated. " }

@@ -5,19 +5,24 @@ import locale
 import extra/data_table
 import ../advice
 import ../notebook
+import ../rules/lettering { Lettered }
 import ../rules/plan
 import ./findings { Conclusion, Explained, Ledger, Missing, Unexplained }
 
 data Row { tag: Text, place: Text, instrument: Text, purpose: Text }
 pub Row is fields.Fields
 
-live rows = List.filled_by(notebook.gauges.size, index => {
-  gauge = notebook.gauges[index]
+live rows = notebook.gauges.map(it => {
+  Lettered { letter, gauge } = it
   Row {
-    tag: advice.tag(index),
+    tag: advice.tag(letter),
     place: advice.place(gauge),
     instrument: advice.instrument(gauge),
-    purpose: advice.purpose(gauge, notebook.survey, notebook.found, notebook.patterns),
+    purpose: if notebook.called_for.has(gauge) {
+      advice.purpose(gauge, notebook.survey, notebook.found, notebook.patterns)
+    } else {
+      advice.dropped
+    },
   }
 })
 

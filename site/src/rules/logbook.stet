@@ -50,6 +50,8 @@ pub fn Logbook.new() -> Logbook { Logbook {} }
 
 pub fn Logbook.visit_on(self, date: Date) -> Visit? { @visits.first_where(it => it.date == date) }
 
+pub fn Logbook.is_fitted(self, gauge: Gauge) -> Bool { @fitted.any((_, it) => it == gauge) }
+
 // `plan_changed` takes another tab, which has fitted a gauge since this one drew its plan.
 pub type Clash = date_taken | plan_changed
 

@@ -2,7 +2,11 @@
 import random { Rng }
 import time { Date }
 import ../model/catalogue
+import ./diagnosis { diagnose }
 import ./joints { Joint }
+import ./lettering { lettered }
+import ./logbook { Figure, Letter, Visit }
+import ./plan
 import ./prediction { Prediction }
 import ./survey { Answer, Crack, Gap, Step, Survey }
 
@@ -105,4 +109,41 @@ pub fn partly_sunk(rest: Answer) -> Survey {
 // A day of 2026, written as "10-15".
 pub fn day(month_and_day: Str) -> Date {
   Date.parse("2026-{month_and_day}") else panic("it's a date")
+}
+
+// Four movements tie. A, B and C are at joints 4, 6 and 9, D and E are the left pier's plumb line
+// and tape, F and G are the right pier's, and H is the span.
+pub fn tied_bay() -> Survey {
+  hiding([:left_floor, :right_floor, :wall], three_hinges(:closed))
+}
+
+// A left pier that sank nearly fits. A is a tell-tale at joint 1, E is the pin and F is the tape.
+pub fn nearly_sunk() -> Survey {
+  var survey = partly_sunk(:closed)
+  survey.record(:right_upper_haunch, gap(:wider_at_top))
+  survey
+}
+
+// Adds visits that are written as "10-01 A=2.00 B=0.40/-1.20", in the letters of the plan.
+pub fn visited(take survey: Survey, visits: [Str]) -> Survey {
+  for written in visits {
+    words = written.words().list()
+    readings = Map.of(words[1..], word => (Letter(word[0] - 'A'), figures_in(word[2..])))
+    rows = lettered(plan.gauges(survey, diagnose(survey, predictions)), survey.logbook)
+    survey.logbook.save(
+      Visit { date: day(words[0]), readings },
+      Map.of(rows, row => (row.letter, row.gauge)),
+    )
+  }
+
+  survey
+}
+
+fn figures_in(written: Str) -> List<Figure> {
+  written.split('/')
+    .list()
+    .map(
+      it => Figure.of(logbook.Millimetres.read(it) else panic("it's a number"))
+        else panic("it's a figure")
+    )
 }
