@@ -280,3 +280,4 @@ missing
 sheet
 place
 purpose
+−

@@ -1,0 +1,101 @@
+// A visit as it's typed, and what it takes to become one.
+import json { Json }
+import time { Date }
+import unicode
+import ./gauge { Gauge }
+import ./lettering { Lettered }
+import ./logbook { Celsius, Figure, Letter, Millimetres, Visit }
+
+// Figures go by their gauge, since its letter can change until it's fitted. Each gauge's are by
+// their place among its channels.
+pub data Entry { date: Text, temperature: Text = "", figures: Map<Gauge, Map<Size, Text>> = Map() }
+
+pub Entry is Json
+
+pub fn Entry.figure(self, gauge: Gauge, channel: Size) -> Text {
+  @figures.get(gauge)?.get(channel) else ""
+}
+
+pub fn Entry.set_figure(edit self, gauge: Gauge, channel: Size, typed: Str) {
+  edit own = @figures.get_or_insert(gauge, Map())
+  if typed.is_empty() { own.swap_remove(channel) } else { own[channel] = typed }
+  @figures.retain((_, it) => not it.is_empty())
+}
+
+// The gauges that were given figures and have since left the plan.
+pub fn Entry.strays(self, plan: [Lettered]) -> List<Gauge> {
+  @figures.keys().filter(gauge => not plan.any(row => row.gauge == gauge) and not @is_blank(gauge))
+}
+
+fn Entry.is_blank(self, gauge: Gauge) -> Bool { @typed_for(gauge).all(it => it.is_empty()) }
+
+fn Entry.typed_for(self, gauge: Gauge) -> List<Text> {
+  List.filled_by(gauge.channels().size, channel => Text(unicode.trim(@figure(gauge, channel))))
+}
+
+pub type Refusal =
+  | no_date
+  | future_date
+  | bad_temperature
+  | bad_figure(Letter, Flaw)
+  | half_filled(Letter)
+  | off_the_plan(Gauge)
+  | no_figures
+
+pub type Flaw = not_a_number | too_precise | too_large
+
+pub fn Entry.visit(self, plan: [Lettered], today: Date) -> Visit {
+  claim if succeeds { result.date <= today and not result.readings.is_empty() }
+
+  // A gauge that was left blank gets no reading, and above all not one of zero.
+  claim if succeeds {
+    every letter, _ in result.readings {
+      any row in plan { row.letter == letter and not @is_blank(row.gauge) }
+    }
+  }
+
+  // No gauge's figures are quietly left out.
+  claim if succeeds {
+    @strays(plan).is_empty()
+      and every row in plan { @is_blank(row.gauge) or result.readings.has(row.letter) }
+  }
+
+  date = Date.parse(@date) else fail Refusal.no_date
+  if date > today { fail Refusal.future_date }
+  temperature = read_temperature(unicode.trim(@temperature))
+
+  var readings = Map<Letter, List<Figure>>()
+  for row in plan {
+    if @is_blank(row.gauge) { continue }
+    typed = @typed_for(row.gauge)
+    if typed.any(it => it.is_empty()) { fail Refusal.half_filled(row.letter) }
+    readings[row.letter] = typed.map(it => read_figure(it)) catch flaw {
+      fail Refusal.bad_figure(row.letter, flaw)
+    }
+  }
+
+  if @strays(plan).first() is some(gauge) { fail Refusal.off_the_plan(gauge) }
+  if readings.is_empty() { fail Refusal.no_figures }
+  Visit { date, temperature, readings }
+}
+
+fn read_temperature(typed: Str) -> Celsius? {
+  if typed.is_empty() { return none }
+  degrees = plain_number(typed)?.to_float() else fail Refusal.bad_temperature
+  Celsius.of(degrees + 0.0) else fail Refusal.bad_temperature
+}
+
+// Decimals are counted as they're written, since some would write 5200 as "5.200".
+fn read_figure(typed: Str) -> Figure {
+  number = plain_number(typed) else fail Flaw.not_a_number
+  if (number.cut('.').1 else "").size > 2 { fail Flaw.too_precise }
+  Figure.of(Millimetres.read(number) else fail Flaw.too_large) else fail Flaw.too_large
+}
+
+// Digits, perhaps with a sign and a point. A printer's minus becomes a hyphen.
+fn plain_number(typed: Str) -> Text? {
+  number = typed.replace("−", "-")
+  (whole, decimals) = (number.strip_prefix("-") else number.strip_prefix("+") else number).cut('.')
+  digits = "{whole}{decimals else ""}"
+  if digits.is_empty() or not digits.bytes.all(it => it.is_digit()) { none } else { number }
+}
