@@ -7,6 +7,7 @@ import ./panels/example_picker { ExampleBanner }
 import ./panels/findings { Findings }
 import ./panels/interview { Interview }
 import ./panels/monitoring { Monitoring }
+import ./panels/readings { Readings }
 import ./rules/joints { Joint }
 import ./summary
 
@@ -36,7 +37,7 @@ view Page() {
             on.pick={ask_about(value)}
           />
           :comparison => <MovementSheet index={comparison.shown.index} on.pick={ask_about(value)}/>
-          :plan => <GaugeSheet/>
+          :plan | :readings => <GaugeSheet/>
         }
       </figure>
       <tabs.Panel id="parts" class="panel">
@@ -45,6 +46,7 @@ view Page() {
           :findings => <Findings/>
           :comparison => <Comparison/>
           :plan => <Monitoring/>
+          :readings => <Readings/>
         }
         <p class="caution">{summary.caution}</p>
       </tabs.Panel>

@@ -1,10 +1,14 @@
 // The survey that's open, and where the interview has got to.
+import json { Json }
+import locale
 import storage
+import time { Date }
 import extra/undo
 import ./examples { Example }
 import ./model/catalogue
 import ./model/pose
 import ./rules/diagnosis
+import ./rules/entry { Entry }
 import ./rules/interview { next_joint }
 import ./rules/joints { Joint }
 import ./rules/lettering { lettered }
@@ -33,6 +37,51 @@ pub fn set_draft(words: Str) {
   if @example is none { @saved_draft.set(words) } else { @example_draft = words }
 }
 
+pub var today = local_today()
+
+fn local_today() -> Date { locale.local_date(Clock.now()) else time.date(Clock.now()) }
+
+// The page may be left open from one visit to the next.
+task follow_the_calendar {
+  loop {
+    await sleep(1m)
+    @today = local_today()
+  }
+}
+
+// What's been typed on Readings and not yet entered.
+data Entries { new_visit: Entry? = none }
+Entries is Json
+
+live saved_entries = storage.slot("entries", Entries {})
+var example_entries = Entries {}
+
+live entries = if @example is none { @saved_entries.value } else { @example_entries }
+live blank_entry = Entry { date: "{@today}" }
+pub live entry = @entries.new_visit else @blank_entry
+
+fn set_entries(next: Entries) {
+  if @example is none { @saved_entries.set(next) } else { @example_entries = next }
+}
+
+// Once anything is typed, the date is kept with it, and doesn't move on at midnight.
+pub fn change_entry(make_change: fn(edit Entry)) {
+  @today = local_today()
+  var changed = @entry
+  make_change(edit changed)
+  set_entries(Entries { new_visit: if changed == @blank_entry { none } else { changed } })
+}
+
+// This isn't a step for Undo, which is on another part of the page.
+pub fn save_visit() -> Date {
+  @today = local_today()
+  visit = @entry.visit(@gauges, @today)
+  letters = Map.of(@gauges, row => (row.letter, row.gauge))
+  write(it => it.logbook.save(visit, letters))
+  set_entries(Entries {})
+  visit.date
+}
+
 pub live is_unreadable = @example is none and @saved.is_unreadable
 
 pub live found = diagnosis.diagnose(@survey, @patterns.predictions)
@@ -50,13 +99,14 @@ pub table Part | title: Str {
   findings     | "Findings"
   comparison   | "Compare"
   plan         | "Monitoring plan"
+  readings     | "Readings"
 }
 
 pub var part = Part.interview
 
 pub fn turn_to(next: Part) { @part = next }
 
-// Undo leaves the name alone, unless it goes back to the bay before this one.
+// Undo leaves the name and the visits alone, unless it goes back to the bay before this one.
 data Change { before: Survey, is_new_bay: Bool = false }
 
 var history = undo.History<Change>.new()
@@ -125,7 +175,12 @@ pub fn remove_other_crack(note: Note) {
 pub fn take_back() {
   var last = Change { before: @survey }
   if not @history.undo(edit last) { return }
-  earlier = if last.is_new_bay { last.before } else { Survey { ..last.before, name: @survey.name } }
+  earlier = if last.is_new_bay {
+    last.before
+  } else {
+    Survey { ..last.before, name: @survey.name, logbook: @survey.logbook }
+  }
+
   ask_about(Joint.all.first_where(joint => earlier.answer(joint) != @survey.answer(joint)))
   write(it => it = copy earlier)
 }
@@ -137,6 +192,7 @@ pub fn start_over() {
 
 pub fn open_example(opened: Example) {
   (@example, @example_survey, @example_draft, @part) = (opened, opened.survey(), "", :findings)
+  @example_entries = Entries {}
   start_afresh()
 }
 
@@ -162,7 +218,7 @@ fn without_unfinished() -> Survey {
   settled
 }
 
-fn write(make_change: pure fn(edit Survey)) {
+fn write<E>(make_change: pure fn(edit Survey) fails E) fails E {
   if @example is none { @saved.change(make_change) } else { make_change(edit @example_survey) }
 }
 

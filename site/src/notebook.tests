@@ -1,8 +1,7 @@
 // Nothing that the mason has put in is lost.
-import json
 import random
 import test_tabs { BrowserTab, css, open_tab }
-import ./panels/helpers { open_with }
+import ./panels/helpers { figure_field, open_with, saved_survey }
 import ./rules/joints { joint_count }
 import ./rules/samples { sunk }
 
@@ -25,8 +24,21 @@ test "the bay's name is kept without leaving its field" {
   expect tab.value("Building and bay") == "St Oswin, bay 3"
 }
 
-// A step's target has to match one element, so a part that gains a second field fails here too.
-const text_field = "input:not([type=range], [type=checkbox]), textarea"
+const text_field = "input:not([type=range], [type=checkbox], [type=date]), textarea"
+
+// The count is checked, so a part that gains another field fails here too.
+fn text_fields(tab: BrowserTab, part: Part) -> List<Text> {
+  targets: List<Text> = match part {
+    :interview => ["A crack somewhere else?"]
+    :findings | :comparison => []
+    :plan => ["Building and bay"]
+    :readings => ["Building and bay", "Temperature in °C, if taken"]
+      + tab.texts(css(".gauge-fields i")).map(tag => figure_field(tag))
+  }
+
+  expect tab.count(css(text_field)) == targets.size
+  targets
+}
 
 type Detour = reload | close | other_part | example | other_tab
 
@@ -43,9 +55,9 @@ fn take_detour(tab: BrowserTab, detour: Detour) -> BrowserTab {
       tab.click("The lost buttress")
       for part in Part.all {
         tab.click(part.title)
-        if tab.count(css(text_field)) > 0 {
-          expect not tab.value(css(text_field)).starts_with("Mine")
-          tab.type(css(text_field), "Only an example")
+        for field in text_fields(tab, part) {
+          expect not tab.value(field).starts_with("Mine")
+          tab.type(field, "Example")
         }
       }
 
@@ -66,18 +78,18 @@ test "whatever is typed in any field is still there after any detour" {
   var tab = open_tab("/"), fields = 0
   for part in Part.all {
     tab.click(part.title)
-    if tab.count(css(text_field)) == 0 { continue }
-    fields += 1
+    targets = text_fields(tab, part)
+    if targets.is_empty() { continue }
+    fields += targets.size
     for detour in Detour.all {
-      words = "Mine, before {detour.name}"
-      tab.type(css(text_field), words)
+      for i, field in targets { tab.type(field, "Mine {i} {detour.name}") }
       tab = take_detour(tab, detour)
       tab.click(part.title)
-      expect tab.value(css(text_field)) == words
+      for i, field in targets { expect tab.value(field) == "Mine {i} {detour.name}" }
     }
   }
 
-  expect fields == 2
+  expect fields == 7
 }
 
 test "a crack can be typed and added while nothing can be saved" {
@@ -98,10 +110,6 @@ fn name_the_bay(tab: BrowserTab, name: Str) {
 fn start_another_bay(tab: BrowserTab) {
   tab.click("Start over")
   tab.click("Clear them")
-}
-
-fn saved_survey(tab: BrowserTab) -> Survey {
-  json.decode<Survey>(tab.stored(:local, "survey") else "\{}")
 }
 
 test "a bay that Undo brings back has its own name, and not the next bay's" {

@@ -95,6 +95,7 @@ Interview
 Findings
 Compare
 Monitoring plan
+Readings
 
 # panels/comparison.stet
 Movement
@@ -142,7 +143,6 @@ other readings are
 See the findings
 
 # panels/monitoring.stet
-Readings
 Not seen, so still to be inspected
 The model is a typical pointed arch of 5.2 m span, made of rigid blocks and carrying only its own weight. It wasn't measured from this bay. Its piers only sink or move outward.
 Building and bay
@@ -175,8 +175,36 @@ Wider at the …
 About even
 I can't tell
 
+# panels/visit_form.stet
+Entered the visit of ….
+Add a visit
+Figures are in millimetres. Leave a gauge blank if it wasn't read.
+Date
+Temperature in °C, if taken
+Add visit
+Gauge …:
+
 # panels/warnings.stet
 The survey that this browser had saved couldn't be read, so this one starts blank.
+
+# remarks.stet
+Slide
+Opening
+Figure that grows as the pier sinks
+Figure that grows as the pier goes outward
+Span
+Give the visit's date.
+That date is in the future.
+The temperature has to be a number from −40 to 60 °C.
+Gauge … has a figure ….
+Gauge … is only partly filled in. Give all of its figures, or leave it blank.
+A gauge with figures has left the plan: …. Rub them out, or change the survey back.
+Give a figure for at least one gauge.
+that isn't a number, such as 2.35 or -0.4
+with more than two decimals
+that isn't under 100,000 mm either way
+There's already a visit on that date. Correct that one, or change the date.
+Another tab has changed the plan. Check the letters, and try again.
 
 # rules/joints.stet
 Foot of the left pier
@@ -281,3 +309,5 @@ sheet
 place
 purpose
 −
+entries
+news

@@ -48,9 +48,7 @@ pub view Monitoring() {
   </p>
 }
 
-view Heading() {
-  var today = locale.local_date(Clock.now())
-
+pub view Heading() {
   <div class="heading">
     <input
       aria-label="Building and bay"
@@ -59,7 +57,7 @@ view Heading() {
       on.input={notebook.rename(value)}
     />
     <p class="printed-name">{notebook.survey.name}</p>
-    if @today is some(day) { <span class="muted">{locale.date(day)}</span> }
+    <span class="muted">{locale.date(notebook.today)}</span>
     <button class="primary" on.click={Window.print()}><Icon name={icons.printer}/>"Print"</button>
   </div>
 }
@@ -76,13 +74,15 @@ view Gauges() {
     <data_table.Table table={@table} label="Gauges" cards={false}>
       view cell(row, field) {
         if field == "place" {
-          <div class="site">
-            <i>{row.tag}</i> " " <b>{row.place}</b> " " <span>{row.instrument}</span>
-          </div>
+          <Site tag={row.tag} place={row.place} instrument={row.instrument}/>
         } else {
           <div class="purpose">{row.purpose}</div>
         }
       }
     </data_table.Table>
   </section>
+}
+
+pub view Site(tag: Str, place: Str, instrument: Str) {
+  <div class="site"><i>{tag}</i> " " <b>{place}</b> " " <span>{instrument}</span></div>
 }

@@ -1,0 +1,22 @@
+// Where the gauges' readings are entered and kept.
+import ./monitoring { Heading }
+import ./visit_form { VisitForm }
+import ./warnings { LostSurveyWarning, UrgentWarning }
+
+pub view Readings() {
+  var news = ""
+
+  // A change can bring a warning, which would be out of sight from the foot of the form.
+  fn announce(words: Str) {
+    @news = words
+    Window.focus("news")
+  }
+
+  <Heading/>
+  <div id="news" tabindex="-1">
+    <LostSurveyWarning/>
+    <UrgentWarning/>
+    <p role="status">{@news}</p>
+  </div>
+  <VisitForm on.done={announce(value)}/>
+}

@@ -1,0 +1,79 @@
+// The fields for one visit.
+import locale
+import ../advice
+import ../notebook
+import ../remarks
+import ../rules/entry { Refusal }
+import ../rules/gauge { Gauge }
+import ../rules/logbook { Clash }
+import ./monitoring { Site }
+
+pub view VisitForm(on.done: Text) {
+  var problem = ""
+
+  fn save() {
+    date = notebook.save_visit() catch reason {
+      @problem = match reason {
+        Refusal(it) => remarks.refusal(it)
+        Clash(it) => remarks.clash(it)
+      }
+
+      return
+    }
+
+    @problem = ""
+    on.done("Entered the visit of {locale.date(date)}.")
+  }
+
+  <form class="visit" novalidate on.submit={save()}>
+    <h2>"Add a visit"</h2>
+    <p class="muted">"Figures are in millimetres. Leave a gauge blank if it wasn't read."</p>
+    <div class="fields">
+      <label>
+        "Date"
+        <input
+          type="date"
+          value={notebook.entry.date}
+          on.input={notebook.change_entry(it => it.date = copy value)}
+        />
+      </label>
+      <label>
+        "Temperature in °C, if taken"
+        <input
+          autocomplete="off"
+          value={notebook.entry.temperature}
+          on.input={notebook.change_entry(it => it.temperature = copy value)}
+        />
+      </label>
+    </div>
+    for row in notebook.gauges {
+      <GaugeFields tag={advice.tag(row.letter)} gauge={row.gauge}/>
+    }
+    for i, gauge in notebook.entry.strays(notebook.gauges) key i {
+      <GaugeFields tag="?" gauge={gauge}/>
+    }
+    if @problem != "" { <p id="problem" class="danger" role="alert">{@problem}</p> }
+    <footer><button class="primary">"Add visit"</button></footer>
+  </form>
+}
+
+// The fields don't ask for a phone's number pad, since some of those have no minus.
+view GaugeFields(tag: Str, gauge: Gauge) {
+  <div class="gauge-fields" data-tag={tag}>
+    <Site tag={tag} place={advice.place(gauge)} instrument={advice.instrument(gauge)}/>
+    <div class="fields">
+      for i, channel in gauge.channels() key i {
+        <label>
+          <span>
+            <span class="sr-only">"Gauge {tag}: "</span>{remarks.channel_name(gauge, channel)}
+          </span>
+          <input
+            autocomplete="off"
+            value={notebook.entry.figure(gauge, i)}
+            on.input={notebook.change_entry(it => it.set_figure(gauge, i, value))}
+          />
+        </label>
+      }
+    </div>
+  </div>
+}

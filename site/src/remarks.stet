@@ -1,0 +1,44 @@
+// Puts visits and their readings into words.
+import ./advice { tag }
+import ./rules/entry { Flaw, Refusal }
+import ./rules/gauge { Channel, Gauge }
+import ./rules/logbook { Clash }
+import ./wording
+
+pub fn channel_name(gauge: Gauge, channel: Channel) -> Text {
+  motion = if channel.is_slide { "Slide" } else { "Opening" }
+  match gauge {
+    :across(joint, _) if channel.end is some(end) => {
+      spot = if end == :top { wording.top_of(joint) } else { wording.bottom_of(joint) }
+      "{motion} at the {spot}"
+    }
+    :across(_, _) | :noted(_, _) => motion
+    :pier(movement) if movement.manner == :sank => "Figure that grows as the pier sinks"
+    :pier(_) => "Figure that grows as the pier goes outward"
+    :span => "Span"
+  }
+}
+
+pub fn refusal(reason: Refusal) -> Text {
+  match reason {
+    :no_date => "Give the visit's date."
+    :future_date => "That date is in the future."
+    :bad_temperature => "The temperature has to be a number from −40 to 60 °C."
+    :bad_figure(letter, flaw) => "Gauge {tag(letter)} has a figure {fault(flaw)}."
+    :half_filled(letter) =>
+      "Gauge {tag(letter)} is only partly filled in. Give all of its figures, or leave it blank."
+    :off_the_plan(gauge) => "A gauge with figures has left the plan: {advice.place(gauge)}. Rub them out, or change the survey back."
+    :no_figures => "Give a figure for at least one gauge."
+  }
+}
+
+table fault(flaw: Flaw) -> Str {
+  :not_a_number => "that isn't a number, such as 2.35 or -0.4"
+  :too_precise  => "with more than two decimals"
+  :too_large    => "that isn't under 100,000 mm either way"
+}
+
+pub table clash(reason: Clash) -> Str {
+  :date_taken   => "There's already a visit on that date. Correct that one, or change the date."
+  :plan_changed => "Another tab has changed the plan. Check the letters, and try again."
+}
