@@ -23,7 +23,7 @@ test "a gap and a step take two more questions, and both are saved" {
   tab.click("Wider at the top")
   tab.click("The right side lower")
   expect tab.stored(:local, "survey")
-    == `{"answers":[["wall",{"cracked":{"gap":"wider_at_top","step":"right_lower"}}]],"other_cracks":[],"name":""}`
+    == `{"answers":[["wall",{"cracked":{"gap":"wider_at_top","step":"right_lower"}}]],"other_cracks":[],"name":"","logbook":{"visits":[],"fitted":[]}}`
   tab.reload()
   expect tab.is_visible("1 of 13 joints")
 }
@@ -34,7 +34,8 @@ test "Back leaves no record of a half-given answer" {
   tab.click("About even")
   tab.click("Back")
   expect tab.is_visible("It's closed") and tab.is_disabled("Undo")
-  expect tab.stored(:local, "survey") == `{"answers":[],"other_cracks":[],"name":""}`
+  expect tab.stored(:local, "survey")
+    == `{"answers":[],"other_cracks":[],"name":"","logbook":{"visits":[],"fitted":[]}}`
 }
 
 test "a step counts after a reload, though its direction was never given" {
