@@ -60,6 +60,9 @@ live entries = if @example is none { @saved_entries.value } else { @example_entr
 live blank_entry = Entry { date: "{@today}" }
 pub live entry = @entries.new_visit else @blank_entry
 
+// One that's still being typed counts too.
+pub live has_visits = not @survey.logbook.visits.is_empty() or @entries != Entries {}
+
 fn set_entries(next: Entries) {
   if @example is none { @saved_entries.set(next) } else { @example_entries = next }
 }
@@ -107,7 +110,7 @@ pub var part = Part.interview
 pub fn turn_to(next: Part) { @part = next }
 
 // Undo leaves the name and the visits alone, unless it goes back to the bay before this one.
-data Change { before: Survey, is_new_bay: Bool = false }
+data Change { before: Survey, is_new_bay: Bool = false, entries: Entries = Entries {} }
 
 var history = undo.History<Change>.new()
 pub live can_undo = @history.can_undo()
@@ -171,10 +174,16 @@ pub fn remove_other_crack(note: Note) {
   change(it => if it.other_cracks.find(note) is some(index) { _ = it.other_cracks.remove(index) })
 }
 
-// Takes back the last change. If that was an answer, its joint is asked about again.
-pub fn take_back() {
+// Takes back the last change. If that was an answer, its joint is asked about again. It returns
+// false, and changes nothing, if going back to the last bay would clear this one's visits unasked.
+pub fn take_back(may_clear_visits: Bool = false) -> ignorable Bool {
   var last = Change { before: @survey }
-  if not @history.undo(edit last) { return }
+  if not @history.undo(edit last) { return true }
+  if last.is_new_bay and @has_visits and not may_clear_visits {
+    @history.record(last)
+    return false
+  }
+
   earlier = if last.is_new_bay {
     last.before
   } else {
@@ -183,11 +192,14 @@ pub fn take_back() {
 
   ask_about(Joint.all.first_where(joint => earlier.answer(joint) != @survey.answer(joint)))
   write(it => it = copy earlier)
+  if last.is_new_bay { set_entries(last.entries) }
+  true
 }
 
 pub fn start_over() {
   ask_about(none)
   change(it => it = Survey {}, is_new_bay: true)
+  set_entries(Entries {})
 }
 
 pub fn open_example(opened: Example) {
@@ -208,7 +220,9 @@ fn change(make_change: pure fn(edit Survey), is_new_bay: Bool = false) {
 }
 
 fn add_step(before: Survey, is_new_bay: Bool = false) {
-  if without_unfinished() != before { @history.record(Change { before, is_new_bay }) }
+  if without_unfinished() != before {
+    @history.record(Change { before, is_new_bay, entries: @entries })
+  }
 }
 
 // Undo's steps go by this, so that none of them can bring back a crack that Back has dropped.

@@ -141,6 +141,10 @@ other reading is
 other readings are
 … just as likely.
 See the findings
+This also clears every visit, with its readings.
+Go back to the bay before this one?
+This clears every visit that you've entered or begun since starting over.
+Go back
 
 # panels/monitoring.stet
 Not seen, so still to be inspected

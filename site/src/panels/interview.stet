@@ -17,7 +17,7 @@ pub view Interview() {
     <progress max={joint_count} value={@answered} aria-label="Joints answered"></progress>
     <span class="muted">"{@answered} of {joint_count} joints"</span>
     if notebook.follow_up is none {
-      <button class="ghost small" disabled={not notebook.can_undo} on.click={notebook.take_back()}>
+      <button class="ghost small" disabled={not notebook.can_undo} on.click={take_back()}>
         <Icon name={icons.undo_2}/>"Undo"
       </button>
     } else {
@@ -25,7 +25,11 @@ pub view Interview() {
         <Icon name={icons.arrow_left}/>"Back"
       </button>
     }
-    <button class="ghost small" disabled={notebook.survey.is_blank()} on.click={start_over()}>
+    <button
+      class="ghost small"
+      disabled={notebook.survey.is_blank() and notebook.survey.logbook.visits.is_empty()}
+      on.click={start_over()}
+    >
       "Start over"
     </button>
   </div>
@@ -41,10 +45,29 @@ action start_over() {
 
   if await dialog.confirm(
     "Clear every answer for this bay?",
+    detail: if notebook.has_visits {
+      "This also clears every visit, with its readings."
+    } else {
+      ""
+    },
     accept: "Clear them",
     is_destructive: true,
   ) {
     notebook.start_over()
+  }
+}
+
+action take_back() {
+  skip if running
+
+  if notebook.take_back() { return }
+  if await dialog.confirm(
+    "Go back to the bay before this one?",
+    detail: "This clears every visit that you've entered or begun since starting over.",
+    accept: "Go back",
+    is_destructive: true,
+  ) {
+    notebook.take_back(may_clear_visits: true)
   }
 }
 
