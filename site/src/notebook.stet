@@ -8,7 +8,7 @@ import ./examples { Example }
 import ./model/catalogue
 import ./model/pose
 import ./rules/diagnosis
-import ./rules/entry { Entry }
+import ./rules/entry { Entry, entry_for }
 import ./rules/interview { next_joint }
 import ./rules/joints { Joint }
 import ./rules/lettering { lettered }
@@ -49,8 +49,9 @@ task follow_the_calendar {
   }
 }
 
-// What's been typed on Readings and not yet entered.
-data Entries { new_visit: Entry? = none }
+// What's been typed on Readings and not yet entered. A new visit waits while one is corrected.
+data Entries { new_visit: Entry? = none, correction: Correction? = none }
+data Correction { date: Date, entry: Entry }
 Entries is Json
 
 live saved_entries = storage.slot("entries", Entries {})
@@ -58,7 +59,8 @@ var example_entries = Entries {}
 
 live entries = if @example is none { @saved_entries.value } else { @example_entries }
 live blank_entry = Entry { date: "{@today}" }
-pub live entry = @entries.new_visit else @blank_entry
+pub live entry = @entries.correction?.entry else @entries.new_visit else @blank_entry
+pub live correcting = @entries.correction?.date
 
 // One that's still being typed counts too.
 pub live has_visits = not @survey.logbook.visits.is_empty() or @entries != Entries {}
@@ -70,19 +72,40 @@ fn set_entries(next: Entries) {
 // Once anything is typed, the date is kept with it, and doesn't move on at midnight.
 pub fn change_entry(make_change: fn(edit Entry)) {
   @today = local_today()
-  var changed = @entry
+  var changed = @entry, next = copy @entries
   make_change(edit changed)
-  set_entries(Entries { new_visit: if changed == @blank_entry { none } else { changed } })
+  if edit next.correction is some(open) {
+    open.entry = changed
+  } else {
+    next.new_visit = if changed == @blank_entry { none } else { changed }
+  }
+
+  set_entries(next)
 }
 
-// This isn't a step for Undo, which is on another part of the page.
+// No change to the visits is a step for Undo, which is on another part of the page.
 pub fn save_visit() -> Date {
   @today = local_today()
-  visit = @entry.visit(@gauges, @today)
+  (visit, replacing) = (@entry.visit(@gauges, @today), @correcting)
   letters = Map.of(@gauges, row => (row.letter, row.gauge))
-  write(it => it.logbook.save(visit, letters))
-  set_entries(Entries {})
+  write(it => it.logbook.save(visit, letters, replacing: replacing))
+  if replacing is none { set_entries(Entries {}) } else { end_correction() }
   visit.date
+}
+
+pub fn begin_correction(date: Date) {
+  visit = @survey.logbook.visit_on(date) else return
+  set_entries(Entries {
+    ..@entries,
+    correction: Correction { date, entry: entry_for(visit, @survey.logbook.fitted) },
+  })
+}
+
+pub fn end_correction() { set_entries(Entries { ..@entries, correction: none }) }
+
+pub fn delete_visit(date: Date) {
+  write(it => it.logbook.delete(date))
+  if @correcting == date { end_correction() }
 }
 
 pub live is_unreadable = @example is none and @saved.is_unreadable
@@ -96,6 +119,7 @@ pub live proposed_pose =
 pub live standings = diagnosis.standings(@survey, @patterns.predictions)
 pub live called_for = plan.gauges(@survey, @found)
 pub live gauges = lettered(@called_for, @survey.logbook)
+pub live fitted = @gauges.filter(row => @survey.logbook.fitted.has(row.letter))
 
 pub table Part | title: Str {
   interview    | "Interview"

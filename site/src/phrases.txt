@@ -187,6 +187,20 @@ Date
 Temperature in °C, if taken
 Add visit
 Gauge …:
+Correct the visit of …
+Save correction
+Leave it as it was
+
+# panels/visit_table.stet
+Readings in mm
+Delete the visit of …?
+Its readings can't be brought back.
+Delete it
+Deleted the visit of ….
+Visits
+There are no visits yet.
+… °C
+Delete the visit of …
 
 # panels/warnings.stet
 The survey that this browser had saved couldn't be read, so this one starts blank.
@@ -209,6 +223,7 @@ with more than two decimals
 that isn't under 100,000 mm either way
 There's already a visit on that date. Correct that one, or change the date.
 Another tab has changed the plan. Check the letters, and try again.
+not read
 
 # rules/joints.stet
 Foot of the left pier
@@ -315,3 +330,6 @@ purpose
 −
 entries
 news
+date
+readings
+visit

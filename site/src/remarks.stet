@@ -2,7 +2,8 @@
 import ./advice { tag }
 import ./rules/entry { Flaw, Refusal }
 import ./rules/gauge { Channel, Gauge }
-import ./rules/logbook { Clash }
+import ./rules/lettering { Lettered }
+import ./rules/logbook { Clash, Visit }
 import ./wording
 
 pub fn channel_name(gauge: Gauge, channel: Channel) -> Text {
@@ -17,6 +18,18 @@ pub fn channel_name(gauge: Gauge, channel: Channel) -> Text {
     :pier(_) => "Figure that grows as the pier goes outward"
     :span => "Span"
   }
+}
+
+pub fn reading(row: Lettered, visit: Visit) -> Text {
+  figures = visit.readings.get(row.letter) else return "not read"
+  if figures is [only] { return "{only}" }
+  channels = row.gauge.channels()
+  List
+    .filled_by(
+      figures.size,
+      i => "{channel_name(row.gauge, channels[i]).lower_ascii()} {figures[i]}",
+    )
+    .join(", ")
 }
 
 pub fn refusal(reason: Refusal) -> Text {

@@ -44,3 +44,8 @@ pub fn add_visit(tab: BrowserTab, written: Str) {
   type_visit(tab, written)
   tab.click("Add visit")
 }
+
+pub fn delete_visit(tab: BrowserTab, date: Str) {
+  tab.click("Delete the visit of {date}")
+  tab.click("Delete it")
+}

@@ -1,6 +1,8 @@
 // Where the gauges' readings are entered and kept.
+import ../notebook
 import ./monitoring { Heading }
 import ./visit_form { VisitForm }
+import ./visit_table { VisitTable }
 import ./warnings { LostSurveyWarning, UrgentWarning }
 
 pub view Readings() {
@@ -18,5 +20,6 @@ pub view Readings() {
     <UrgentWarning/>
     <p role="status">{@news}</p>
   </div>
-  <VisitForm on.done={announce(value)}/>
+  <VisitForm key={notebook.correcting} on.done={announce(value)}/>
+  <VisitTable on.done={announce(value)}/>
 }

@@ -26,7 +26,13 @@ pub view VisitForm(on.done: Text) {
   }
 
   <form class="visit" novalidate on.submit={save()}>
-    <h2>"Add a visit"</h2>
+    <h2 id="visit" tabindex="-1">
+      if notebook.correcting is some(date) {
+        "Correct the visit of {locale.date(date)}"
+      } else {
+        "Add a visit"
+      }
+    </h2>
     <p class="muted">"Figures are in millimetres. Leave a gauge blank if it wasn't read."</p>
     <div class="fields">
       <label>
@@ -53,8 +59,20 @@ pub view VisitForm(on.done: Text) {
       <GaugeFields tag="?" gauge={gauge}/>
     }
     if @problem != "" { <p id="problem" class="danger" role="alert">{@problem}</p> }
-    <footer><button class="primary">"Add visit"</button></footer>
+    <footer>
+      if notebook.correcting is none {
+        <button class="primary">"Add visit"</button>
+      } else {
+        <button class="primary">"Save correction"</button>
+        <button type="button" on.click={drop_correction()}>"Leave it as it was"</button>
+      }
+    </footer>
   </form>
+}
+
+fn drop_correction() {
+  notebook.end_correction()
+  Window.focus("visit")
 }
 
 // The fields don't ask for a phone's number pad, since some of those have no minus.

@@ -12,6 +12,20 @@ pub data Entry { date: Text, temperature: Text = "", figures: Map<Gauge, Map<Siz
 
 pub Entry is Json
 
+// A visit as it would be typed, for the mason to correct.
+pub fn entry_for(visit: Visit, fitted: Map<Letter, Gauge>) -> Entry {
+  var entry = Entry {
+    date: "{visit.date}",
+    temperature: visit.temperature.map(it => "{it}") else "",
+  }
+
+  for letter, figures in visit.readings {
+    for channel, figure in figures { entry.set_figure(fitted[letter], channel, "{figure}") }
+  }
+
+  entry
+}
+
 pub fn Entry.figure(self, gauge: Gauge, channel: Size) -> Text {
   @figures.get(gauge)?.get(channel) else ""
 }
@@ -81,7 +95,7 @@ pub fn Entry.visit(self, plan: [Lettered], today: Date) -> Visit {
 
 fn read_temperature(typed: Str) -> Celsius? {
   if typed.is_empty() { return none }
-  degrees = plain_number(typed)?.to_float() else fail Refusal.bad_temperature
+  degrees = typed.replace("−", "-").to_float() else fail Refusal.bad_temperature
   Celsius.of(degrees + 0.0) else fail Refusal.bad_temperature
 }
 

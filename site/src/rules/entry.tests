@@ -40,11 +40,13 @@ test "any figure reads back as it's written" (figure: Figure) {
 
 test "a temperature may be left out, and otherwise runs from -40 to 60" {
   expect read(with_span("1")).temperature is none
-  for (typed, degrees) in [("-40", -40.0), ("60", 60.0), ("12.125", 12.125), (".5", 0.5)] {
+  for (typed, degrees) in [
+    ("-40", -40.0), ("60", 60.0), ("12.125", 12.125), ("−.5", -0.5), (".5", 0.5), ("1e-9", 1e-9),
+  ] {
     expect read(Entry { ..with_span("1"), temperature: typed }).temperature == degrees
   }
 
-  for typed in ["-40.1", "60.01", "warm", "1e1", "9".repeat(400)] {
+  for typed in ["-40.1", "60.01", "warm", "NaN", "9".repeat(400)] {
     expect read(Entry { ..with_span("1"), temperature: typed }) fails Refusal.bad_temperature
   }
 }
@@ -71,4 +73,12 @@ test "a figure for a gauge that has left the plan is neither dropped nor given t
   expect read(entry) fails Refusal.off_the_plan(:pier(:left_sank))
   entry.set_figure(:pier(:left_sank), 0, "")
   expect entry == with_span("5200")
+}
+
+test "a visit that's opened for correcting reads back the same" (
+  temperature: Celsius?,
+  figures: [Figure; 4],
+) {
+  visit = Visit { date: day("10-01"), temperature, readings: Map.of_pairs([(0, figures.list())]) }
+  expect read(entry_for(visit, Map.of(plan, row => (row.letter, row.gauge)))) == visit
 }
