@@ -188,7 +188,7 @@ pub fn referral(survey: Survey) -> Text {
 }
 
 pub fn routine(survey: Survey) -> List<Text> {
-  days = plan.urgency(survey).days_between_readings
+  days = plan.urgency_with_readings(survey).days_between_readings
   how_often = if days == 1 {
     "every day until the engineer has been, and then as directed"
   } else {
@@ -198,7 +198,7 @@ pub fn routine(survey: Survey) -> List<Text> {
   [
     "Read every gauge {how_often}. Keep on for at least a year, since cracks open and close with the seasons.",
     "Note the temperature with each reading, and photograph each crack beside a scale.",
-    "Call the engineer at once if a gauge moves 1 mm between readings, a new crack appears, or any stone or mortar falls.",
+    "Call the engineer at once if a gauge moves 1 mm between readings or 3 mm from its first, a new crack appears, or any stone or mortar falls.",
     "Gauges that stay still don't clear the bay. Only the engineer can end the watch.",
   ]
 }

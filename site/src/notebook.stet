@@ -7,6 +7,7 @@ import extra/undo
 import ./examples { Example }
 import ./model/catalogue
 import ./model/pose
+import ./rules/alarm
 import ./rules/diagnosis
 import ./rules/entry { Entry, entry_for }
 import ./rules/interview { next_joint }
@@ -120,6 +121,7 @@ pub live standings = diagnosis.standings(@survey, @patterns.predictions)
 pub live called_for = plan.gauges(@survey, @found)
 pub live gauges = lettered(@called_for, @survey.logbook)
 pub live fitted = @gauges.filter(row => @survey.logbook.fitted.has(row.letter))
+pub live alarms = alarm.alarms(@survey.logbook)
 
 pub table Part | title: Str {
   interview    | "Interview"

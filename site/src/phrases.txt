@@ -46,7 +46,7 @@ every day until the engineer has been, and then as directed
 every … days
 Read every gauge …. Keep on for at least a year, since cracks open and close with the seasons.
 Note the temperature with each reading, and photograph each crack beside a scale.
-Call the engineer at once if a gauge moves 1 mm between readings, a new crack appears, or any stone or mortar falls.
+Call the engineer at once if a gauge moves 1 mm between readings or 3 mm from its first, a new crack appears, or any stone or mortar falls.
 Gauges that stay still don't clear the bay. Only the engineer can end the watch.
 No longer called for. Keep reading it until the engineer says otherwise.
 
@@ -224,6 +224,8 @@ that isn't under 100,000 mm either way
 There's already a visit on that date. Correct that one, or change the date.
 Another tab has changed the plan. Check the letters, and try again.
 not read
+Gauge … moved … mm between … and ….
+… Call a structural engineer today.
 
 # rules/joints.stet
 Foot of the left pier

@@ -1,5 +1,7 @@
 // Puts visits and their readings into words.
+import locale
 import ./advice { tag }
+import ./rules/alarm { Alarm }
 import ./rules/entry { Flaw, Refusal }
 import ./rules/gauge { Channel, Gauge }
 import ./rules/lettering { Lettered }
@@ -30,6 +32,15 @@ pub fn reading(row: Lettered, visit: Visit) -> Text {
       i => "{channel_name(row.gauge, channels[i]).lower_ascii()} {figures[i]}",
     )
     .join(", ")
+}
+
+pub fn warning(alarms: [Alarm]) -> Text {
+  moves = alarms.map(it => {
+    (from, to) = (locale.date(it.move.from), locale.date(it.move.to))
+    "Gauge {tag(it.letter)} moved {it.move.size} mm between {from} and {to}."
+  })
+
+  "{moves.join(" ")} Call a structural engineer today."
 }
 
 pub fn refusal(reason: Refusal) -> Text {

@@ -8,6 +8,7 @@ import ../notebook
 import ../rules/lettering { Lettered }
 import ../rules/plan
 import ./findings { Conclusion, Explained, Ledger, Missing, Unexplained }
+import ./warnings { AlarmWarning }
 
 data Row { tag: Text, place: Text, instrument: Text, purpose: Text }
 pub Row is fields.Fields
@@ -27,10 +28,15 @@ live rows = notebook.gauges.map(it => {
 })
 
 pub view Monitoring() {
+  live is_for_today = plan.urgency(notebook.survey) == :today
+
   <Heading/>
-  <p id="referral" class="alert" class.danger={plan.urgency(notebook.survey) == :today}>
-    {advice.referral(notebook.survey)}
-  </p>
+  if @is_for_today or notebook.alarms.is_empty() {
+    <p id="referral" class="alert" class.danger={@is_for_today}>
+      {advice.referral(notebook.survey)}
+    </p>
+  }
+  <AlarmWarning/>
   <Conclusion/>
   <Gauges/>
   <section id="routine">

@@ -13,6 +13,10 @@ pub type Letter = Size
 // A reading has a figure for each of its gauge's channels. A gauge that wasn't read has no entry.
 pub data Visit { date: Date, temperature: Celsius? = none, readings: Map<Letter, List<Figure>> }
 
+pub fn Visit.figure(self, letter: Letter, channel: Size) -> Figure? {
+  @readings.get(letter)?.get(channel)
+}
+
 pub type Logbook {
   pub readonly visits: List<Visit> = [],
   pub readonly fitted: Map<Letter, Gauge> = Map(),

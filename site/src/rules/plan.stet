@@ -1,4 +1,5 @@
 // Where to put gauges, and how soon to call the engineer.
+import ./alarm { alarms }
 import ./diagnosis { Diagnosis, Place, diagnose, no_single_fits }
 import ./fit { credible, doubt_of, fits }
 import ./gauge { Gauge, mount_for }
@@ -140,7 +141,7 @@ claim every urgency: Urgency { 1 <= urgency.days_between_readings <= 90 }
 // An arch stands on three hinges, but a fourth can let it fold.
 const too_many_hinges = 4
 
-// This goes by the survey alone, so a movement that explains a crack never makes it less urgent.
+// This goes by the cracks alone, so a movement that explains a crack never makes it less urgent.
 pub fn urgency(survey: Survey) -> Urgency {
   claim every joint: Joint {
     if joint.is_in_arch() and survey.answer(joint) is :cracked(crack) and crack.step != :flush {
@@ -169,6 +170,17 @@ pub fn urgency(survey: Survey) -> Urgency {
   } else {
     :next_inspection
   }
+}
+
+pub fn urgency_with_readings(survey: Survey) -> Urgency {
+  claim (result == :today) == (urgency(survey) == :today or not alarms(survey.logbook).is_empty())
+  claim if alarms(survey.logbook).is_empty() { result == urgency(survey) }
+
+  // No reading can put off the engineer, or the next reading.
+  claim Int(result) <= Int(urgency(survey))
+  claim result.days_between_readings <= urgency(survey).days_between_readings
+
+  if alarms(survey.logbook).is_empty() { urgency(survey) } else { :today }
 }
 
 // An unseen joint never counts as closed. If a look at any one joint could show four cracks in the

@@ -1,0 +1,89 @@
+import clock { FakeClock }
+import test_tabs { BrowserTab, css, wait }
+import ../rules/samples { step, tied_bay, visited }
+import ./helpers { add_visit, delete_visit, open_with, type_visit }
+
+with test_tabs
+
+// Noon on October 20, 2026.
+with Clock = FakeClock { ms: 1_792_497_600_000 }
+
+const this_month =
+  "Have a structural engineer see this bay this month, or sooner if any crack is fresh."
+
+// The plan always has a referral or a warning. The other three parts have only what's for today.
+fn expect_warnings(tab: BrowserTab, urgent: List<Text>) {
+  tab.click("Monitoring plan")
+  expect tab.texts(css(".alert")) == if urgent.is_empty() { [this_month] } else { urgent }
+  expect tab.has_text(
+    css("#routine"),
+    if urgent.is_empty() { "every 14 days" } else { "every day" },
+  )
+  for part in ["Interview", "Findings", "Readings"] {
+    tab.click(part)
+    expect tab.texts(css(".alert.danger")) == urgent
+  }
+}
+
+test "a jump calls for an engineer today, until it's corrected" {
+  tab = open_with(visited(tied_bay(), ["10-01 A=2.00 B=0.15", "10-15 A=2.99"]), "Readings")
+  expect_warnings(tab, [])
+
+  warning =
+    "Gauge B moved 1.00 mm between Oct 1, 2026 and Oct 20, 2026. Call a structural engineer today."
+  add_visit(tab, "10-20 B=1.15")
+  expect_warnings(tab, [warning])
+  wait(24h)
+  add_visit(tab, "10-21 B=0.90")
+  expect_warnings(tab, [warning])
+
+  tab.click("Correct the visit of Oct 20, 2026")
+  type_visit(tab, "10-20 B=1.14")
+  tab.click("Save correction")
+  expect_warnings(tab, [])
+}
+
+// This one is on November 26.
+test "a drift is found in visits that were entered newest first, and deleting one counts anew"
+    with Clock = FakeClock { ms: 1_795_694_400_000 } {
+  tab = open_with(tied_bay(), "Readings")
+  for visit in [
+    "11-26 H=5197.00", "11-12 H=5197.75", "10-29 H=5198.50", "10-15 H=5199.25", "10-01 H=5200.00",
+  ] {
+    add_visit(tab, visit)
+  }
+
+  expect_warnings(tab, [
+    "Gauge H moved 3.00 mm between Oct 1, 2026 and Nov 26, 2026. Call a structural engineer today.",
+  ])
+  delete_visit(tab, "Nov 26, 2026")
+  expect_warnings(tab, [])
+  delete_visit(tab, "Oct 15, 2026")
+  expect_warnings(tab, [
+    "Gauge H moved 1.50 mm between Oct 1, 2026 and Oct 29, 2026. Call a structural engineer today.",
+  ])
+}
+
+test "a gauge that's no longer called for can still be read, and raises the alarm" {
+  var survey = visited(tied_bay(), ["10-01 C=1.00 G=2400"])
+  survey.record(:right_upper_haunch, :closed)
+  tab = open_with(survey, "Readings")
+  add_visit(tab, "10-15 G=2398 C=2.00")
+  expect_warnings(tab, [
+    "Gauge C moved 1.00 mm between Oct 1, 2026 and Oct 15, 2026. Gauge G moved 2.00 mm between Oct 1, 2026 and Oct 15, 2026. Call a structural engineer today.",
+  ])
+}
+
+test "the alarm stands beside a referral that's for today already" {
+  var survey = visited(tied_bay(), ["10-01 H=5200", "10-02 H=5201"])
+  survey.record(:left_shoulder, step(:unclear))
+  expect_warnings(open_with(survey, "Readings"), [
+    "A stone of the arch has slid. Keep people out from under it, and call a structural engineer today.",
+    "Gauge H moved 1.00 mm between Oct 1, 2026 and Oct 2, 2026. Call a structural engineer today.",
+  ])
+}
+
+test "the plan gives both limits" {
+  expect open_with(tied_bay(), "Monitoring plan")
+    .has_text(css("#routine"), "moves 1 mm between readings or 3 mm from its first,")
+}
