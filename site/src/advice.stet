@@ -5,7 +5,7 @@ import ./rules/diagnosis { Diagnosis, likeliest_explanations }
 import ./rules/gauge { Gauge, Mount, Spot }
 import ./rules/joints { Joint }
 import ./rules/logbook { Letter }
-import ./rules/movement { Movement }
+import ./rules/movement { Manner, Movement }
 import ./rules/plan
 import ./rules/survey { Survey }
 import ./summary
@@ -82,14 +82,12 @@ pub const dropped = "No longer called for. Keep reading it until the engineer sa
 const blames_another_cause = "Unexplained. Growth here points to another cause."
 const blames_nothing = "Unexplained. Shows whether the crack is growing."
 
-fn question(movement: Movement) -> Text {
-  doing = match movement.manner {
-    :sank => "sinking"
-    :leaned => "leaning further"
-    :spread => "moving outward"
-  }
+fn question(movement: Movement) -> Text { "Shows whether the pier is {doing(movement.manner)}." }
 
-  "Shows whether the pier is {doing}."
+pub table doing(manner: Manner) -> Str {
+  :sank   => "sinking"
+  :leaned => "leaning further"
+  :spread => "moving outward"
 }
 
 // In millimetres, for each 10 mm that the capital moves. Anything less isn't worth quoting.

@@ -16,6 +16,7 @@ import ./rules/lettering { lettered }
 import ./rules/plan
 import ./rules/prediction { Prediction }
 import ./rules/survey { Answer, Crack, Gap, Note, Survey }
+import ./rules/trend
 
 pub live patterns = catalogue.build()
 
@@ -117,11 +118,15 @@ pub live proposed: Prediction? = @found.proposal.map(best => @patterns.predictio
 pub live proposed_pose =
   @found.proposal.map(best => @patterns.poses[best.index]) else pose.at_rest()
 
-pub live standings = diagnosis.standings(@survey, @patterns.predictions)
+// The readings may have put the proposal ahead of those that it ties with.
+pub live standings =
+  diagnosis.standings(@survey, @patterns.predictions).sorted_by(it => it != @found.proposal)
+
 pub live called_for = plan.gauges(@survey, @found)
 pub live gauges = lettered(@called_for, @survey.logbook)
 pub live fitted = @gauges.filter(row => @survey.logbook.fitted.has(row.letter))
 pub live alarms = alarm.alarms(@survey.logbook)
+pub live confirmations = trend.confirmations(@survey.logbook)
 
 pub table Part | title: Str {
   interview    | "Interview"

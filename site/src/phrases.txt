@@ -226,6 +226,7 @@ Another tab has changed the plan. Check the letters, and try again.
 not read
 Gauge … moved … mm between … and ….
 … Call a structural engineer today.
+Gauge … shows that the … pier is ….
 
 # rules/joints.stet
 Foot of the left pier

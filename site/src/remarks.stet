@@ -6,6 +6,7 @@ import ./rules/entry { Flaw, Refusal }
 import ./rules/gauge { Channel, Gauge }
 import ./rules/lettering { Lettered }
 import ./rules/logbook { Clash, Visit }
+import ./rules/trend { Confirmation }
 import ./wording
 
 pub fn channel_name(gauge: Gauge, channel: Channel) -> Text {
@@ -41,6 +42,10 @@ pub fn warning(alarms: [Alarm]) -> Text {
   })
 
   "{moves.join(" ")} Call a structural engineer today."
+}
+
+pub fn confirmation(it: Confirmation) -> Text {
+  "Gauge {tag(it.letter)} shows that the {it.movement.side.name} pier is {advice.doing(it.movement.manner)}."
 }
 
 pub fn refusal(reason: Refusal) -> Text {

@@ -1,5 +1,6 @@
 // The proposed movement, and the account of every crack.
 import ../notebook
+import ../remarks
 import ../rules/diagnosis { Place }
 import ../rules/joints { Joint }
 import ../summary
@@ -22,6 +23,9 @@ pub view Conclusion() {
     }
     <h2>{summary.headline(notebook.survey, notebook.found)}</h2>
     <p id="grounds">{summary.grounds(notebook.survey, notebook.found)}</p>
+    for it in notebook.confirmations key it.letter {
+      <p class="confirmation">{remarks.confirmation(it)}</p>
+    }
     if not notebook.found.rivals.is_empty() {
       <p id="rivals" class="aside">{summary.rivals_words(notebook.found.rivals)}</p>
     }

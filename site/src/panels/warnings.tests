@@ -1,6 +1,6 @@
 import clock { FakeClock }
 import test_tabs { BrowserTab, css, wait }
-import ../rules/samples { step, tied_bay, visited }
+import ../rules/samples { nearly_sunk, step, tied_bay, visited }
 import ./helpers { add_visit, delete_visit, open_with, type_visit }
 
 with test_tabs
@@ -71,6 +71,15 @@ test "a gauge that's no longer called for can still be read, and raises the alar
   add_visit(tab, "10-15 G=2398 C=2.00")
   expect_warnings(tab, [
     "Gauge C moved 1.00 mm between Oct 1, 2026 and Oct 15, 2026. Gauge G moved 2.00 mm between Oct 1, 2026 and Oct 15, 2026. Call a structural engineer today.",
+  ])
+}
+
+test "a tell-tale's slide raises the alarm by itself" {
+  tab = open_with(nearly_sunk(), "Readings")
+  add_visit(tab, "10-01 A=0/0")
+  add_visit(tab, "10-15 A=0.40/−1.20")
+  expect_warnings(tab, [
+    "Gauge A moved 1.20 mm between Oct 1, 2026 and Oct 15, 2026. Call a structural engineer today.",
   ])
 }
 

@@ -4,8 +4,15 @@ import ./joints { Joint }
 import ./movement { Cause }
 import ./prediction { Prediction }
 import ./survey { Note, Survey }
+import ./trend { Confirmation, confirmations }
 
-// The credible prediction with the least doubt, or the first of those that tie.
+// How many of a cause's movements the gauges have confirmed.
+fn support(cause: Cause, confirmed: [Confirmation]) -> Int {
+  cause.movements().count(movement => confirmed.any(it => it.movement == movement))
+}
+
+// The credible prediction with the least doubt. Of those that tie, it's the first with most
+// support.
 pub fn propose(survey: Survey, predictions: [Prediction]) -> Fit? {
   claim if result is some(best) {
     best.index < predictions.size and best.cause == predictions[best.index].cause
@@ -19,6 +26,17 @@ pub fn propose(survey: Survey, predictions: [Prediction]) -> Fit? {
       }
     }
     none => every one in predictions { not credible(one, survey) }
+  }
+
+  // Readings choose only among those that tie, and the usual order decides between equals.
+  spec shown = confirmations(survey.logbook)
+  claim every index, other in predictions {
+    if result is some(best)
+        and credible(other, survey)
+        and doubt_of(other, survey) == best.doubt() {
+      support(other.cause, shown) <= support(best.cause, shown)
+        and if index < best.index { support(other.cause, shown) < support(best.cause, shown) }
+    }
   }
 
   // Its counts are that pattern's own.
@@ -44,6 +62,7 @@ pub fn propose(survey: Survey, predictions: [Prediction]) -> Fit? {
   // Nobody is told that a pier has moved on the strength of no crack at all.
   claim if not has_crack { result is none }
 
+  confirmed = confirmations(survey.logbook)
   var best: Fit? = none
   for index, prediction in predictions {
     invariant if best is some(leader) {
@@ -76,7 +95,12 @@ pub fn propose(survey: Survey, predictions: [Prediction]) -> Fit? {
 
     found = measure(survey, prediction, index)
     if not found.is_credible() { continue }
-    if best is some(leader) and leader.doubt() <= found.doubt() { continue }
+    if best is some(leader) {
+      if leader.doubt() < found.doubt() { continue }
+      is_tie = leader.doubt() == found.doubt()
+      if is_tie and support(leader.cause, confirmed) >= support(found.cause, confirmed) { continue }
+    }
+
     best = found
   }
 
@@ -313,7 +337,7 @@ pub fn standings(survey: Survey, predictions: [Prediction]) -> List<Fit> {
   best.values().sorted_by(rank)
 }
 
-// This orders fits as `propose` does, and puts those that it would never choose last.
+// This orders fits as `propose` does by the cracks, and puts those that it would never choose last.
 fn rank(found: Fit) -> (Bool, Int) { (not found.is_credible(), found.doubt()) }
 
 // Whether `other` is a credible pattern of another cause, with no more doubt than the proposed one.
