@@ -1,5 +1,8 @@
 // Made-up bays, for anyone who has no cathedral to hand.
+import time { Date }
+import ./rules/gauge { Gauge, Mount }
 import ./rules/joints { Joint }
+import ./rules/logbook { Celsius, Figure, Letter, Logbook, Visit }
 import ./rules/survey { Answer, Crack, Gap, Step, Survey }
 
 pub table Example | title: Str          | story: Str {
@@ -16,6 +19,7 @@ pub fn Example.survey(self) -> Survey {
     survey.other_cracks.push("Rust-stained split in the right capital")
   }
 
+  if self == :pews { survey.logbook = visits_behind_the_pews() }
   survey
 }
 
@@ -41,3 +45,37 @@ table answer_in(example: Example, joint: Joint) -> Answer {
 
 fn gap(shape: Gap) -> Answer { :cracked(Crack { gap: shape }) }
 fn step(way: Step) -> Answer { :cracked(Crack { step: way }) }
+
+// The right pier's tape creeps past 2 mm, and nothing moves enough to raise the alarm.
+fn visits_behind_the_pews() -> Logbook {
+  tell_tale = Mount { spot: :middle, reads_slide: true }
+  plan = Map.of_pairs<Letter, Gauge>([
+    (0, :across(:left_shoulder, tell_tale)),
+    (1, :across(:right_shoulder, tell_tale)),
+    (2, :across(:wall, Mount { spot: :middle, reads_slide: false })),
+    (3, :pier(:left_spread)),
+    (4, :pier(:right_spread)),
+    (5, :span),
+  ])
+
+  // Each row is a day of September, its temperature, and gauges A to F.
+  rows: List<(Int, Celsius, List<List<Figure>>)> = [
+    (1, 17.0, [[0, 0], [0, 0], [3.10], [2400.00], [2400.50], [5200.00]]),
+    (8, 16.5, [[0, 0.50], [0, 0.45], [3.80], [2400.10], [2401.20], [5200.75]]),
+    (15, 15.0, [[0.05, 1.00], [], [4.55], [2400.00], [2401.95], [5201.50]]),
+    (22, 14.0, [[0.05, 1.55], [0.05, 1.40], [5.35], [2400.05], [2402.75], [5202.25]]),
+  ]
+
+  var book = Logbook()
+  for (day, temperature, figures) in rows {
+    var readings = Map<Letter, List<Figure>>()
+    for letter, reading in figures {
+      if not reading.is_empty() { readings[letter] = reading }
+    }
+
+    date = Date.of(2026, 9, day) else panic("September has that day")
+    book.save(Visit { date, temperature, readings }, plan) catch _ { panic("these visits agree") }
+  }
+
+  book
+}

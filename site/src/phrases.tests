@@ -96,9 +96,9 @@ test "every phrase in the source has been read against the rule that nothing is 
   expect no_longer_used == []
 }
 
-// Not every word comes from a string. These are the names of two movements, the month of the tests'
-// clock, and how a test's screen describes a control.
-const other_words: List<Text> = ["leaned", "spread", "mar", "disabled"]
+// Not every word comes from a string. These are the names of two movements, the months of the
+// tests' clock and of an example's visits, and how a test's screen describes a control.
+const other_words: List<Text> = ["leaned", "spread", "mar", "sep", "disabled"]
 
 const vocabulary = Set.of(approved.flat_map(phrase => words_in(phrase)) + other_words)
 

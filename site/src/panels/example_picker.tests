@@ -1,4 +1,5 @@
 import test_tabs { css, open_tab }
+import ./helpers { add_visit }
 
 with test_tabs
 
@@ -7,7 +8,7 @@ test "each example comes to the conclusion that it's there to show" {
   for (title, headline, unexplained) in [
     ("The broken drain", "The left pier sank", 1),
     ("The lost buttress", "The right pier leaned outward", 0),
-    ("Behind the pews", "The left pier spread outward", 0),
+    ("Behind the pews", "The right pier spread outward", 0),
     ("Over the crypt", "The left pier leaned outward and the right pier sank", 1),
   ] {
     tab.click(title)
@@ -34,4 +35,21 @@ test "changing an example leaves the mason's own survey alone" {
 
   tab.click("Back to my bay")
   expect tab.is_visible("1 of 13 joints") and tab.is_disabled("Undo")
+}
+
+test "a tape settles the tie behind the pews, and a visit that's added there is never saved" {
+  tab = open_tab("/")
+  tab.click("Behind the pews")
+  expect tab.texts(css(".confirmation")) == ["Gauge E shows that the right pier is moving outward."]
+  expect tab.count(css("#alarm")) == 0
+  tab.click("Monitoring plan")
+  expect tab.count(css(".site")) == 6 and not tab.has_text(css("#gauges"), "No longer called for")
+
+  tab.click("Readings")
+  add_visit(tab, "10-01 F=5202.50")
+  expect tab.count(css(".when")) == 5 and tab.stored(:local, "survey") is none
+  for label in ["Back to my bay", "Readings"] { tab.click(label) }
+  expect tab.is_visible("There are no visits yet.")
+  for label in ["Interview", "Behind the pews", "Readings"] { tab.click(label) }
+  expect tab.count(css(".when")) == 4
 }
