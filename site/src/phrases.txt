@@ -55,6 +55,9 @@ Reading Cracks in Stone
 Cracks tell a mason which way a building is moving.
 Parts
 
+# drawing/chart.stet
+… mm
+
 # drawing/markers.stet
 Not asked
 Not seen
@@ -179,6 +182,15 @@ Wider at the …
 About even
 I can't tell
 
+# panels/record.stet
+The record
+Not read yet: ….
+… changed by … mm
+Changed by … mm
+Gauge …'s change since its first reading, against the date
+Due on …
+Overdue
+
 # panels/visit_form.stet
 Entered the visit of ….
 Add a visit
@@ -227,6 +239,8 @@ not read
 Gauge … moved … mm between … and ….
 … Call a structural engineer today.
 Gauge … shows that the … pier is ….
+Read only on …, so there's nothing to compare yet.
+First read on …, and last on ….
 
 # rules/joints.stet
 Foot of the left pier
@@ -336,3 +350,4 @@ news
 date
 readings
 visit
+end

@@ -1,5 +1,6 @@
 // Puts visits and their readings into words.
 import locale
+import time { Date }
 import ./advice { tag }
 import ./rules/alarm { Alarm }
 import ./rules/entry { Flaw, Refusal }
@@ -33,6 +34,14 @@ pub fn reading(row: Lettered, visit: Visit) -> Text {
       i => "{channel_name(row.gauge, channels[i]).lower_ascii()} {figures[i]}",
     )
     .join(", ")
+}
+
+pub fn period(first: Date, last: Date) -> Text {
+  if first == last {
+    return "Read only on {locale.date(first)}, so there's nothing to compare yet."
+  }
+
+  "First read on {locale.date(first)}, and last on {locale.date(last)}."
 }
 
 pub fn warning(alarms: [Alarm]) -> Text {

@@ -1,6 +1,7 @@
 // Where the gauges' readings are entered and kept.
 import ../notebook
 import ./monitoring { Heading }
+import ./record { Record }
 import ./visit_form { VisitForm }
 import ./visit_table { VisitTable }
 import ./warnings { LostSurveyWarning, UrgentWarning }
@@ -21,5 +22,6 @@ pub view Readings() {
     <p role="status">{@news}</p>
   </div>
   <VisitForm key={notebook.correcting} on.done={announce(value)}/>
+  <Record/>
   <VisitTable on.done={announce(value)}/>
 }

@@ -1,0 +1,68 @@
+// How each fitted gauge has gone, and when it's next due.
+import locale
+import ../advice
+import ../drawing/chart { Chart, Swatch }
+import ../notebook
+import ../remarks
+import ../rules/lettering { Lettered }
+import ../rules/plan
+import ../rules/trend
+import ../wording
+import ./monitoring { Site }
+
+live book = notebook.survey.logbook
+live interval = plan.urgency_with_readings(notebook.survey).days_between_readings
+
+pub view Record() {
+  live unread = notebook.gauges.filter(row => not @book.fitted.has(row.letter))
+
+  if not notebook.fitted.is_empty() {
+    <section id="record">
+      <h2>"The record"</h2>
+      <div class="cards">
+        for row in notebook.fitted { <GaugeRecord row={row}/> }
+      </div>
+      if not @unread.is_empty() {
+        <p id="unread">
+          "Not read yet: {wording.listed(@unread.map(row => advice.tag(row.letter)))}."
+        </p>
+      }
+    </section>
+  }
+}
+
+view GaugeRecord(row: Lettered) {
+  live tag = advice.tag(row.letter)
+  live channels = row.gauge.channels()
+  live lines = List.filled_by(@channels.size, channel => trend.series(@book, row.letter, channel))
+
+  // This is drawn only for a gauge that has a reading.
+  (first, last) = (@lines[0][0].date, @lines[0][@lines[0].size - 1].date)
+  due = last.plus_days(@interval) else panic("a visit's date has come")
+
+  <article data-tag={@tag}>
+    <Site tag={@tag} place={advice.place(row.gauge)} instrument={advice.instrument(row.gauge)}/>
+    if not notebook.called_for.has(row.gauge) { <p>{advice.dropped}</p> }
+    <p class="dates muted">{remarks.period(first, last)}</p>
+    for i, channel in @channels key i {
+      change = trend.change(@lines[i]) else continue
+      <p class="change">
+        if @channels.size > 1 {
+          <Swatch channel={i}/>"{remarks.channel_name(row.gauge, channel)} changed by {change} mm"
+        } else {
+          "Changed by {change} mm"
+        }
+      </p>
+    }
+    <Chart
+      label="Gauge {@tag}'s change since its first reading, against the date"
+      lines={@lines}
+      from={@book.visits[0].date}
+      to={@book.visits[@book.visits.size - 1].date}
+    />
+    <p class="due">
+      "Due on {locale.date(due)}"
+      if notebook.today > due { " " <span class="badge danger">"Overdue"</span> }
+    </p>
+  </article>
+}
