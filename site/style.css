@@ -70,6 +70,7 @@
   .motto { display: none; }
   .desk { grid-template: "parts" "sheet" "panel" / minmax(0, 1fr); gap: 0.75rem; }
   .sheet { --drawing-height: 40svh; position: static; padding: 0.25rem 0.5rem 0.5rem; }
+  .parts { flex-wrap: wrap; gap: 0 0.9rem; }
   .parts [role="tab"] { font-size: 0.9rem; }
   .panel { gap: 1rem; }
   .panel h2 { font-size: 1.45rem; }

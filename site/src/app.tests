@@ -19,7 +19,7 @@ test "each part fits a phone, and an example opens at its drawing" {
   expect not tab.overflows_horizontally(css("html"))
   tab.click("Over the crypt")
   expect tab.bounding_box(css(".sheet")).y >= 0.0
-  for part in ["Findings", "Compare", "Monitoring plan"] {
+  for part in ["Findings", "Compare", "Monitoring plan", "Readings"] {
     tab.click(part)
     expect not tab.overflows_horizontally(css("html"))
   }

@@ -1,6 +1,6 @@
 .chart { width: 100%; overflow: visible; }
 .swatch { display: inline; width: 1.25rem; margin-right: 0.4rem; }
-text { fill: var(--muted-foreground); font: 10px var(--font-sans); }
+text { fill: var(--muted-foreground); font: 11px var(--font-sans); }
 .grid { stroke: var(--rule); }
 .zero { stroke: var(--muted-foreground); stroke-width: 0.5; }
 

@@ -1,4 +1,4 @@
-#news { display: grid; gap: 0.5rem; outline: none; }
-#news:not(:has(.alert)):has([role="status"]:empty), [role="status"]:empty { position: absolute; }
+#news { display: grid; grid-template-columns: minmax(0, 1fr); gap: 0.75rem; outline: none; }
+[role="status"]:empty { position: absolute; }
 
 @media print { [role="status"] { display: none; } }

@@ -15,8 +15,8 @@ pub view Readings() {
     Window.focus("news")
   }
 
-  <Heading/>
   <div id="news" tabindex="-1">
+    <Heading/>
     <LostSurveyWarning/>
     <UrgentWarning/>
     <p role="status">{@news}</p>

@@ -1,5 +1,5 @@
 #visits { display: grid; grid-template-columns: minmax(0, 1fr); gap: 0.25rem; }
-#visits :global(:is(th, td):first-child) { width: 7.5rem; }
+#visits :global(:is(th, td):first-child) { width: 8.5rem; }
 
 .when { display: flex; flex-wrap: wrap; align-items: center; gap: 0 0.5rem; padding-block: 0.2rem; white-space: normal; overflow-wrap: anywhere; }
 .when b { flex-basis: 100%; font-weight: 600; white-space: nowrap; }
