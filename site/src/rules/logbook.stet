@@ -40,13 +40,14 @@ pub type Logbook {
     every other, its_gauge in @fitted { letter == other or gauge != its_gauge }
   }
   // No change moves a gauge to another letter, or a letter to another gauge.
-  claim every method { keeps_letters(old self, self) }
+  claim every method { agree(old @fitted, @fitted) }
 
 pub Logbook is Json
 
-spec fn keeps_letters(was: Logbook, now: Logbook) -> Bool {
-  every letter, gauge in was.fitted {
-    every other, its_gauge in now.fitted { (letter == other) == (gauge == its_gauge) }
+// No letter stands for different gauges in the two, and no gauge has different letters.
+spec fn agree(was: Map<Letter, Gauge>, now: Map<Letter, Gauge>) -> Bool {
+  every letter, gauge in was {
+    every other, its_gauge in now { (letter == other) == (gauge == its_gauge) }
   }
 }
 
@@ -81,10 +82,69 @@ pub fn Logbook.save(edit self, visit: Visit, plan: Map<Letter, Gauge>, replacing
     }
   }
 
-  var visits = @visits.filter(it => it.date != replacing)
-  if visits.any(it => it.date == visit.date) { fail Clash.date_taken }
+  others = without(@visits, replacing)
+  if others.any(it => it.date == visit.date) { fail Clash.date_taken }
+  fitted = with_gauges_of(visit, plan, @fitted)
+  visits = with_visit(others, visit)
+  self = Logbook { fitted: still_read(fitted, visits), visits }
+}
 
-  var fitted = copy @fitted
+pub fn Logbook.delete(edit self, date: Date) {
+  claim identical(@visits, (old @visits).filter(it => it.date != date))
+
+  visits = without(@visits, date)
+  self = Logbook { fitted: still_read(@fitted, visits), visits }
+}
+
+pub spec fn is_in_order(visits: [Visit]) -> Bool {
+  every later in 0..visits.size {
+    every earlier in 0..later { visits[earlier].date < visits[later].date }
+  }
+}
+
+fn without(visits: [Visit], date: Date?) -> List<Visit> {
+  proved require every later in 1..visits.size { visits[later - 1].date < visits[later].date }
+  claim identical(result, visits.filter(it => it.date != date))
+  claim is_in_order(result)
+
+  prove is_in_order(visits)
+  visits.filter(it => it.date != date)
+}
+
+fn with_visit(take visits: List<Visit>, visit: Visit) -> List<Visit> {
+  proved require is_in_order(visits) and every other in visits { other.date != visit.date }
+  claim is_in_order(result)
+  claim any kept in result { identical(kept, visit) }
+  claim every other in old visits {
+    any kept in result { identical(kept, other) }
+  }
+
+  claim every kept in result {
+    identical(kept, visit) or any other in old visits { identical(kept, other) }
+  }
+
+  visits.insert(visits.find_where(it => it.date > visit.date) else visits.size, visit)
+  visits
+}
+
+// Fits each gauge that this visit is the first to read.
+fn with_gauges_of(
+  visit: Visit,
+  plan: Map<Letter, Gauge>,
+  before: Map<Letter, Gauge>,
+) -> Map<Letter, Gauge> {
+  proved require agree(before, before)
+  claim if succeeds {
+    agree(result, result)
+      and (every letter, gauge in before { result.get(letter) == gauge })
+      and every letter, figures in visit.readings {
+        result.get(letter) is some(gauge)
+          and plan.get(letter) == gauge
+          and figures.size == gauge.channels().size
+      }
+  }
+
+  var fitted = before
   for letter, figures in visit.readings {
     gauge = plan.get(letter) else fail Clash.plan_changed
     is_mistaken = fitted.any((other, its_gauge) => (letter == other) != (gauge == its_gauge))
@@ -92,17 +152,17 @@ pub fn Logbook.save(edit self, visit: Visit, plan: Map<Letter, Gauge>, replacing
     fitted[letter] = gauge
   }
 
-  visits.insert(visits.find_where(it => it.date > visit.date) else visits.size, visit)
-  self = Logbook { fitted: still_read(fitted, visits), visits }
-}
-
-pub fn Logbook.delete(edit self, date: Date) {
-  claim identical(@visits, (old @visits).filter(it => it.date != date))
-
-  visits = @visits.filter(it => it.date != date)
-  self = Logbook { fitted: still_read(@fitted, visits), visits }
+  fitted
 }
 
 fn still_read(fitted: Map<Letter, Gauge>, visits: [Visit]) -> Map<Letter, Gauge> {
+  claim every letter, gauge in result {
+    fitted.get(letter) == gauge and any visit in visits { visit.readings.has(letter) }
+  }
+
+  claim every visit in visits {
+    every letter, _ in visit.readings { result.get(letter) == fitted.get(letter) }
+  }
+
   fitted.filter((letter, _) => visits.any(visit => visit.readings.has(letter)))
 }
