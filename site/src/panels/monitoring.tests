@@ -401,3 +401,22 @@ test "a fitted gauge outlasts its noted crack, and leaves a gap in the letters" 
   expect tab.texts(css(".purpose"))[1] == dropped
   expect tab.has_text(css("figcaption"), "Those on cracks away from the joints aren't drawn.")
 }
+
+test "a survey that was saved before there were visits opens with none, and the same letters" {
+  tab = test_tabs.open_tab("/")
+  tab.store(
+    :local,
+    "survey",
+    `{"answers":[["wall",{"cracked":{"gap":"even","step":"flush"}}]],"other_cracks":["In the capital"],"name":"Bay 3"}`,
+  )
+  tab.click("Monitoring plan")
+  expect lettered_places(tab) == [
+    "A In the capital",
+    "B 13. Wall above the crown",
+    "C Left pier",
+    "D Right pier",
+    "E Between the capitals",
+  ]
+  tab.click("Readings")
+  expect tab.is_visible("There are no visits yet.")
+}

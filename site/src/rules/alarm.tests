@@ -1,5 +1,4 @@
 import random
-import ./gauge { Gauge }
 import ./logbook { Figure }
 import ./samples { day, nearly_sunk, tied_bay, visited }
 

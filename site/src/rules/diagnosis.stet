@@ -1,14 +1,23 @@
 // Chooses the movement to propose, and accounts for every crack.
 import ./fit { Fit, credible, doubt_of, fits, joints_with, measure }
 import ./joints { Joint }
-import ./movement { Cause }
+import ./movement { Cause, Movement }
 import ./prediction { Prediction }
 import ./survey { Note, Survey }
 import ./trend { Confirmation, confirmations }
 
 // How many of a cause's movements the gauges have confirmed.
 fn support(cause: Cause, confirmed: [Confirmation]) -> Int {
+  claim result == match cause {
+    :single(only) => one_if_confirmed(only, confirmed)
+    :pair(first, second) => one_if_confirmed(first, confirmed) + one_if_confirmed(second, confirmed)
+  }
+
   cause.movements().count(movement => confirmed.any(it => it.movement == movement))
+}
+
+spec fn one_if_confirmed(movement: Movement, confirmed: [Confirmation]) -> Int {
+  if any it in confirmed { it.movement == movement } { 1 } else { 0 }
 }
 
 // The credible prediction with the least doubt. Of those that tie, it's the first with most

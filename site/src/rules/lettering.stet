@@ -20,11 +20,17 @@ pub fn lettered(called_for: [Gauge], book: Logbook) -> List<Lettered> {
         and not book.is_fitted(row.gauge)
   }
 
-  claim every later in 1..result.size { result[later - 1].letter <= result[later].letter }
+  // They're listed by letter, and no two share one.
+  claim every later in 1..result.size { result[later - 1].letter < result[later].letter }
 
   var rows = book.fitted.map((letter, gauge) => Lettered { letter, gauge })
   var letter: Letter = 0
   for gauge in called_for {
+    invariant every row in rows { book.fitted.has(row.letter) or row.letter < letter }
+    invariant every later in 0..rows.size {
+      every earlier in 0..later { rows[earlier].letter != rows[later].letter }
+    }
+
     if book.is_fitted(gauge) { continue }
     while book.fitted.has(letter) { letter += 1 }
     rows.push(Lettered { letter, gauge })

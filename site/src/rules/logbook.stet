@@ -14,6 +14,12 @@ pub type Letter = Size
 pub data Visit { date: Date, temperature: Celsius? = none, readings: Map<Letter, List<Figure>> }
 
 pub fn Visit.figure(self, letter: Letter, channel: Size) -> Figure? {
+  // A gauge that wasn't read has no figure, and above all not the one that it had before.
+  claim match @readings.get(letter) {
+    some(figures) => result == figures.get(channel)
+    none => result is none
+  }
+
   @readings.get(letter)?.get(channel)
 }
 

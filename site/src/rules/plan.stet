@@ -1,9 +1,10 @@
 // Where to put gauges, and how soon to call the engineer.
-import ./alarm { alarms }
+import ./alarm { alarms, is_alarming }
 import ./diagnosis { Diagnosis, Place, diagnose, no_single_fits }
 import ./fit { credible, doubt_of, fits }
 import ./gauge { Gauge, mount_for }
 import ./joints { Joint }
+import ./logbook { Letter }
 import ./movement { Cause, Movement }
 import ./prediction { Prediction }
 import ./survey { Survey }
@@ -181,6 +182,20 @@ pub fn urgency_with_readings(survey: Survey) -> Urgency {
   claim result.days_between_readings <= urgency(survey).days_between_readings
 
   if alarms(survey.logbook).is_empty() { urgency(survey) } else { :today }
+}
+
+// From the saved visits to the advice: this holds for any figure of any gauge, whether or not the
+// survey still calls for it.
+pub proof fn no_jump_or_drift_waits(
+  survey: Survey,
+  letter: Letter,
+  channel: Size,
+  from: Int,
+  to: Int,
+) {
+  claim if is_alarming(survey.logbook.visits, letter, channel, from, to) {
+    urgency_with_readings(survey) == :today
+  }
 }
 
 // An unseen joint never counts as closed. If a look at any one joint could show four cracks in the

@@ -1,5 +1,6 @@
 // How each figure has gone since its first reading.
 import time { Date }
+import ./gauge { Gauge }
 import ./logbook { Figure, Letter, Logbook, Millimetres }
 import ./movement { Movement }
 
@@ -20,6 +21,8 @@ pub fn series(book: Logbook, letter: Letter, channel: Size) -> List<Point> {
     }
   }
 
+  claim every later in 1..result.size { result[later - 1].date < result[later].date }
+
   book.visits.filter_map(visit => visit.figure(letter, channel)
     .map(figure => Point { date: visit.date, figure }))
 }
@@ -35,8 +38,25 @@ pub data Confirmation { letter: Letter, movement: Movement }
 
 const enough_to_confirm: Millimetres = 2
 
+spec fn has_grown_enough(points: [Point]) -> Bool {
+  points.first() is some(first)
+    and points.last() is some(latest)
+    and latest.figure.units >= first.figure.units + 200
+}
+
 // The piers' gauges that confirm their movements, by letter.
 pub fn confirmations(book: Logbook) -> List<Confirmation> {
+  claim every letter, gauge in book.fitted {
+    if gauge is :pier(movement) and has_grown_enough(series(book, letter, 0)) {
+      result.has(Confirmation { letter, movement })
+    }
+  }
+
+  claim every it in result {
+    book.fitted.get(it.letter) == Gauge.pier(it.movement)
+      and has_grown_enough(series(book, it.letter, 0))
+  }
+
   var found = List<Confirmation>()
   for letter, gauge in book.fitted {
     if gauge is :pier(movement)
