@@ -402,6 +402,12 @@ test "a fitted gauge outlasts its noted crack, and leaves a gap in the letters" 
   expect tab.has_text(css("figcaption"), "Those on cracks away from the joints aren't drawn.")
 }
 
+test "two cracks in the same words keep a gauge each, whichever is fitted" {
+  tab = plan_for(visited(Survey { other_cracks: ["Twin", "Twin"] }, ["10-01 B=0/0"]))
+  expect lettered_places(tab)[..3] == ["A Twin", "B Twin", "C Left pier"]
+  expect not tab.texts(css(".purpose")).has(dropped)
+}
+
 test "a survey that was saved before there were visits opens with none, and the same letters" {
   tab = test_tabs.open_tab("/")
   tab.store(
