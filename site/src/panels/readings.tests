@@ -63,6 +63,17 @@ test "all 400 visits are printed under the bay's name, without the form" {
   expect not tab.is_visible(css("input, .panel button"))
 }
 
+test "the last of 400 visits can be scrolled to and corrected" {
+  set_time_limit(120s)
+  tab = open_with(still_for_400_days(), "Readings")
+  for _ in 0..3 { tab.scroll_by(css(".caution"), 0.0, 100_000.0) }
+  tab.click("Correct the visit of Feb 4, 2027")
+  expect tab.is_focused(css("#visit")) and tab.value(figure_field("C")) == "2.00"
+  tab.type(figure_field("C"), "1")
+  tab.click("Save correction")
+  expect tab.has_text(css("#alarm"), "Gauge C moved 1.00 mm between Feb 3, 2027 and Feb 4, 2027.")
+}
+
 test "a visit of 26 gauges fits the paper" {
   survey = Survey { other_cracks: List.filled_by(26, i => "Crack {i}") }
   readings = List.filled_by(26, letter => "{advice.tag(letter)}=-99999.99/-99999.99")
@@ -92,4 +103,8 @@ test "a date can be changed a key at a time" {
   tab.focus("Date")
   for key in ["0", "9", "0", "5", "2", "0", "2", "6"] { tab.press(key) }
   expect tab.value("Date") == "2026-09-05"
+
+  // Rubbing out the year leaves the month and the day.
+  for key in ["backspace", "2", "0", "2", "5"] { tab.press(key) }
+  expect tab.value("Date") == "2025-09-05"
 }

@@ -59,4 +59,6 @@ test "a visit is deleted only after confirming" {
   delete_visit(tab, "Oct 1, 2026")
   expect table_rows(tab) == ["Oct 15, 2026 | A 2.99"]
   expect tab.is_visible("Deleted the visit of Oct 1, 2026.")
+  delete_visit(tab, "Oct 15, 2026")
+  expect saved_survey(tab) == tied_bay() and tab.is_visible("There are no visits yet.")
 }
