@@ -140,8 +140,8 @@ That's every joint
 To change an answer, pick its number on the drawing.
 What the cracks say
 So far
-other reading is
-other readings are
+other explanation is
+other explanations are
 … just as likely.
 See the findings
 This also clears every visit, with its readings.

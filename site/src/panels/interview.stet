@@ -101,7 +101,7 @@ view SoFar() {
         if summary.caveat(notebook.found) is some(caveat) { <p>{caveat}</p> }
         if not notebook.found.rivals.is_empty() {
           <p class="muted">
-            "{notebook.found.rivals.size.with_noun("other reading is", "other readings are")} just as likely."
+            "{notebook.found.rivals.size.with_noun("other explanation is", "other explanations are")} just as likely."
           </p>
         }
       </div>

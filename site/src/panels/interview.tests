@@ -1,6 +1,6 @@
 import test_tabs { BrowserTab, css, open_tab }
 import ../rules/joints { Joint }
-import ../rules/samples { gap, step, survey_of }
+import ../rules/samples { gap, step, survey_of, tied_bay }
 import ./helpers { open_with }
 
 with test_tabs
@@ -194,7 +194,7 @@ test "each choice's picture shows what its words say" {
 }
 
 const not_a_full_fit = "Nearest movement, though not a full fit"
-const one_rival = "1 other reading is just as likely."
+const one_rival = "1 other explanation is just as likely."
 
 fn so_far(tab: BrowserTab) -> List<Text> { tab.texts(css(".so-far [role=status] p")) }
 
@@ -234,4 +234,11 @@ test "an example is labelled just when it's a poor fit" {
   tab.click("The broken drain")
   tab.click("Interview")
   expect so_far(tab)[1..] == ["The left pier sank"]
+}
+
+test "movements that tie are called explanations, and not readings" {
+  tab = open_with(tied_bay(), "Interview")
+  expect so_far(tab).last() == "3 other explanations are just as likely."
+  for label in ["Behind the pews", "Interview"] { tab.click(label) }
+  expect so_far(tab).last() == "1 other explanation is just as likely."
 }
