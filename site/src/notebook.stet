@@ -9,9 +9,10 @@ import ./model/catalogue
 import ./model/pose
 import ./rules/alarm
 import ./rules/diagnosis
-import ./rules/entry { Entry, entry_for }
+import ./rules/entry { Entry, TypedFigures, entry_for }
 import ./rules/interview { next_joint }
 import ./rules/joints { Joint }
+import ./rules/last_reading { LastReadings, last_readings }
 import ./rules/lettering { lettered }
 import ./rules/plan
 import ./rules/prediction { Prediction }
@@ -52,7 +53,13 @@ task follow_the_calendar {
 }
 
 // What's been typed on Readings and not yet entered. A new visit waits while one is corrected.
-data Entries { new_visit: Entry? = none, correction: Correction? = none }
+// Until one is begun, `rubbed_out` has the fields that mustn't go back to their starting figures.
+data Entries {
+  new_visit: Entry? = none,
+  correction: Correction? = none,
+  rubbed_out: TypedFigures = Map(),
+}
+
 data Correction { date: Date, entry: Entry }
 Entries is Json
 
@@ -60,12 +67,18 @@ live saved_entries = storage.slot("entries", Entries {})
 var example_entries = Entries {}
 
 live entries = if @example is none { @saved_entries.value } else { @example_entries }
-live blank_entry = Entry { date: "{@today}" }
+live blank_entry = Entry { date: "{@today}", figures: @entries.rubbed_out }
 pub live entry = @entries.correction?.entry else @entries.new_visit else @blank_entry
 pub live correcting = @entries.correction?.date
 
+// What the fields start from. A correction shows only its own visit's figures.
+live entry_date = Date.parse(@entry.date) else @today
+pub live starts =
+  if @correcting is none { last_readings(@survey.logbook, @entry_date) } else { LastReadings() }
+
 // One that's still being typed counts too.
-pub live has_visits = not @survey.logbook.visits.is_empty() or @entries != Entries {}
+pub live has_visits =
+  not @survey.logbook.visits.is_empty() or @entries.new_visit is not none or @correcting is not none
 
 fn set_entries(next: Entries) {
   if @example is none { @saved_entries.set(next) } else { @example_entries = next }
@@ -78,8 +91,10 @@ pub fn change_entry(make_change: fn(edit Entry)) {
   make_change(edit changed)
   if edit next.correction is some(open) {
     open.entry = changed
+  } else if changed.is_begun(@today) {
+    next = Entries { new_visit: changed }
   } else {
-    next.new_visit = if changed == @blank_entry { none } else { changed }
+    next = Entries { rubbed_out: changed.figures }
   }
 
   set_entries(next)

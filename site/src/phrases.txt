@@ -195,6 +195,8 @@ Overdue
 Entered the visit of ….
 Add a visit
 Figures are in millimetres. Leave a gauge blank if it wasn't read.
+A grey figure is from an earlier visit, and doesn't count until you edit it.
+Last read on ….
 Date
 Temperature in °C, if taken
 Add visit

@@ -17,5 +17,7 @@
 .fields label { gap: 0.15rem; margin: 0; font-size: 0.85rem; font-weight: 400; }
 .fields label:only-child { grid-column: span 2; }
 .fields input { width: 100%; min-width: 0; }
+.fields input.starting { border-style: dashed; color: var(--muted-foreground); font-style: italic; }
+.last-read { grid-column: span 2; font-size: 0.85rem; }
 
 @media print { .visit { display: none; } }

@@ -33,7 +33,12 @@ pub view VisitForm(on.done: Text) {
         "Add a visit"
       }
     </h2>
-    <p class="muted">"Figures are in millimetres. Leave a gauge blank if it wasn't read."</p>
+    <p class="muted">
+      "Figures are in millimetres. Leave a gauge blank if it wasn't read."
+      if not notebook.starts.is_empty() {
+        " A grey figure is from an earlier visit, and doesn't count until you edit it."
+      }
+    </p>
     <div class="fields">
       <label>
         "Date"
@@ -81,16 +86,21 @@ view GaugeFields(tag: Str, gauge: Gauge) {
     <Site tag={tag} place={advice.place(gauge)} instrument={advice.instrument(gauge)}/>
     <div class="fields">
       for i, channel in gauge.channels() key i {
+        field = notebook.entry.field(gauge, i, notebook.starts)
         <label>
           <span>
             <span class="sr-only">"Gauge {tag}: "</span>{remarks.channel_name(gauge, channel)}
           </span>
           <input
             autocomplete="off"
-            value={notebook.entry.figure(gauge, i)}
+            class.starting={field is :starting(_)}
+            value={field.text()}
             on.input={notebook.change_entry(it => it.set_figure(gauge, i, value))}
           />
         </label>
+      }
+      if notebook.starts.get(gauge) is some(last) {
+        <div class="last-read"><p class="muted">"Last read on {locale.date(last.date)}."</p></div>
       }
     </div>
   </div>

@@ -11,14 +11,14 @@ with Clock = FakeClock { ms: 1_792_497_600_000 }
 
 const temperature = "Temperature in °C, if taken"
 
-test "a visit is saved with the survey, and the form is left blank for today" {
+test "a visit is saved with the survey, and the form is ready for today" {
   tab = open_with(nearly_sunk(), "Readings")
   expect tab.value("Date") == "2026-10-20"
   tab.type(temperature, "-2.5")
   add_visit(tab, "10-01 A=0.4/-1.20 F=2400")
   expect tab.is_visible("Entered the visit of Oct 1, 2026.")
   expect tab.value("Date") == "2026-10-20"
-  expect tab.value(temperature) == "" and tab.value(figure_field("A")) == ""
+  expect tab.value(temperature) == "" and tab.value(figure_field("A")) == "0.40"
 
   [visit] = saved_survey(tab).logbook.visits else panic("there's one visit")
   expect visit.temperature == -2.5

@@ -45,7 +45,7 @@ test "a correction can be given up, and goes if its visit is deleted" {
   tab.click("Correct the visit of Oct 1, 2026")
   type_visit(tab, "10-02 A=9")
   tab.click("Leave it as it was")
-  expect saved_survey(tab) == two_visits and tab.value(figure_field("A")) == ""
+  expect saved_survey(tab) == two_visits and tab.value(figure_field("A")) == "2.99"
 
   tab.click("Correct the visit of Oct 1, 2026")
   delete_visit(tab, "Oct 1, 2026")

@@ -3,12 +3,17 @@ import json { Json }
 import time { Date }
 import unicode
 import ./gauge { Gauge }
+import ./last_reading { LastReadings }
 import ./lettering { Lettered }
 import ./logbook { Celsius, Figure, Letter, Millimetres, Visit }
 
 // Figures go by their gauge, since its letter can change until it's fitted. Each gauge's are by
-// their place among its channels.
-pub data Entry { date: Text, temperature: Text = "", figures: Map<Gauge, Map<Size, Text>> = Map() }
+// their place among its channels, and one that's been rubbed out is kept as "".
+pub type TypedFigures = Map<Gauge, Map<Size, Text>>
+
+// This has only what the mason put in. A starting figure is never here, so it can't become a
+// reading.
+pub data Entry { date: Text, temperature: Text = "", figures: TypedFigures = Map() }
 
 pub Entry is Json
 
@@ -26,14 +31,32 @@ pub fn entry_for(visit: Visit, fitted: Map<Letter, Gauge>) -> Entry {
   entry
 }
 
-pub fn Entry.figure(self, gauge: Gauge, channel: Size) -> Text {
-  @figures.get(gauge)?.get(channel) else ""
-}
+// This is none until the field has been edited.
+fn Entry.figure(self, gauge: Gauge, channel: Size) -> Text? { @figures.get(gauge)?.get(channel) }
 
 pub fn Entry.set_figure(edit self, gauge: Gauge, channel: Size, typed: Str) {
-  edit own = @figures.get_or_insert(gauge, Map())
-  if typed.is_empty() { own.swap_remove(channel) } else { own[channel] = typed }
-  @figures.retain((_, it) => not it.is_empty())
+  @figures.get_or_insert(gauge, Map())[channel] = typed
+}
+
+// What a field holds. Only `typed` counts toward a visit.
+pub type Field = typed(Text) | starting(Figure) | blank
+
+pub fn Entry.field(self, gauge: Gauge, channel: Size, starts: LastReadings) -> Field {
+  if @figure(gauge, channel) is some(typed) { return :typed(typed) }
+  if starts.get(gauge)?.figures.get(channel) is some(figure) { :starting(figure) } else { :blank }
+}
+
+pub table Field.text(self) -> Text {
+  :typed(typed)     => typed
+  :starting(figure) => "{figure}"
+  :blank            => ""
+}
+
+// Rubbing out isn't enough to begin a visit.
+pub fn Entry.is_begun(self, today: Date) -> Bool {
+  @date != "{today}"
+    or @temperature != ""
+    or @figures.any((_, own) => own.any((_, typed) => typed != ""))
 }
 
 // The gauges that were given figures and have since left the plan.
@@ -44,7 +67,10 @@ pub fn Entry.strays(self, plan: [Lettered]) -> List<Gauge> {
 fn Entry.is_blank(self, gauge: Gauge) -> Bool { @typed_for(gauge).all(it => it.is_empty()) }
 
 fn Entry.typed_for(self, gauge: Gauge) -> List<Text> {
-  List.filled_by(gauge.channels().size, channel => Text(unicode.trim(@figure(gauge, channel))))
+  List.filled_by(
+    gauge.channels().size,
+    channel => Text(unicode.trim(@figure(gauge, channel) else "")),
+  )
 }
 
 pub type Refusal =

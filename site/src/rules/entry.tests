@@ -72,7 +72,7 @@ test "a figure for a gauge that has left the plan is neither dropped nor given t
   entry.set_figure(:pier(:left_sank), 0, "1")
   expect read(entry) fails Refusal.off_the_plan(:pier(:left_sank))
   entry.set_figure(:pier(:left_sank), 0, "")
-  expect entry == with_span("5200")
+  expect read(entry) == read(with_span("5200"))
 }
 
 test "a visit that's opened for correcting reads back the same" (

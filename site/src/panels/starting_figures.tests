@@ -1,0 +1,146 @@
+// A new visit starts from each gauge's last figures.
+import clock { FakeClock }
+import test_tabs { BrowserTab, css, wait }
+import ../rules/samples { nearly_sunk, tied_bay, visited }
+import ./helpers { add_visit, delete_visit, figure_field, open_with, saved_survey, type_visit }
+
+with test_tabs
+
+// Noon on October 15, 2026.
+with Clock = FakeClock { ms: 1_792_065_600_000 }
+
+const october_29 = 1_793_275_200_000
+const temperature = "Temperature in °C, if taken"
+const two_visits = visited(tied_bay(), ["10-01 A=2.00 B=0.15", "10-15 A=2.40"])
+
+// What each of these gauges has in its first field, and when it says that it was last read.
+fn shown(tab: BrowserTab, tags: Str) -> List<Text> {
+  tags.words().list().map(tag => {
+    last_read = tab.texts(css(".gauge-fields[data-tag='{tag}'] .last-read p"))
+    ([tab.value(figure_field(tag))] + last_read).join(" ")
+  })
+}
+
+test "each visit starts from the one before, and the temperature starts blank" {
+  tab = open_with(tied_bay(), "Readings")
+  tab.type(temperature, "12")
+  add_visit(tab, "10-01 A=2 G=2400.3")
+  expect shown(tab, "A G")
+    == ["2.00 Last read on Oct 1, 2026.", "2400.30 Last read on Oct 1, 2026."]
+  expect shown(tab, "B C D E F H").all(it => it == "") and tab.value(temperature) == ""
+
+  tab.type(figure_field("A"), "2.10")
+  tab.type(figure_field("G"), "2400.45")
+  tab.click("Add visit")
+  expect tab.texts(css(".change")) == ["Changed by 0.10 mm", "Changed by 0.15 mm"]
+  wait(24h * 14)
+  expect shown(tab, "A G")
+    == ["2.10 Last read on Oct 15, 2026.", "2400.45 Last read on Oct 15, 2026."]
+}
+
+test "the starting figures follow the form's date" with Clock = FakeClock { ms: october_29 } {
+  tab = open_with(two_visits, "Readings")
+  latest: List<Text> = ["2.40 Last read on Oct 15, 2026.", "0.15 Last read on Oct 1, 2026."]
+  expect shown(tab, "A B") == latest
+  for date in ["10-10", "10-15"] {
+    type_visit(tab, date)
+    expect shown(tab, "A B") == ["2.00 Last read on Oct 1, 2026.", "0.15 Last read on Oct 1, 2026."]
+  }
+
+  type_visit(tab, "09-20")
+  expect shown(tab, "A B C D E F G H").all(it => it == "")
+  tab.type("Date", "")
+  expect shown(tab, "A B") == latest
+}
+
+test "an incomplete date goes by today, and so passes over today's visit" {
+  tab = open_with(two_visits, "Readings")
+  tab.type("Date", "")
+  expect shown(tab, "A") == ["2.00 Last read on Oct 1, 2026."]
+}
+
+test "an edited field keeps what was typed, even if that's nothing or the figure that it had"
+    with Clock = FakeClock { ms: october_29 } {
+  typed = each("2.55", "", "2.40")
+  tab = open_with(two_visits, "Readings")
+  tab.type(figure_field("A"), typed)
+  type_visit(tab, "10-10")
+  for label in ["Findings", "Readings"] { tab.click(label) }
+  tab.reload()
+  tab.click("Readings")
+  expect tab.value(figure_field("A")) == typed
+}
+
+test "a figure that's rubbed out stays out, but doesn't begin a visit" {
+  tab = open_with(two_visits, "Readings")
+  tab.type(figure_field("A"), "")
+  tab.reload()
+  tab.click("Readings")
+  wait(24h)
+  expect tab.value("Date") == "2026-10-16" and tab.value(figure_field("A")) == ""
+
+  tab.type(figure_field("B"), "0.20")
+  expect tab.value(figure_field("A")) == ""
+  tab.click("Add visit")
+  wait(24h)
+  expect shown(tab, "A B") == ["2.40 Last read on Oct 15, 2026.", "0.20 Last read on Oct 16, 2026."]
+}
+
+test "a correction shows only its own figures, and the starting ones follow it and a deletion"
+    with Clock = FakeClock { ms: october_29 } {
+  tab = open_with(two_visits, "Readings")
+  tab.click("Correct the visit of Oct 15, 2026")
+  expect shown(tab, "A B") == ["2.40", ""]
+  tab.type(figure_field("A"), "2.45")
+  tab.click("Save correction")
+  expect shown(tab, "A") == ["2.45 Last read on Oct 15, 2026."]
+  delete_visit(tab, "Oct 15, 2026")
+  expect shown(tab, "A") == ["2.00 Last read on Oct 1, 2026."]
+}
+
+test "a tell-tale starts from both of its figures" {
+  tab = open_with(visited(nearly_sunk(), ["10-01 A=0.4/-1.2"]), "Readings")
+  expect [0, 1].map(i => tab.value(figure_field("A", channel: i))) == ["0.40", "-1.20"]
+  add_visit(tab, "10-15 A=0.45/-2.20")
+  expect tab.texts(css("#alarm")) == [
+    "Gauge A moved 1.00 mm between Oct 1, 2026 and Oct 15, 2026. Call a structural engineer today.",
+  ]
+}
+
+test "a gauge that's no longer called for has its figure, and the new one at its crack has none" {
+  tab = open_with(visited(tied_bay(), ["10-01 A=2.00"]), "Interview")
+  for label in ["4. Left upper haunch: a gap wider at the top", "A gap", "About even", "Readings"] {
+    tab.click(label)
+  }
+
+  expect tab.has_text(css("article[data-tag=A]"), "No longer called for.")
+  expect tab.has_text(css(".gauge-fields[data-tag=B]"), "4. Left upper haunch")
+  expect shown(tab, "A B") == ["2.00 Last read on Oct 1, 2026.", ""]
+}
+
+test "an example starts from its own figures, which can be read and edited on a phone" {
+  tab = open_with(visited(tied_bay(), ["10-01 E=7"]), "Interview")
+  tab.resize(360, 740)
+  for label in ["Behind the pews", "Readings"] { tab.click(label) }
+  expect shown(tab, "E") == ["2402.75 Last read on Sep 22, 2026."]
+  expect not tab.overflows_horizontally(css("html, .visit, .visit :is(div, input)"))
+  tab.focus(figure_field("E"))
+  for key in ["end", "backspace", "9"] { tab.press(key) }
+  expect tab.value(figure_field("E")) == "2402.79"
+
+  for label in ["Back to my bay", "Readings"] { tab.click(label) }
+  expect shown(tab, "E") == ["7.00 Last read on Oct 1, 2026."]
+}
+
+test "a starting figure that's left alone isn't a reading, so its gauge never counts as still"
+    with Clock = FakeClock { ms: october_29 } {
+  tab = open_with(two_visits, "Readings")
+  tab.click("Add visit")
+  expect saved_survey(tab) == two_visits
+
+  tab.type(figure_field("A"), "2.55")
+  expect tab.count(css(".starting")) == 1 and tab.is_visible(css("[data-tag=B] .starting"))
+  tab.click("Add visit")
+  expect saved_survey(tab) == visited(two_visits, ["10-29 A=2.55"])
+  expect tab.texts(css("article[data-tag=B] .due")) == ["Due on Oct 15, 2026 Overdue"]
+}
