@@ -76,6 +76,10 @@ live entry_date = Date.parse(@entry.date) else @today
 pub live starts =
   if @correcting is none { last_readings(@survey.logbook, @entry_date) } else { LastReadings() }
 
+// The letters of the gauges that still show a starting figure.
+pub live unconfirmed =
+  @gauges.filter(row => @entry.is_unconfirmed(row.gauge, @starts)).map(row => row.letter)
+
 // One that's still being typed counts too.
 pub live has_visits =
   not @survey.logbook.visits.is_empty() or @entries.new_visit is not none or @correcting is not none

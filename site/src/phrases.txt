@@ -192,11 +192,12 @@ Due on …
 Overdue
 
 # panels/visit_form.stet
-Entered the visit of ….
 Add a visit
 Figures are in millimetres. Leave a gauge blank if it wasn't read.
-A grey figure is from an earlier visit, and doesn't count until you edit it.
+A grey figure is from an earlier visit, and doesn't count until you edit it or press “Reads the same”.
 Last read on ….
+Gauge … reads the same
+Reads the same
 Date
 Temperature in °C, if taken
 Add visit
@@ -229,9 +230,13 @@ Give the visit's date.
 That date is in the future.
 The temperature has to be a number from −40 to 60 °C.
 Gauge … has a figure ….
+Gauge … still has a grey figure from an earlier visit. Edit it, or press “Reads the same” if you read that too.
 Gauge … is only partly filled in. Give all of its figures, or leave it blank.
 A gauge with figures has left the plan: …. Rub them out, or change the survey back.
+Give a figure for at least one gauge. A grey one counts once you edit it or press “Reads the same”.
 Give a figure for at least one gauge.
+Entered the visit of ….
+… Left grey, and so not read: ….
 that isn't a number, such as 2.35 or -0.4
 with more than two decimals
 that isn't under 100,000 mm either way

@@ -6,7 +6,7 @@ import ./rules/alarm { Alarm }
 import ./rules/entry { Flaw, Refusal }
 import ./rules/gauge { Channel, Gauge }
 import ./rules/lettering { Lettered }
-import ./rules/logbook { Clash, Visit }
+import ./rules/logbook { Clash, Letter, Visit }
 import ./rules/trend { Confirmation }
 import ./wording
 
@@ -57,17 +57,28 @@ pub fn confirmation(it: Confirmation) -> Text {
   "Gauge {tag(it.letter)} shows that the {it.movement.side.name} pier is {advice.doing(it.movement.manner)}."
 }
 
-pub fn refusal(reason: Refusal) -> Text {
+// `unconfirmed` has the gauges that still show a starting figure, and so look as if they're filled.
+pub fn refusal(reason: Refusal, unconfirmed: [Letter]) -> Text {
   match reason {
     :no_date => "Give the visit's date."
     :future_date => "That date is in the future."
     :bad_temperature => "The temperature has to be a number from −40 to 60 °C."
     :bad_figure(letter, flaw) => "Gauge {tag(letter)} has a figure {fault(flaw)}."
+    :half_filled(letter) if unconfirmed.has(letter) =>
+      "Gauge {tag(letter)} still has a grey figure from an earlier visit. Edit it, or press “Reads the same” if you read that too."
     :half_filled(letter) =>
       "Gauge {tag(letter)} is only partly filled in. Give all of its figures, or leave it blank."
     :off_the_plan(gauge) => "A gauge with figures has left the plan: {advice.place(gauge)}. Rub them out, or change the survey back."
+    :no_figures if not unconfirmed.is_empty() =>
+      "Give a figure for at least one gauge. A grey one counts once you edit it or press “Reads the same”."
     :no_figures => "Give a figure for at least one gauge."
   }
+}
+
+pub fn entered(date: Date, left_out: [Letter]) -> Text {
+  news = "Entered the visit of {locale.date(date)}."
+  if left_out.is_empty() { return news }
+  "{news} Left grey, and so not read: {wording.listed(left_out.map(letter => tag(letter)))}."
 }
 
 table fault(flaw: Flaw) -> Str {

@@ -1,6 +1,6 @@
 // A new visit starts from each gauge's last figures.
 import clock { FakeClock }
-import test_tabs { BrowserTab, css, wait }
+import test_tabs { BrowserTab, css, open_tab, wait }
 import ../rules/samples { nearly_sunk, tied_bay, visited }
 import ./helpers { add_visit, delete_visit, figure_field, open_with, saved_survey, type_visit }
 
@@ -33,8 +33,13 @@ test "each visit starts from the one before, and the temperature starts blank" {
   tab.type(figure_field("G"), "2400.45")
   tab.click("Add visit")
   expect tab.texts(css(".change")) == ["Changed by 0.10 mm", "Changed by 0.15 mm"]
+
+  tab.close()
   wait(24h * 14)
-  expect shown(tab, "A G")
+  later = open_tab("/")
+  later.click("Readings")
+  expect later.value("Date") == "2026-10-29"
+  expect shown(later, "A G")
     == ["2.10 Last read on Oct 15, 2026.", "2400.45 Last read on Oct 15, 2026."]
 }
 
@@ -142,5 +147,45 @@ test "a starting figure that's left alone isn't a reading, so its gauge never co
   expect tab.count(css(".starting")) == 1 and tab.is_visible(css("[data-tag=B] .starting"))
   tab.click("Add visit")
   expect saved_survey(tab) == visited(two_visits, ["10-29 A=2.55"])
+  expect tab.is_visible("Entered the visit of Oct 29, 2026. Left grey, and so not read: B.")
   expect tab.texts(css("article[data-tag=B] .due")) == ["Due on Oct 15, 2026 Overdue"]
+}
+
+test "a gauge that reads the same takes one press, and then keeps its figure like a typed one"
+    with Clock = FakeClock { ms: october_29 } {
+  tab = open_with(two_visits, "Readings")
+  tab.click("Gauge A reads the same")
+  expect tab.is_disabled("Gauge A reads the same") and not tab.is_disabled("Gauge B reads the same")
+  type_visit(tab, "10-10")
+  tab.reload()
+  tab.click("Readings")
+  tab.click("Add visit")
+  expect saved_survey(tab) == visited(two_visits, ["10-10 A=2.40"])
+}
+
+test "editing one of a gauge's figures doesn't vouch for the other" {
+  bay = visited(nearly_sunk(), ["10-01 A=0.4/-1.2"])
+  tab = open_with(bay, "Readings")
+  add_visit(tab, "10-15 A=0.45")
+  expect saved_survey(tab) == bay
+  expect tab.texts(css("#problem")) == [
+    "Gauge A still has a grey figure from an earlier visit. Edit it, or press “Reads the same” if you read that too.",
+  ]
+
+  for label in ["Gauge A reads the same", "Add visit"] { tab.click(label) }
+  expect saved_survey(tab) == visited(bay, ["10-15 A=0.45/-1.20"])
+  expect tab.is_visible("Entered the visit of Oct 15, 2026.")
+}
+
+test "another tab's changes move the starting figures, and leave what was typed"
+    with Clock = FakeClock { ms: october_29 } {
+  first = open_with(two_visits, "Readings")
+  second = open_tab("/")
+  second.click("Readings")
+  first.type(figure_field("A"), "2.55")
+  second.click("Correct the visit of Oct 15, 2026")
+  type_visit(second, "10-16 A=2.45 B=0.25")
+  second.click("Save correction")
+  expect shown(first, "A B")
+    == ["2.55 Last read on Oct 16, 2026.", "0.25 Last read on Oct 16, 2026."]
 }

@@ -15,9 +15,9 @@
 
 .fields { display: grid; grid-template-columns: repeat(2, minmax(0, 1fr)); align-items: end; gap: 0.4rem 0.75rem; }
 .fields label { gap: 0.15rem; margin: 0; font-size: 0.85rem; font-weight: 400; }
-.fields label:only-child { grid-column: span 2; }
+.fields label:only-of-type { grid-column: span 2; }
 .fields input { width: 100%; min-width: 0; }
 .fields input.starting { border-style: dashed; color: var(--muted-foreground); font-style: italic; }
-.last-read { grid-column: span 2; font-size: 0.85rem; }
+.last-read { grid-column: span 2; display: flex; flex-wrap: wrap; align-items: center; justify-content: space-between; gap: 0.25rem 0.5rem; font-size: 0.85rem; }
 
 @media print { .visit { display: none; } }

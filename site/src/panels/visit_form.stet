@@ -12,9 +12,10 @@ pub view VisitForm(on.done: Text) {
   var problem = ""
 
   fn save() {
+    unconfirmed = copy notebook.unconfirmed
     date = notebook.save_visit() catch reason {
       @problem = match reason {
-        Refusal(it) => remarks.refusal(it)
+        Refusal(it) => remarks.refusal(it, unconfirmed)
         Clash(it) => remarks.clash(it)
       }
 
@@ -22,7 +23,7 @@ pub view VisitForm(on.done: Text) {
     }
 
     @problem = ""
-    on.done("Entered the visit of {locale.date(date)}.")
+    on.done(remarks.entered(date, unconfirmed))
   }
 
   <form class="visit" novalidate on.submit={save()}>
@@ -36,7 +37,7 @@ pub view VisitForm(on.done: Text) {
     <p class="muted">
       "Figures are in millimetres. Leave a gauge blank if it wasn't read."
       if not notebook.starts.is_empty() {
-        " A grey figure is from an earlier visit, and doesn't count until you edit it."
+        " A grey figure is from an earlier visit, and doesn't count until you edit it or press “Reads the same”."
       }
     </p>
     <div class="fields">
@@ -80,6 +81,12 @@ fn drop_correction() {
   Window.focus("visit")
 }
 
+// The figures are taken first, since a change to the entry may move its date past midnight.
+fn confirm(gauge: Gauge) {
+  shown = copy notebook.starts
+  notebook.change_entry(it => it.confirm(gauge, shown))
+}
+
 // The fields don't ask for a phone's number pad, since some of those have no minus.
 view GaugeFields(tag: Str, gauge: Gauge) {
   <div class="gauge-fields" data-tag={tag}>
@@ -100,7 +107,18 @@ view GaugeFields(tag: Str, gauge: Gauge) {
         </label>
       }
       if notebook.starts.get(gauge) is some(last) {
-        <div class="last-read"><p class="muted">"Last read on {locale.date(last.date)}."</p></div>
+        <div class="last-read">
+          <p class="muted">"Last read on {locale.date(last.date)}."</p>
+          <button
+            type="button"
+            class="small"
+            aria-label="Gauge {tag} reads the same"
+            disabled={not notebook.entry.is_unconfirmed(gauge, notebook.starts)}
+            on.click={confirm(gauge)}
+          >
+            "Reads the same"
+          </button>
+        </div>
       }
     </div>
   </div>

@@ -69,6 +69,11 @@ test "a bad visit is refused with its reason, and what was typed stays" {
 
   tab.type(figure_field("E"), "")
   tab.type(temperature, "12")
+  expect_refusal(
+    tab,
+    "Give a figure for at least one gauge. A grey one counts once you edit it or press “Reads the same”.",
+  )
+  tab.type(figure_field("B"), "")
   expect_refusal(tab, "Give a figure for at least one gauge.")
   type_visit(tab, "10-15 A=0.4")
   expect_refusal(

@@ -11,8 +11,7 @@ import ./logbook { Celsius, Figure, Letter, Millimetres, Visit }
 // their place among its channels, and one that's been rubbed out is kept as "".
 pub type TypedFigures = Map<Gauge, Map<Size, Text>>
 
-// This has only what the mason put in. A starting figure is never here, so it can't become a
-// reading.
+// This has only what the mason put in. A starting figure stays out until it's edited or confirmed.
 pub data Entry { date: Text, temperature: Text = "", figures: TypedFigures = Map() }
 
 pub Entry is Json
@@ -50,6 +49,20 @@ pub table Field.text(self) -> Text {
   :typed(typed)     => typed
   :starting(figure) => "{figure}"
   :blank            => ""
+}
+
+// Whether any of the gauge's fields still holds its starting figure.
+pub fn Entry.is_unconfirmed(self, gauge: Gauge, starts: LastReadings) -> Bool {
+  starts.get(gauge) is some(last)
+    and List.filled_by(last.figures.size, channel => @figure(gauge, channel)).has(none)
+}
+
+// The mason has read the gauge, and found its starting figures right. They now count as typed.
+pub fn Entry.confirm(edit self, gauge: Gauge, starts: LastReadings) {
+  last = starts.get(gauge) else return
+  for channel, figure in last.figures {
+    if @figure(gauge, channel) is none { @set_figure(gauge, channel, "{figure}") }
+  }
 }
 
 // Rubbing out isn't enough to begin a visit.
