@@ -73,8 +73,12 @@ pub live correcting = @entries.correction?.date
 
 // What the fields start from. A correction shows only its own visit's figures.
 live entry_date = Date.parse(@entry.date) else @today
-pub live starts =
-  if @correcting is none { last_readings(@survey.logbook, @entry_date) } else { LastReadings() }
+
+pub live starts = if @correcting is none {
+  last_readings(@survey.logbook, @entry_date)
+} else {
+  LastReadings()
+}
 
 // The letters of the gauges that still show a starting figure.
 pub live unconfirmed =

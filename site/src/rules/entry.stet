@@ -34,6 +34,12 @@ pub fn entry_for(visit: Visit, fitted: Map<Letter, Gauge>) -> Entry {
 fn Entry.figure(self, gauge: Gauge, channel: Size) -> Text? { @figures.get(gauge)?.get(channel) }
 
 pub fn Entry.set_figure(edit self, gauge: Gauge, channel: Size, typed: Str) {
+  claim @figure(gauge, channel) == typed
+  claim @date == old @date and @temperature == old @temperature
+  claim every other: Gauge, place: Size {
+    other == gauge and place == channel or @figure(other, place) == old @figure(other, place)
+  }
+
   @figures.get_or_insert(gauge, Map())[channel] = typed
 }
 
@@ -41,6 +47,14 @@ pub fn Entry.set_figure(edit self, gauge: Gauge, channel: Size, typed: Str) {
 pub type Field = typed(Text) | starting(Figure) | blank
 
 pub fn Entry.field(self, gauge: Gauge, channel: Size, starts: LastReadings) -> Field {
+  // What was typed always shows. Any other field starts from the same figure of the same gauge.
+  claim match result {
+    :typed(typed) => @figure(gauge, channel) == typed
+    :starting(figure) =>
+      @figure(gauge, channel) is none and starts.get(gauge)?.figures.get(channel) == figure
+    :blank => @figure(gauge, channel) is none and starts.get(gauge)?.figures.get(channel) is none
+  }
+
   if @figure(gauge, channel) is some(typed) { return :typed(typed) }
   if starts.get(gauge)?.figures.get(channel) is some(figure) { :starting(figure) } else { :blank }
 }
@@ -59,8 +73,27 @@ pub fn Entry.is_unconfirmed(self, gauge: Gauge, starts: LastReadings) -> Bool {
 
 // The mason has read the gauge, and found its starting figures right. They now count as typed.
 pub fn Entry.confirm(edit self, gauge: Gauge, starts: LastReadings) {
+  // Only this gauge's starting figures are taken in, and nothing that was typed is overwritten.
+  claim @date == old @date and @temperature == old @temperature
+  claim every other: Gauge, place: Size {
+    if other == gauge and old @field(other, place, starts) is :starting(figure) {
+      @figure(other, place) == "{figure}"
+    } else {
+      @figure(other, place) == old @figure(other, place)
+    }
+  }
+
   last = starts.get(gauge) else return
   for channel, figure in last.figures {
+    invariant @date == old @date and @temperature == old @temperature
+    invariant every other: Gauge, place: Size {
+      if other == gauge and place < channel and old @figure(other, place) is none {
+        @figure(other, place) == "{last.figures[place]}"
+      } else {
+        @figure(other, place) == old @figure(other, place)
+      }
+    }
+
     if @figure(gauge, channel) is none { @set_figure(gauge, channel, "{figure}") }
   }
 }
@@ -104,6 +137,18 @@ pub fn Entry.visit(self, plan: [Lettered], today: Date) -> Visit {
   claim if succeeds {
     every letter, _ in result.readings {
       any row in plan { row.letter == letter and not @is_blank(row.gauge) }
+    }
+  }
+
+  // Every figure of a reading was typed or confirmed, so none comes from a field that was left
+  // alone.
+  claim if succeeds {
+    every letter, _ in result.readings {
+      any row in plan {
+        row.letter == letter and every channel in 0..row.gauge.channels().size {
+          @figure(row.gauge, channel) is not none
+        }
+      }
     }
   }
 
