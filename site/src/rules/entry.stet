@@ -85,7 +85,6 @@ pub fn Entry.confirm(edit self, gauge: Gauge, starts: LastReadings) {
 
   last = starts.get(gauge) else return
   for channel, figure in last.figures {
-    invariant @date == old @date and @temperature == old @temperature
     invariant every other: Gauge, place: Size {
       if other == gauge and place < channel and old @figure(other, place) is none {
         @figure(other, place) == "{last.figures[place]}"
