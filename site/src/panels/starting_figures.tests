@@ -189,3 +189,28 @@ test "another tab's changes move the starting figures, and leave what was typed"
   expect shown(first, "A B")
     == ["2.55 Last read on Oct 16, 2026.", "0.25 Last read on Oct 16, 2026."]
 }
+
+test "a visit that was half typed before fields had starting figures still opens" {
+  tab = open_with(visited(tied_bay(), ["10-01 A=2 H=5200"]), "Readings")
+  tab.store(
+    :local,
+    "entries",
+    `{"new_visit":{"date":"2026-10-10","temperature":"","figures":[["span",[[0,"5200.1"]]]]}}`,
+  )
+  tab.reload()
+  tab.click("Readings")
+  expect tab.value("Date") == "2026-10-10"
+  expect shown(tab, "A H") == ["2.00 Last read on Oct 1, 2026.", "5200.1 Last read on Oct 1, 2026."]
+}
+
+test "Start over clears the starting figures, and Undo brings them back with what was rubbed out" {
+  tab = open_with(two_visits, "Readings")
+  tab.type(figure_field("B"), "")
+  for label in ["Interview", "Start over", "Clear them", "Readings"] { tab.click(label) }
+  expect shown(tab, "A B") == ["", ""]
+
+  // A figure that's typed and rubbed out again leaves no visit for Undo to ask about.
+  for typed in ["1", ""] { tab.type(figure_field("A"), typed) }
+  for label in ["Interview", "Undo", "Readings"] { tab.click(label) }
+  expect shown(tab, "A B") == ["2.00 Last read on Oct 1, 2026.", " Last read on Oct 1, 2026."]
+}
