@@ -90,7 +90,7 @@ test "a tie is owned up to" {
   expect tab.texts(css("#rivals"))
     == ["It's just as likely, from what was seen, that the right pier spread outward."]
   tab.click("Interview")
-  expect tab.is_visible("1 other reading is just as likely.")
+  expect tab.is_visible("1 other explanation is just as likely.")
 }
 
 test "a tie of five names all five" {
@@ -100,7 +100,7 @@ test "a tie of five names all five" {
     "It's just as likely, from what was seen, that the left pier spread outward, or that the right pier sank, or that the right pier leaned outward, or that the right pier spread outward.",
   ]
   tab.click("Interview")
-  expect tab.is_visible("4 other readings are just as likely.")
+  expect tab.is_visible("4 other explanations are just as likely.")
 }
 
 test "a bay with every joint closed isn't cleared" {

@@ -284,7 +284,7 @@ test "a forecast covers each of four movements that tie" {
     "Should open about 1.0 to 3.0 mm for each 10 mm that the capital moves.",
   ]
   tab.click("Interview")
-  expect tab.is_visible("3 other readings are just as likely.")
+  expect tab.is_visible("3 other explanations are just as likely.")
 }
 
 test "a hinge that the proposed movement could have made isn't put down to another cause" {
