@@ -66,3 +66,66 @@ All of it was on the built site in Chromium.
 - 3,650 visits of eight gauges, which open in 0.7 s, take another in 0.4 s, and print in 18 s.
 
 The mechanics were read, but not checked against another model.
+
+## January 9, 2027, a second look, of cfbd012
+
+This one looked at the mechanics, the drawings, the printout and the examples. The code is the same
+as above, so those two bugs are still open. In each survey here, a joint that isn't named is closed.
+
+### One small bug
+
+**The plan says that a gauge "helps to settle the tie" when it can't.**
+
+- Input: a step with the pier lower at joint 1, gaps wider at the top at joints 3, 10 and 13, and
+  joints 6, 7 and 12 unseen. Open "Monitoring plan".
+- Right answer: only the plumb lines, F and G, are said to help. The tie is between "the left pier
+  sank and leaned outward" and "the left pier sank and the right pier leaned outward". The left pier
+  sinks in both, so confirming that counts the same for each.
+- What it did: E, the left pier's levelling pin, has "Shows whether the pier is sinking. This helps
+  to settle the tie." Readings of E from 0 to 2.70 confirmed the sinking, and left the tie as it was.
+
+### For the owner to decide
+
+README.md allows each of these, and each could hurt a user. All were seen on the page.
+
+1. **A pier that only leans ends up as "The left pier sank".** The levelling pin is drawn on the
+   pier's outer side, which by the page's own model drops 3.7 mm for each 10 mm of lean. Take a gap
+   wider at the bottom at joint 6 and one wider at the top at joint 9, with joints 1, 2, 4, 12 and 13
+   unseen, and enter a pure lean in steps of 0.9 mm. With the plumb line D up 2.70 and the pin C up
+   1.00, the headline is rightly "The left pier leaned outward". At 5.40 and 2.01 it goes back to
+   "The left pier sank", with "Gauge C shows that the left pier is sinking." The alarm is raised by
+   then, but the engineer's sheet names and draws the wrong movement.
+2. **Real work in an example is lost, and the page never says that it isn't saved.** Open "The broken
+   drain", and press "Start over", as a newcomer might to begin their own bay. Answer all thirteen
+   joints, name the bay and add a visit. It says "Entered the visit", and a reload has none of it.
+   The only sign is the banner "Example: The broken drain", with its "Back to my bay".
+3. **A split stone doesn't count toward the call for today.** Take gaps wider at the top at joints 3
+   and 10 and at the bottom at joint 6, and even ones at 1 and 13. Add the crack "Split right through
+   the keystone, and a piece has fallen". That's the arch's fourth, but the referral is for "this
+   month". The page can't read a note, and doesn't ask whether the crack is in the arch.
+4. **The printed plan doesn't say where most unseen joints are.** With the same five gaps, and joints
+   2, 5 and 8 unseen, it says that "a fourth crack could be hidden at joint 2, 5 or 8". Those three
+   are never named on it, and its drawing has no joint numbers. With the browser's backgrounds off,
+   that call to keep people out also prints as plain text, with no colour or border.
+5. **A pier that leaned inward is said to have sunk.** A left pier that leans inward gives gaps wider
+   at the inner edge at joints 2 and 11, one wider at the top at joint 6, and a step with the left
+   side lower at joint 13. The answer is "The left pier sank", labelled as not a full fit. Findings
+   mentions inward movement only when nothing is proposed.
+6. **A crack can open 5.4 mm with no alarm, if it closed first.** In the tied bay, give A as 3.00,
+   2.10, 1.20 and 0.30, and then 0.90 more each month up to 5.70. It's never 3 mm from its first.
+
+### What was tried, and held
+
+All of it was on the built site in Chromium.
+
+- 235 sets of cracks from a separate model of the same arch, for one to six movements at once, in
+  mixes that the page has and ones that it doesn't. Each single movement was named as a full fit, and
+  all 50 of their forecasts agreed. Of 177 pairs, 163 got a full fit and 14 a labelled near one. A
+  lean with a smaller spread of the same pier can pass for the lean alone. None was ruled out.
+- 260 surveys, each 1,280 and 360 pixels wide. No gauge's letter hid another or left the sheet, and
+  every joint's number could be picked on the moved drawing.
+- 5,000 random presses and entries in two tabs, with reloads. There was no panic, no visit was lost
+  unasked, and no example changed the saved survey.
+- The plan and the readings as PDFs from dark mode, typing through an input method, notes such as
+  "__proto__" and "Left pier", Enter held on "Delete" and "Remove", and a double click on "Back".
+- A saved survey cut short, and storage blocked. The page said so both times.
