@@ -132,6 +132,11 @@ pub type Flaw = not_a_number | too_precise | too_large
 pub fn Entry.visit(self, plan: [Lettered], today: Date) -> Visit {
   claim if succeeds { result.date <= today and not result.readings.is_empty() }
 
+  // The date is the one that was typed, and no century is guessed for a short year.
+  claim if succeeds {
+    Date.parse(@date) == result.date and result.date.year >= 1900
+  }
+
   // A gauge that was left blank gets no reading, and above all not one of zero.
   claim if succeeds {
     every letter, _ in result.readings {

@@ -82,3 +82,11 @@ test "a visit that's opened for correcting reads back the same" (
   visit = Visit { date: day("10-01"), temperature, readings: Map.of_pairs([(0, figures.list())]) }
   expect read(entry_for(visit, Map.of(plan, row => (row.letter, row.gauge)))) == visit
 }
+
+test "a date is accepted just when it runs from 1900 to today" (date: Date) {
+  for year in [date.year, date.year % 100, 1850 + date.year % 200] {
+    typed = Date.of(year, date.month, date.day) else continue
+    saved: Date? = read(Entry { ..with_span("1"), date: "{typed}" }).date catch _ { none }
+    expect saved == if "1900-01-01" <= "{typed}" <= "2026-10-20" { typed } else { none }
+  }
+}

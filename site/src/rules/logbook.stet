@@ -68,6 +68,9 @@ pub type Clash = date_taken | plan_changed
 
 // Adds a visit, or corrects the one that's dated `replacing`. `plan` has the letters that it used.
 pub fn Logbook.save(edit self, visit: Visit, plan: Map<Letter, Gauge>, replacing: Date? = none) {
+  // A short year would put the newest visit first. This isn't a claim on the type, since a logbook
+  // that already has such a visit must still open.
+  proved require visit.date.year >= 1900
   claim if fails { identical(self, old self) }
 
   // Each new reading belongs to the gauge that the mason saw under its letter.
