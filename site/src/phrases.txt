@@ -227,6 +227,7 @@ Figure that grows as the pier sinks
 Figure that grows as the pier goes outward
 Span
 Give the visit's date.
+Give the year in full. It can't be before 1900.
 That date is in the future.
 The temperature has to be a number from −40 to 60 °C.
 Gauge … has a figure ….

@@ -61,6 +61,7 @@ pub fn confirmation(it: Confirmation) -> Text {
 pub fn refusal(reason: Refusal, unconfirmed: [Letter]) -> Text {
   match reason {
     :no_date => "Give the visit's date."
+    :short_year => "Give the year in full. It can't be before 1900."
     :future_date => "That date is in the future."
     :bad_temperature => "The temperature has to be a number from −40 to 60 °C."
     :bad_figure(letter, flaw) => "Gauge {tag(letter)} has a figure {fault(flaw)}."

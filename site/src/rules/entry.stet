@@ -120,6 +120,7 @@ fn Entry.typed_for(self, gauge: Gauge) -> List<Text> {
 
 pub type Refusal =
   | no_date
+  | short_year
   | future_date
   | bad_temperature
   | bad_figure(Letter, Flaw)
@@ -163,6 +164,7 @@ pub fn Entry.visit(self, plan: [Lettered], today: Date) -> Visit {
   }
 
   date = Date.parse(@date) else fail Refusal.no_date
+  if date.year < 1900 { fail Refusal.short_year }
   if date > today { fail Refusal.future_date }
   temperature = read_temperature(unicode.trim(@temperature))
 
