@@ -8,6 +8,7 @@ import ./rules/logbook { Letter }
 import ./rules/movement { Manner, Movement }
 import ./rules/plan
 import ./rules/survey { Survey }
+import ./rules/trend { confirmations }
 import ./summary
 import ./wording
 
@@ -152,6 +153,10 @@ pub fn referral(survey: Survey) -> Text {
   claim if plan.urgency(survey) == :today {
     result.ends_with("Keep people out from under it, and call a structural engineer today.")
       or result.ends_with("keep people out from under it, and call a structural engineer today.")
+  }
+
+  claim if not confirmations(survey.logbook).is_empty() {
+    result.ends_with("call a structural engineer today.") or result.contains("this month")
   }
 
   // Only a crack that may be hidden leaves room for an "unless".

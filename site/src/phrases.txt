@@ -333,6 +333,8 @@ sank
 
 # Never shown: keys, transforms, and strings in claims.
 structural engineer
+call a structural engineer today.
+this month
 keep people out from under it, and call a structural engineer today.
 Keep people out from under it, and call a structural engineer today.
 not

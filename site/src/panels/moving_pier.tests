@@ -1,7 +1,15 @@
 // A pier that's shown to be moving is never played down.
 import clock { FakeClock }
-import test_tabs { BrowserTab, css, wait }
-import ../rules/samples { gap, sunk, survey_of, visited }
+import json
+import random
+import test_tabs { BrowserTab, css, open_tab, wait }
+import ../notebook { Part }
+import ../rules/diagnosis { diagnose }
+import ../rules/gauge { Gauge }
+import ../rules/joints { Joint }
+import ../rules/logbook { Letter, Visit }
+import ../rules/movement { Movement }
+import ../rules/samples { day, drawn_survey, gap, predictions, sunk, survey_of, visited }
 import ../rules/survey { Survey }
 import ./helpers { add_visit, delete_visit, open_with }
 
@@ -103,4 +111,60 @@ test "a crack isn't put down to another cause than a proposed movement that's be
     expect tab.texts(css(".purpose"))[0] == words
     tab.close()
   }
+}
+
+// Gauge A is on this movement, whether or not the survey calls for it, and confirms it.
+fn moving(survey: Survey, movement: Movement) -> Survey {
+  var fitted = survey
+  fitted.logbook.save(
+    Visit { date: day("09-30"), readings: Map.of_pairs([(0, [0])]) },
+    Map.of_pairs<Letter, Gauge>([(0, :pier(movement))]),
+  )
+  creeping(fitted, "A", "2.00")
+}
+
+const playing_down = [
+  "next inspection", "90 days", "No sinking", "something else", "rusting", "frost", "crushing",
+]
+
+test "whatever was seen, no part puts off a moving pier or rules it out" {
+  set_time_limit(120s)
+  var rng = random.new(0), surveys: List<Survey> = [all_closed]
+  for _ in 0..30 {
+    var survey = drawn_survey(edit rng)
+    if rng.chance(0.6) {
+      survey.record(rng.sample(Joint.all, 1)[0], gap(:wider_at_bottom))
+    }
+
+    surveys.push(survey)
+  }
+
+  tab = open_tab("/")
+  var unmatched = 0, with_foreign_crack = Set<Bool>()
+  for unread in surveys {
+    movement = match diagnose(unread, predictions).proposal {
+      some(best) if rng.chance(0.5) => best.cause.movements()[0]
+      else => rng.sample(Movement.all, 1)[0]
+    }
+
+    survey = moving(unread, movement)
+    found = diagnose(survey, predictions)
+    tab.store(:local, "survey", json.encode(survey))
+
+    // "Another cause" leaves room for the moving pier only if it's other than something else.
+    is_other_proposed = found.proposal is some(best) and not best.cause.movements().has(movement)
+    for part in Part.all {
+      tab.click(part.title)
+      words = tab.screen()
+      expect playing_down.filter(it => words.contains(it)) == []
+      expect words.contains("another cause")
+        == (part == :plan and is_other_proposed and not found.foreign.is_empty())
+    }
+
+    expect tab.texts(css(".due")) is ["Due on Oct 5, 2026" | "Due on Oct 18, 2026"]
+    if found.outcome(survey) == :none_fits { unmatched += 1 }
+    if not found.foreign.is_empty() { with_foreign_crack.add(is_other_proposed) }
+  }
+
+  expect unmatched >= 2 and with_foreign_crack.size == 2
 }

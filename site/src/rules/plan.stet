@@ -8,6 +8,7 @@ import ./logbook { Letter }
 import ./movement { Cause, Movement }
 import ./prediction { Prediction }
 import ./survey { Survey }
+import ./trend { confirmations }
 
 // What a gauge is there to watch. `pier` is that one movement, and `span` is the distance between
 // the capitals.
@@ -176,6 +177,11 @@ pub fn urgency(survey: Survey) -> Urgency {
 pub fn urgency_with_readings(survey: Survey) -> Urgency {
   claim (result == :today) == (urgency(survey) == :today or not alarms(survey.logbook).is_empty())
   claim if alarms(survey.logbook).is_empty() { result == urgency(survey) }
+
+  // A pier that's shown to be moving never waits, whatever the survey says.
+  claim if not confirmations(survey.logbook).is_empty() {
+    result is :today | :this_month and result.days_between_readings <= 14
+  }
 
   // No reading can put off the engineer, or the next reading.
   claim Int(result) <= Int(urgency(survey))
