@@ -51,12 +51,16 @@ fn across(joint: Joint, mount: Mount) -> Text {
 
 // `patterns` is the catalogue that the diagnosis was made from.
 pub fn purpose(gauge: Gauge, survey: Survey, found: Diagnosis, patterns: Catalogue) -> Text {
+  // No crack's gauge points away from a movement that the readings confirm.
+  confirmed = confirmations(survey.logbook)
   best = found.proposal else return match plan.target_of(gauge) {
-    :crack(_) if found.outcome(survey) == :none_fits => blames_another_cause
+    :crack(_) if found.outcome(survey) == :none_fits and confirmed.is_empty() =>
+      blames_another_cause
     :crack(_) => blames_nothing
     else => "A baseline, against which any later movement will show."
   }
 
+  is_confirmed = confirmed.any(it => best.cause.movements().has(it.movement))
   match gauge {
     :across(joint, mount) if found.explained.has(joint) => {
       // Cracks don't give the sizes of two movements well enough to quote figures.
@@ -68,7 +72,7 @@ pub fn purpose(gauge: Gauge, survey: Survey, found: Diagnosis, patterns: Catalog
         forecast(joint, mount, partings)
       }
     }
-    :across(joint, _) if found.foreign.has(joint) => blames_another_cause
+    :across(joint, _) if found.foreign.has(joint) and not is_confirmed => blames_another_cause
     :across(_, _) | :noted(_, _) => blames_nothing
     :pier(movement) => {
       is_tied = not found.rivals.is_empty() and plan.is_part_of(movement, found.suspects())
@@ -186,6 +190,8 @@ pub fn referral(survey: Survey) -> Text {
       "Some joints weren't seen. Have a structural engineer look at them this month."
     :this_month =>
       "Have a structural engineer see this bay this month, or sooner if any crack is fresh."
+    :next_inspection if not confirmations(survey.logbook).is_empty() =>
+      "A pier is moving. Have a structural engineer see this bay this month."
     :next_inspection => "Give this record to the structural engineer at the next inspection."
   }
 }

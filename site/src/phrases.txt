@@ -41,6 +41,7 @@ The arch has cracked at four joints or more.
 … Keep people out from under it, and call a structural engineer today.
 Some joints weren't seen. Have a structural engineer look at them this month.
 Have a structural engineer see this bay this month, or sooner if any crack is fresh.
+A pier is moving. Have a structural engineer see this bay this month.
 Give this record to the structural engineer at the next inspection.
 every day until the engineer has been, and then as directed
 every … days
@@ -275,6 +276,7 @@ So no movement is proposed. That doesn't show that there has been none.
 joint wasn't
 joints weren't
 A crack away from the joints can't be compared with the movements, and … seen. A pier may still have moved.
+None of this page's patterns matches what you saw. But a pier is moving, and may be the cause.
 No sinking or outward movement of the piers accounts for what you saw. A pier may have moved inward, which this page can't compare. Or something else may be at work, such as rusting iron, frost or crushing.
 joint
 joints

@@ -176,7 +176,9 @@ pub fn urgency(survey: Survey) -> Urgency {
 
 pub fn urgency_with_readings(survey: Survey) -> Urgency {
   claim (result == :today) == (urgency(survey) == :today or not alarms(survey.logbook).is_empty())
-  claim if alarms(survey.logbook).is_empty() { result == urgency(survey) }
+  claim if alarms(survey.logbook).is_empty() and confirmations(survey.logbook).is_empty() {
+    result == urgency(survey)
+  }
 
   // A pier that's shown to be moving never waits, whatever the survey says.
   claim if not confirmations(survey.logbook).is_empty() {
@@ -187,7 +189,11 @@ pub fn urgency_with_readings(survey: Survey) -> Urgency {
   claim Int(result) <= Int(urgency(survey))
   claim result.days_between_readings <= urgency(survey).days_between_readings
 
-  if alarms(survey.logbook).is_empty() { urgency(survey) } else { :today }
+  if not alarms(survey.logbook).is_empty() { return :today }
+  match urgency(survey) {
+    :next_inspection if not confirmations(survey.logbook).is_empty() => :this_month
+    by_the_cracks => by_the_cracks
+  }
 }
 
 // From the saved visits to the advice: this holds for any figure of any gauge, whether or not the
