@@ -1,7 +1,8 @@
 // What a correction takes out of the visit that's waiting, so that no reading is saved twice.
 import clock { FakeClock }
+import random
 import test_tabs { BrowserTab, css, wait }
-import ../rules/samples { tied_bay, visited }
+import ../rules/samples { nearly_sunk, tied_bay, visited }
 import ./helpers { add_visit, figure_field, open_with, saved_survey, type_visit }
 
 with test_tabs
@@ -62,4 +63,70 @@ test "a visit that's waiting under another date keeps all of its figures" {
   type_visit(tab, "09-20")
   correct_october_1(tab, "10-01 B=1.40 C=0.75")
   expect typed_figures(tab) == ["", "1.40", "0.70"] and tab.value("Date") == "2026-09-20"
+}
+
+const temperature = "Temperature in °C, if taken"
+
+// A tell-tale's two fields, the one for some studs, and the temperature's.
+fn fields_of(item: Int) -> List<Text> {
+  match item {
+    0 => [figure_field("A"), figure_field("A", channel: 1)]
+    1 => [figure_field("B")]
+    else => [temperature]
+  }
+}
+
+// What each of those may be given: nothing, two readings, and something that isn't one.
+const as_saved = [["/", "0.40/-1.20", "0.40/0.00"], ["", "1.40", "0.00"], ["", "12", "0"]]
+
+const as_waiting = [
+  ["/", ".4/−1.2", "0.4/-0", "0.40/"],
+  ["", " 1.4", "0", "1.400"],
+  ["", "12.0", "-0", "warm"],
+]
+
+fn fill_in(tab: BrowserTab, date: Str, items: [Str]) {
+  tab.type("Date", date)
+  for item, written in items {
+    for i, typed in written.split('/').list() { tab.type(fields_of(item)[i], typed) }
+  }
+}
+
+fn correct_the_only_visit(tab: BrowserTab, date: Str, choices: [Int]) {
+  tab.click(css("[aria-label^='Correct the visit']"))
+  fill_in(tab, date, [0, 1, 2].map(item => as_saved[item][choices[item]]))
+  tab.click("Save correction")
+  expect tab.texts(css("#visit")) == ["Add a visit"]
+}
+
+test "whatever a correction takes from the waiting visit is in just one of them afterward" {
+  set_time_limit(120s)
+  var rng = random.new(0), taken = Set<Int>(), emptied = 0
+  tab = open_with(visited(nearly_sunk(), ["09-20 C=1"]), "Readings")
+  for _ in 0..40 {
+    (before, after) = (List.filled_by(3, _ => rng.below(3)), List.filled_by(3, _ => rng.below(3)))
+    waiting = after.map(choice => if rng.chance(0.7) { choice } else { rng.below(4) })
+    dates = List.filled_by(3, _ => if rng.chance(0.8) { "2026-09-20" } else { "2026-09-21" })
+    correct_the_only_visit(tab, dates[0], before)
+    fill_in(tab, dates[1], [0, 1, 2].map(item => as_waiting[item][waiting[item]]))
+    correct_the_only_visit(tab, dates[2], after)
+
+    gone = [0, 1, 2].filter(
+      item => dates[1] == dates[2]
+        and after[item] != 0
+        and after[item] != before[item]
+        and after[item] == waiting[item]
+    )
+    for item in 0..3 {
+      expect fields_of(item).map(field => typed_in(tab, field)).join("/")
+        == as_waiting[item][if gone.has(item) { 0 } else { waiting[item] }]
+    }
+
+    is_emptied = not gone.is_empty() and [0, 1, 2].all(item => gone.has(item) or waiting[item] == 0)
+    expect tab.value("Date") == if is_emptied { "2026-10-01" } else { dates[1] }
+    for item in gone { taken.add(item) }
+    if is_emptied { emptied += 1 }
+  }
+
+  expect taken.size == 3 and emptied >= 3
 }
