@@ -113,8 +113,20 @@ pub fn save_visit() -> Date {
   @today = local_today()
   (visit, replacing) = (@entry.visit(@gauges, @today), @correcting)
   letters = Map.of(@gauges, row => (row.letter, row.gauge))
+  before = if replacing is some(date) { @survey.logbook.visit_on(date) } else { none }
   write(it => it.logbook.save(visit, letters, replacing: replacing))
-  if replacing is none { set_entries(Entries {}) } else { end_correction() }
+  if replacing is none {
+    set_entries(Entries {})
+  } else if @entries.new_visit is some(waiting) {
+    rest = waiting.left_by(before, visit, letters)
+    is_emptied = rest != waiting and not rest.has_more_than_a_date()
+    set_entries(
+      if is_emptied { Entries { rubbed_out: rest.figures } } else { Entries { new_visit: rest } }
+    )
+  } else {
+    end_correction()
+  }
+
   visit.date
 }
 

@@ -1,6 +1,6 @@
 // What a correction takes out of the visit that's waiting, so that no reading is saved twice.
 import clock { FakeClock }
-import random
+import random { Rng }
 import test_tabs { BrowserTab, css, wait }
 import ../rules/samples { nearly_sunk, tied_bay, visited }
 import ./helpers { add_visit, figure_field, open_with, saved_survey, type_visit }
@@ -88,31 +88,33 @@ const as_waiting = [
 fn fill_in(tab: BrowserTab, date: Str, items: [Str]) {
   tab.type("Date", date)
   for item, written in items {
-    for i, typed in written.split('/').list() { tab.type(fields_of(item)[i], typed) }
+    for i, typed in written.split('/').list() {
+      field = fields_of(item)[i]
+      if typed_in(tab, field) != typed { tab.type(field, typed) }
+    }
   }
 }
 
-fn correct_the_only_visit(tab: BrowserTab, date: Str, choices: [Int]) {
-  tab.click(css("[aria-label^='Correct the visit']"))
-  fill_in(tab, date, [0, 1, 2].map(item => as_saved[item][choices[item]]))
-  tab.click("Save correction")
-  expect tab.texts(css("#visit")) == ["Add a visit"]
+fn drawn_date(edit rng: Rng) -> Text {
+  if rng.chance(0.8) { "2026-09-20" } else { "2026-09-21" }
 }
 
 test "whatever a correction takes from the waiting visit is in just one of them afterward" {
   set_time_limit(120s)
   var rng = random.new(0), taken = Set<Int>(), emptied = 0
+  var before: List<Int> = [0, 0, 0]
   tab = open_with(visited(nearly_sunk(), ["09-20 C=1"]), "Readings")
-  for _ in 0..40 {
-    (before, after) = (List.filled_by(3, _ => rng.below(3)), List.filled_by(3, _ => rng.below(3)))
+  for _ in 0..30 {
+    after = List.filled_by(3, _ => rng.below(3))
     waiting = after.map(choice => if rng.chance(0.7) { choice } else { rng.below(4) })
-    dates = List.filled_by(3, _ => if rng.chance(0.8) { "2026-09-20" } else { "2026-09-21" })
-    correct_the_only_visit(tab, dates[0], before)
-    fill_in(tab, dates[1], [0, 1, 2].map(item => as_waiting[item][waiting[item]]))
-    correct_the_only_visit(tab, dates[2], after)
+    (waiting_date, saved_date) = (drawn_date(edit rng), drawn_date(edit rng))
+    fill_in(tab, waiting_date, [0, 1, 2].map(item => as_waiting[item][waiting[item]]))
+    tab.click(css("[aria-label^='Correct the visit']"))
+    fill_in(tab, saved_date, [0, 1, 2].map(item => as_saved[item][after[item]]))
+    tab.click("Save correction")
 
     gone = [0, 1, 2].filter(
-      item => dates[1] == dates[2]
+      item => waiting_date == saved_date
         and after[item] != 0
         and after[item] != before[item]
         and after[item] == waiting[item]
@@ -123,10 +125,29 @@ test "whatever a correction takes from the waiting visit is in just one of them 
     }
 
     is_emptied = not gone.is_empty() and [0, 1, 2].all(item => gone.has(item) or waiting[item] == 0)
-    expect tab.value("Date") == if is_emptied { "2026-10-01" } else { dates[1] }
+    expect tab.value("Date") == if is_emptied { "2026-10-01" } else { waiting_date }
     for item in gone { taken.add(item) }
     if is_emptied { emptied += 1 }
+    before = after
   }
 
   expect taken.size == 3 and emptied >= 3
+}
+
+test "a field that was rubbed out stays out of a visit that a correction has emptied" {
+  tab = open_with(visited(tied_bay(), ["09-20 C=1", "10-01 A=2.00"]), "Readings")
+  tab.type(figure_field("C"), "")
+  type_visit(tab, "10-01 B=1.40")
+  correct_october_1(tab, "10-01 B=1.40")
+  wait(24h)
+  expect tab.value("Date") == "2026-10-02"
+  expect ["A", "B", "C"].map(tag => tab.value(figure_field(tag))) == ["2.00", "1.40", ""]
+}
+
+test "a correction in one tab takes its figure from the visit that was typed in another" {
+  first = open_with_refused("10-01 B=1.40 C=0.70")
+  second = test_tabs.open_tab("/")
+  second.click("Readings")
+  correct_october_1(second, "10-01 B=1.40")
+  expect typed_figures(first) == ["", "", "0.70"]
 }

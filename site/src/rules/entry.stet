@@ -98,10 +98,61 @@ pub fn Entry.confirm(edit self, gauge: Gauge, starts: LastReadings) {
 }
 
 // Rubbing out isn't enough to begin a visit.
-pub fn Entry.is_begun(self, today: Date) -> Bool {
-  @date != "{today}"
-    or @temperature != ""
-    or @figures.any((_, own) => own.any((_, typed) => typed != ""))
+pub fn Entry.is_begun(self, today: Date) -> Bool { @date != "{today}" or @has_more_than_a_date() }
+
+pub fn Entry.has_more_than_a_date(self) -> Bool {
+  @temperature != "" or @figures.any((_, own) => own.any((_, typed) => typed != ""))
+}
+
+// What's left of a waiting visit once a correction has turned `before` into `saved`. Whatever that
+// added or changed mustn't wait here too, or it would be saved again as a later visit's reading.
+pub fn Entry.left_by(self, before: Visit?, saved: Visit, letters: Map<Letter, Gauge>) -> Entry {
+  // Nothing that was typed is lost. It stays, or has been saved for the same day and gauge.
+  spec is_same_day = Date.parse(@date) == saved.date
+  claim result.date == @date
+  claim result.temperature == @temperature
+    or is_same_day and saved.temperature is not none and @degrees() == saved.temperature
+  claim every gauge: Gauge, channel: Size {
+    result.figure(gauge, channel) == @figure(gauge, channel)
+      or is_same_day and any letter, figures in saved.readings {
+        letters.get(letter) == gauge and @reading(gauge) == figures
+      }
+  }
+
+  // A reading that has just been saved is gone, and not rubbed out, so its fields start from it.
+  claim every letter, figures in saved.readings {
+    if is_same_day
+        and before?.readings.get(letter) != figures
+        and letters.get(letter) is some(gauge)
+        and @reading(gauge) == figures {
+      not result.figures.has(gauge)
+    }
+  }
+
+  var rest = self
+  if Date.parse(@date) != saved.date { return rest }
+  for letter, figures in saved.readings {
+    if before?.readings.get(letter) == figures { continue }
+    gauge = letters[letter]
+    if @reading(gauge) == figures { rest.figures.retain((other, _) => other != gauge) }
+  }
+
+  if saved.temperature is some(degrees)
+      and before?.temperature != degrees
+      and @degrees() == degrees {
+    rest.temperature = ""
+  }
+
+  rest
+}
+
+// These two are none unless what's typed could be saved.
+fn Entry.reading(self, gauge: Gauge) -> List<Figure>? {
+  @typed_for(gauge).map(it => read_figure(it)) catch _ { none }
+}
+
+fn Entry.degrees(self) -> Celsius? {
+  read_temperature(unicode.trim(@temperature)) catch _ { none }
 }
 
 // The gauges that were given figures and have since left the plan.
