@@ -1,5 +1,8 @@
 import test_tabs { css, open_tab }
-import ./helpers { add_visit }
+import ../notebook { Part }
+import ../rules/samples { tied_bay }
+import ../rules/survey { Survey }
+import ./helpers { add_visit, open_with, saved_survey }
 
 with test_tabs
 
@@ -52,4 +55,41 @@ test "a tape settles the tie behind the pews, and a visit that's added there is 
   expect tab.is_visible("There are no visits yet.")
   for label in ["Interview", "Behind the pews", "Readings"] { tab.click(label) }
   expect tab.count(css(".when")) == 4
+}
+
+const unsaved = "Changes to an example aren't saved."
+
+test "an example says that it isn't saved and can't be started over, unlike the mason's own bay" {
+  tab = open_with(tied_bay(), "Interview")
+  tab.click("The broken drain")
+  for part in Part.all {
+    tab.click(part.title)
+    expect tab.is_visible(unsaved) and not tab.is_visible("Start over")
+  }
+
+  add_visit(tab, "10-01 C=1")
+  expect tab.texts(css("#news [role=status]")) == ["Entered the visit of Oct 1, 2026. {unsaved}"]
+  for label in ["Correct the visit of Oct 1, 2026", "Save correction"] { tab.click(label) }
+  expect tab.texts(css("#news [role=status]")) == ["Entered the visit of Oct 1, 2026. {unsaved}"]
+
+  for label in ["Back to my bay", "Readings"] { tab.click(label) }
+  add_visit(tab, "10-01 C=1")
+  for part in Part.all {
+    tab.click(part.title)
+    expect not tab.screen().contains(unsaved)
+  }
+
+  for label in ["Interview", "Start over", "Clear them"] { tab.click(label) }
+  expect saved_survey(tab) == Survey {}
+}
+
+test "an example's banner can be read whole on a phone" {
+  tab = open_tab("/")
+  tab.resize(360, 740)
+  tab.click("The broken drain")
+  words = tab.bounding_box(css(".example-banner span", text: unsaved))
+  button = tab.bounding_box("Back to my bay")
+  expect [words, button].all(it => it.x >= 0.0 and it.x + it.width <= 360.0 and it.y >= 0.0)
+  expect not words.overlaps(button)
+  expect not tab.overflows_horizontally(css("html, .example-banner, .example-banner *"))
 }
