@@ -1,4 +1,4 @@
-import test_tabs { css, open_tab }
+import test_tabs { BrowserTab, css, open_tab }
 import ../notebook { Part }
 import ../rules/samples { tied_bay }
 import ../rules/survey { Survey }
@@ -92,4 +92,44 @@ test "an example's banner can be read whole on a phone" {
   expect [words, button].all(it => it.x >= 0.0 and it.x + it.width <= 360.0 and it.y >= 0.0)
   expect not words.overlaps(button)
   expect not tab.overflows_horizontally(css("html, .example-banner, .example-banner *"))
+}
+
+type Work = answer | note | name | visit
+
+fn do_work(tab: BrowserTab, work: Work) {
+  tab.click(if work is :answer | :note { "Interview" } else { "Readings" })
+  match work {
+    :answer => {
+      tab.click(css("[aria-label^='13. ']"))
+      tab.click("I can't see it")
+    }
+    :note => {
+      tab.type("A crack somewhere else?", "Across the sill")
+      tab.click("Add crack")
+    }
+    :name => tab.type("Building and bay", "St Oswin, bay 3")
+    :visit => {
+      span = tab.texts(css(".gauge-fields i")).last() else panic("the span is always measured")
+      add_visit(tab, "10-01 {span}=5202.50")
+      expect tab.has_text(css("#news"), "Entered the visit")
+    }
+  }
+}
+
+test "in any bay, work is either saved or said not to be, and only a saved bay can start over" {
+  set_time_limit(120s)
+  tab = open_tab("/")
+  for bay in [none] + Example.all.map(it => some(it)) {
+    tab.click("Interview")
+    if bay is some(example) { tab.click(example.title) }
+    for work in Work.all {
+      before = saved_survey(tab)
+      do_work(tab, work)
+      is_saved = saved_survey(tab) != before
+      expect is_saved == (bay is none)
+      expect tab.is_visible(unsaved) != is_saved
+      if work == :visit { expect tab.has_text(css("#news"), unsaved) != is_saved }
+      if work == :answer { expect tab.is_visible("Start over") == is_saved }
+    }
+  }
 }
