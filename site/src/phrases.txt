@@ -238,7 +238,8 @@ A gauge with figures has left the plan: …. Rub them out, or change the survey 
 Give a figure for at least one gauge. A grey one counts once you edit it or press “Reads the same”.
 Give a figure for at least one gauge.
 Entered the visit of ….
-… Left grey, and so not read: ….
+Left grey, and so not read: ….
+Changes to an example aren't saved.
 that isn't a number, such as 2.35 or -0.4
 with more than two decimals
 that isn't under 100,000 mm either way

@@ -74,10 +74,16 @@ pub fn refusal(reason: Refusal, unconfirmed: [Letter]) -> Text {
   }
 }
 
-pub fn entered(date: Date, left_out: [Letter]) -> Text {
-  news = "Entered the visit of {locale.date(date)}."
-  if left_out.is_empty() { return news }
-  "{news} Left grey, and so not read: {wording.listed(left_out.map(letter => tag(letter)))}."
+pub const unsaved = "Changes to an example aren't saved."
+
+pub fn entered(date: Date, left_out: [Letter], is_example: Bool) -> Text {
+  var news: List<Text> = ["Entered the visit of {locale.date(date)}."]
+  if not left_out.is_empty() {
+    news.push("Left grey, and so not read: {wording.listed(left_out.map(letter => tag(letter)))}.")
+  }
+
+  if is_example { news.push(unsaved) }
+  news.join(" ")
 }
 
 table fault(flaw: Flaw) -> Str {

@@ -17,5 +17,7 @@
 .examples small { color: var(--muted-foreground); font-size: 0.82rem; }
 
 .example-banner { display: flex; justify-content: space-between; align-items: center; gap: 0.75rem; font-size: 0.9rem; }
+.example-banner .unsaved { display: block; }
+.example-banner button { flex: none; }
 
 @media print { .example-banner button { display: none; } }

@@ -1,6 +1,7 @@
 // Opening and closing the worked examples.
 import ../examples { Example }
 import ../notebook
+import ../remarks
 
 pub view ExamplePicker() {
   <section class="examples">
@@ -24,7 +25,9 @@ fn open(example: Example) {
 pub view ExampleBanner() {
   if notebook.example is some(example) {
     <p class="example-banner">
-      <span>"Example: " <b>{example.title}</b></span>
+      <span>
+        "Example: " <b>{example.title}</b> " " <span class="unsaved">{remarks.unsaved}</span>
+      </span>
       <button class="small" on.click={notebook.close_example()}>"Back to my bay"</button>
     </p>
   }

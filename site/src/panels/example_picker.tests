@@ -32,8 +32,7 @@ test "changing an example leaves the mason's own survey alone" {
   expect tab.texts(css(".marker.unseen")) == ["13"]
   tab.click("Undo")
   expect tab.count(css(".marker.unseen")) == 0
-  tab.click("Start over")
-  tab.click("Clear them")
+  tab.click("It's closed")
   expect tab.stored(:local, "survey") == mine
 
   tab.click("Back to my bay")
@@ -87,7 +86,7 @@ test "an example's banner can be read whole on a phone" {
   tab = open_tab("/")
   tab.resize(360, 740)
   tab.click("The broken drain")
-  words = tab.bounding_box(css(".example-banner span", text: unsaved))
+  words = tab.bounding_box(css(".example-banner .unsaved"))
   button = tab.bounding_box("Back to my bay")
   expect [words, button].all(it => it.x >= 0.0 and it.x + it.width <= 360.0 and it.y >= 0.0)
   expect not words.overlaps(button)
@@ -109,8 +108,9 @@ fn do_work(tab: BrowserTab, work: Work) {
     }
     :name => tab.type("Building and bay", "St Oswin, bay 3")
     :visit => {
-      span = tab.texts(css(".gauge-fields i")).last() else panic("the span is always measured")
-      add_visit(tab, "10-01 {span}=5202.50")
+      span = tab.texts(css(".gauge-fields .site")).first_where(it => it.contains("the span"))
+        else panic("the span is always measured")
+      add_visit(tab, "10-01 {span[..1]}=5202.50")
       expect tab.has_text(css("#news"), "Entered the visit")
     }
   }

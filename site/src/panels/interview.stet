@@ -25,13 +25,16 @@ pub view Interview() {
         <Icon name={icons.arrow_left}/>"Back"
       </button>
     }
-    <button
-      class="ghost small"
-      disabled={notebook.survey.is_blank() and notebook.survey.logbook.visits.is_empty()}
-      on.click={start_over()}
-    >
-      "Start over"
-    </button>
+    // An example that was cleared would pass for the mason's own bay, and isn't saved.
+    if notebook.example is none {
+      <button
+        class="ghost small"
+        disabled={notebook.survey.is_blank() and notebook.survey.logbook.visits.is_empty()}
+        on.click={start_over()}
+      >
+        "Start over"
+      </button>
+    }
   </div>
   if notebook.current_joint is some(joint) { <Question joint={joint}/> } else { <Finished/> }
   <UrgentWarning/>

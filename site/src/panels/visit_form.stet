@@ -23,7 +23,7 @@ pub view VisitForm(on.done: Text) {
     }
 
     @problem = ""
-    on.done(remarks.entered(date, unconfirmed))
+    on.done(remarks.entered(date, unconfirmed, is_example: notebook.example is not none))
   }
 
   <form class="visit" novalidate on.submit={save()}>
