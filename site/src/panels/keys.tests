@@ -1,0 +1,56 @@
+// Keys stay with the row that the mason is in, whatever comes or goes around it.
+import test_tabs { BrowserTab, css, open_tab }
+import ../rules/samples { tied_bay }
+import ./helpers { figure_field, open_with, saved_survey, type_visit }
+
+with test_tabs
+
+// The first field of the form's row that has these words.
+fn field_at(tab: BrowserTab, words: Str) -> Text {
+  row = tab.texts(css(".gauge-fields .site")).find_where(it => it.contains(words))
+    else panic("the form has that row")
+  css(":nth-child({row + 1} of .gauge-fields) label:first-of-type input")
+}
+
+fn change_gap(tab: BrowserTab, marker: Str, shape: Str) {
+  for label in ["Interview", marker, "A gap", shape, "Readings"] { tab.click(label) }
+}
+
+test "one Backspace too many doesn't eat the next gauge's figure" {
+  tab = open_with(tied_bay(), "Readings")
+  tab.resize(1200, 800)
+  type_visit(tab, "10-01 A=2.10 B=0.45")
+  change_gap(tab, "4. Left upper haunch: a gap wider at the top", "About even")
+  change_gap(tab, "6. Left of the keystone: a gap wider at the bottom", "About even")
+  tab.focus(field_at(tab, "? 4."))
+  tab.press("end")
+  for _ in 0..8 { tab.press("backspace") }
+  tab.press("2")
+  expect tab.value(field_at(tab, "? 6.")) == "0.45"
+
+  change_gap(tab, "6. Left of the keystone: an even gap", "Wider at the bottom")
+  tab.click("Add visit")
+  expect tab.texts(css("#record .site b")) == ["6. Left of the keystone"]
+  expect saved_survey(tab).logbook.visits.map(it => it.readings.values()) == [[[0.45]]]
+}
+
+test "a figure goes on into its own gauge when another tab changes the letters" {
+  first = open_with(tied_bay(), "Readings")
+  first.resize(1200, 800)
+  type_visit(first, "10-01 A=2.10 B=0.4")
+  second = open_tab("/")
+  second.type("A crack somewhere else?", "In the capital")
+  second.click("Add crack")
+  first.press("5")
+  expect ["A", "B", "C"].map(tag => first.value(figure_field(tag))) == ["", "2.10", "0.45"]
+}
+
+test "Enter once too often on Remove doesn't remove the next crack" {
+  var survey = tied_bay()
+  survey.other_cracks = ["In the capital", "Across the sill"]
+  tab = open_with(survey, "Interview")
+  tab.resize(1200, 800)
+  tab.focus("Remove In the capital")
+  for _ in 0..2 { tab.press("enter") }
+  expect saved_survey(tab).other_cracks == ["Across the sill"]
+}
