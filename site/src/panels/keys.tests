@@ -1,15 +1,27 @@
 // Keys stay with the row that the mason is in, whatever comes or goes around it.
+import json { Json }
+import random
 import test_tabs { BrowserTab, css, open_tab }
-import ../rules/samples { tied_bay }
+import ../rules/diagnosis { diagnose }
+import ../rules/entry { Entry }
+import ../rules/gauge { Gauge }
+import ../rules/lettering { lettered }
+import ../rules/plan
+import ../rules/samples { drawn_survey, predictions, tied_bay }
+import ../rules/survey { Survey }
 import ./helpers { figure_field, open_with, saved_survey, type_visit }
 
 with test_tabs
 
-// The first field of the form's row that has these words.
-fn field_at(tab: BrowserTab, words: Str) -> Text {
-  row = tab.texts(css(".gauge-fields .site")).find_where(it => it.contains(words))
-    else panic("the form has that row")
+fn first_field(row: Int) -> Text {
   css(":nth-child({row + 1} of .gauge-fields) label:first-of-type input")
+}
+
+fn field_at(tab: BrowserTab, words: Str) -> Text {
+  first_field(
+    tab.texts(css(".gauge-fields .site")).find_where(it => it.contains(words))
+      else panic("the form has that row")
+  )
 }
 
 fn change_gap(tab: BrowserTab, marker: Str, shape: Str) {
@@ -53,4 +65,50 @@ test "Enter once too often on Remove doesn't remove the next crack" {
   tab.focus("Remove In the capital")
   for _ in 0..2 { tab.press("enter") }
   expect saved_survey(tab).other_cracks == ["Across the sill"]
+}
+
+data Stored { new_visit: Entry }
+Stored is Json
+
+fn waiting(tab: BrowserTab) -> Entry {
+  json.decode<Stored>(tab.stored(:local, "entries") else "").new_visit
+}
+
+fn gauges_in_form(survey: Survey, typed: Entry) -> List<Gauge> {
+  rows = lettered(plan.gauges(survey, diagnose(survey, predictions)), survey.logbook)
+  rows.map(row => row.gauge) + typed.strays(rows)
+}
+
+test "whatever appears in the form or leaves it, keys change only the gauge that was picked" {
+  set_time_limit(120s)
+  var rng = random.new(0), survey = tied_bay(), vanished = 0, moved = 0
+  tab = open_with(survey, "Readings")
+  tab.resize(1200, 800)
+  type_visit(tab, "10-01 A=1 B=2 C=3 D=4 E=5 F=6 G=7 H=8")
+  for _ in 0..30 {
+    before = waiting(tab)
+    shown = gauges_in_form(survey, before)
+    row = rng.below(shown.size)
+    tab.click(first_field(row))
+    for key in ["end", "1"] { tab.press(key) }
+
+    // The page takes this for another tab's change.
+    if rng.chance(0.6) {
+      survey = drawn_survey(edit rng)
+      tab.store(:local, "survey", json.encode(survey))
+    }
+
+    for _ in 0..rng.below(2) * 4 { tab.press("backspace") }
+    tab.press("2")
+
+    after = waiting(tab)
+    expect after.figures.filter((gauge, _) => gauge != shown[row])
+      == before.figures.filter((gauge, _) => gauge != shown[row])
+    match gauges_in_form(survey, after).find(shown[row]) {
+      none => vanished += 1
+      some(now) => if now != row { moved += 1 }
+    }
+  }
+
+  expect vanished >= 3 and moved >= 3
 }
