@@ -8,7 +8,7 @@ import ../rules/gauge { Gauge }
 import ../rules/lettering { lettered }
 import ../rules/plan
 import ../rules/samples { drawn_survey, predictions, tied_bay }
-import ../rules/survey { Survey }
+import ../rules/survey { Note, Survey }
 import ./helpers { figure_field, open_with, saved_survey, type_visit }
 
 with test_tabs
@@ -59,12 +59,13 @@ test "a figure goes on into its own gauge when another tab changes the letters" 
 
 test "Enter once too often on Remove doesn't remove the next crack" {
   var survey = tied_bay()
-  survey.other_cracks = ["In the capital", "Across the sill"]
+  next: Note = each("Across the sill", "In the capital")
+  survey.other_cracks = ["In the capital", next]
   tab = open_with(survey, "Interview")
   tab.resize(1200, 800)
-  tab.focus("Remove In the capital")
+  tab.focus(css(".other-cracks li:first-child button"))
   for _ in 0..2 { tab.press("enter") }
-  expect saved_survey(tab).other_cracks == ["Across the sill"]
+  expect saved_survey(tab).other_cracks == [next]
 }
 
 data Stored { new_visit: Entry }
@@ -106,7 +107,10 @@ test "whatever appears in the form or leaves it, keys change only the gauge that
       == before.figures.filter((gauge, _) => gauge != shown[row])
     match gauges_in_form(survey, after).find(shown[row]) {
       none => vanished += 1
-      some(now) => if now != row { moved += 1 }
+      some(now) => {
+        expect tab.value(first_field(now)).ends_with("2") and tab.is_focused(first_field(now))
+        if now != row { moved += 1 }
+      }
     }
   }
 

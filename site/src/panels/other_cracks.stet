@@ -38,7 +38,8 @@ pub view OtherCracks() {
     </form>
     if @problem != "" { <p class="danger" role="alert">{@problem}</p> }
     <ul tabindex="-1">
-      for i, note in notebook.survey.other_cracks key i {
+      // Every row is drawn anew when one goes, so the focus can't pass to another's Remove.
+      for i, note in notebook.survey.other_cracks key (i, notebook.survey.other_cracks.size) {
         <li>
           <span>{note}</span>
           <button

@@ -8,8 +8,12 @@ import ../rules/gauge { Gauge }
 import ../rules/logbook { Clash }
 import ./monitoring { Site }
 
+data Row { tag: Text, gauge: Gauge }
+
 pub view VisitForm(on.done: Text) {
   var problem = ""
+  live rows = notebook.gauges.map(it => Row { tag: advice.tag(it.letter), gauge: it.gauge })
+    + notebook.entry.strays(notebook.gauges).map(gauge => Row { tag: "?", gauge })
 
   fn save() {
     unconfirmed = copy notebook.unconfirmed
@@ -58,12 +62,8 @@ pub view VisitForm(on.done: Text) {
         />
       </label>
     </div>
-    for row in notebook.gauges {
-      <GaugeFields tag={advice.tag(row.letter)} gauge={row.gauge}/>
-    }
-    for i, gauge in notebook.entry.strays(notebook.gauges) key i {
-      <GaugeFields tag="?" gauge={gauge}/>
-    }
+    // The caret stays with its gauge, whose letter and place in the form can both change.
+    for row in @rows key row.gauge { <GaugeFields tag={row.tag} gauge={row.gauge}/> }
     if @problem != "" { <p id="problem" class="danger" role="alert">{@problem}</p> }
     <footer>
       if notebook.correcting is none {
