@@ -116,3 +116,15 @@ test "whatever appears in the form or leaves it, keys change only the gauge that
 
   expect vanished >= 3 and moved >= 3
 }
+
+test "Ctrl+Z once too often doesn't rub out the gauge before, until the mason goes back there" {
+  tab = open_with(tied_bay(), "Readings")
+  test_tabs.browser_only()
+  tab.click(figure_field("A"))
+  for key in ["2", ".", "1", "tab", "4", "ctrl+z", "ctrl+z"] { tab.press(key) }
+  expect ["A", "B"].map(tag => tab.value(figure_field(tag))) == ["2.1", ""]
+  expect tab.is_focused(figure_field("B"))
+
+  for key in ["shift+tab", "ctrl+z"] { tab.press(key) }
+  expect tab.value(figure_field("A")) == ""
+}
