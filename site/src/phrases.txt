@@ -364,3 +364,5 @@ date
 readings
 visit
 end
+history
+:focus

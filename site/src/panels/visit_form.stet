@@ -1,4 +1,5 @@
 // The fields for one visit.
+import browser
 import locale
 import ../advice
 import ../notebook
@@ -30,7 +31,7 @@ pub view VisitForm(on.done: Text) {
     on.done(remarks.entered(date, unconfirmed, is_example: notebook.example is not none))
   }
 
-  <form class="visit" novalidate on.submit={save()}>
+  <form class="visit" novalidate on.submit={save()} on.beforeinput={refuse_undo_from_elsewhere(event.handle)}>
     <h2 id="visit" tabindex="-1">
       if notebook.correcting is some(date) {
         "Correct the visit of {locale.date(date)}"
@@ -85,6 +86,15 @@ fn drop_correction() {
 fn confirm(gauge: Gauge) {
   shown = copy notebook.starts
   notebook.change_entry(it => it.confirm(gauge, shown))
+}
+
+// A browser keeps one history for all fields, so Ctrl+Z in one would run on into the one before.
+fn refuse_undo_from_elsewhere(handle: EventHandle) {
+  change = browser.event_of(handle)?.as<InputEvent>() else return
+  field = change.target?.as<Element>() else return
+  if change.input_type.starts_with("history") and not field.matches(":focus") {
+    change.prevent_default()
+  }
 }
 
 // The fields don't ask for a phone's number pad, since some of those have no minus.
