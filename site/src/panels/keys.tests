@@ -119,7 +119,7 @@ test "whatever appears in the form or leaves it, keys change only the gauge that
 
 test "Ctrl+Z once too often doesn't rub out the gauge before, until the mason goes back there" {
   tab = open_with(tied_bay(), "Readings")
-  test_tabs.browser_only()
+  tab.resize(1200, 800)
   tab.click(figure_field("A"))
   for key in ["2", ".", "1", "tab", "4", "ctrl+z", "ctrl+z"] { tab.press(key) }
   expect ["A", "B"].map(tag => tab.value(figure_field(tag))) == ["2.1", ""]

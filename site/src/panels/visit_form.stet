@@ -31,7 +31,12 @@ pub view VisitForm(on.done: Text) {
     on.done(remarks.entered(date, unconfirmed, is_example: notebook.example is not none))
   }
 
-  <form class="visit" novalidate on.submit={save()} on.beforeinput={refuse_undo_from_elsewhere(event.handle)}>
+  <form
+    class="visit"
+    novalidate
+    on.submit={save()}
+    on.beforeinput={refuse_undo_from_elsewhere(event.handle)}
+  >
     <h2 id="visit" tabindex="-1">
       if notebook.correcting is some(date) {
         "Correct the visit of {locale.date(date)}"
