@@ -1,7 +1,7 @@
 // Once the mason has said that there's a crack, it counts, however the question is left.
-import json
 import random { Rng }
 import test_tabs { BrowserTab, css, open_tab }
+import ./panels/helpers { saved_survey }
 import ./rules/joints { Joint }
 import ./rules/survey { Answer, Crack, Survey }
 import ./wording { answer_words, joint_label }
@@ -155,7 +155,7 @@ fn make(move: Move, tab: BrowserTab, edit diary: Diary, edit rng: Rng) -> Bool {
 }
 
 fn expect_agreement(tab: BrowserTab, diary: Diary) {
-  expect json.decode<Survey>(tab.stored(:local, "survey") else "\{}") == diary.survey()
+  expect saved_survey(tab) == diary.survey()
   expect tab.is_visible("Back") == (diary.unfinished is not none)
   if diary.unfinished is none {
     expect tab.is_disabled("Undo") == (diary.entries.size == diary.forgotten)

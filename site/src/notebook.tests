@@ -1,7 +1,7 @@
 // Nothing that the mason has put in is lost.
 import random
 import test_tabs { BrowserTab, css, open_tab }
-import ./panels/helpers { add_visit, figure_field, open_with, saved_survey }
+import ./panels/helpers { add_visit, figure_field, open_with, saved_survey, temperature_field }
 import ./rules/joints { joint_count }
 import ./rules/samples { sunk, tied_bay, visited }
 
@@ -32,7 +32,7 @@ fn text_fields(tab: BrowserTab, part: Part) -> List<Text> {
     :interview => ["A crack somewhere else?"]
     :findings | :comparison => []
     :plan => ["Building and bay"]
-    :readings => ["Building and bay", "Temperature in °C, if taken"]
+    :readings => ["Building and bay", temperature_field]
       + tab.texts(css(".gauge-fields i")).map(tag => figure_field(tag))
   }
 

@@ -1,10 +1,9 @@
 // The verdict, as each part of the page gives it.
-import json
 import random
 import test_tabs { BrowserTab, css }
 import ./model/catalogue { inward_patterns }
 import ./notebook { Part }
-import ./panels/helpers { open_with }
+import ./panels/helpers { open_with, store_survey }
 import ./rules/fit { measure }
 import ./rules/joints { Joint }
 import ./rules/movement { Cause, all_causes }
@@ -140,7 +139,7 @@ test "no part of the page says more than the survey shows" {
   for _ in 0..40 {
     survey = drawn_survey(edit rng)
     fitting = causes_that_fit(survey)
-    tab.store(:local, "survey", json.encode(survey))
+    store_survey(tab, survey)
     for part in Part.all {
       tab.click(part.title)
       words = tab.screen()

@@ -1,9 +1,9 @@
 // The proofs begin at a survey and end at a diagnosis and a plan. These tests cover the way in from
 // the mason's clicks, and the way out to the page.
-import json
 import random
 import test_tabs { BrowserTab, css, open_tab }
 import ./advice
+import ./panels/helpers { saved_survey, store_survey }
 import ./rules/diagnosis { Diagnosis, diagnose }
 import ./rules/joints { Joint }
 import ./rules/plan
@@ -29,7 +29,7 @@ const step_choices: List<(Text, Step)> = [
 // Answers for the wall, which is asked about first, and then takes that back.
 fn recorded_by(tab: BrowserTab, clicks: [Str]) -> Answer {
   for label in clicks { tab.click(label) }
-  saved = json.decode<Survey>(tab.stored(:local, "survey") else panic("an answer is saved"))
+  saved = saved_survey(tab)
   expect saved.answered_count() == 1
   tab.click("Undo")
   saved.answer(:wall)
@@ -101,7 +101,7 @@ test "the page shows all that was found, and draws no unseen joint as closed" {
   tab = open_tab("/")
   for survey in surveys {
     diagnosed = diagnose(survey, predictions)
-    tab.store(:local, "survey", json.encode(survey))
+    store_survey(tab, survey)
     for part in ["Interview", "Compare", "Findings"] {
       tab.click(part)
       expect numbers_in(tab.texts(css(".marker.closed, .marker.missing")))

@@ -1,14 +1,13 @@
 // What a correction takes out of the visit that's waiting, so that no reading is saved twice.
-import clock { FakeClock }
 import random { Rng }
 import test_tabs { BrowserTab, css, wait }
 import ../rules/samples { nearly_sunk, tied_bay, visited }
-import ./helpers { add_visit, figure_field, open_with, saved_survey, type_visit }
+import ./helpers {
+  add_visit, figure_field, noon_on, open_with, saved_survey, temperature_field, type_visit,
+}
 
 with test_tabs
-
-// Noon on October 1, 2026.
-with Clock = FakeClock { ms: 1_790_856_000_000 }
+with Clock = noon_on("10-01")
 
 // What's been typed in a field, which a grey figure hasn't.
 fn typed_in(tab: BrowserTab, field: Str) -> Text {
@@ -65,14 +64,12 @@ test "a visit that's waiting under another date keeps all of its figures" {
   expect typed_figures(tab) == ["", "1.40", "0.70"] and tab.value("Date") == "2026-09-20"
 }
 
-const temperature = "Temperature in °C, if taken"
-
 // A tell-tale's two fields, the one for some studs, and the temperature's.
 fn fields_of(item: Int) -> List<Text> {
   match item {
     0 => [figure_field("A"), figure_field("A", channel: 1)]
     1 => [figure_field("B")]
-    else => [temperature]
+    else => [temperature_field]
   }
 }
 

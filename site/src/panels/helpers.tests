@@ -1,11 +1,22 @@
+import clock { FakeClock }
 import json
 import test_tabs { BrowserTab, css }
+import time
+import ../rules/samples { day, parse_visit }
 import ../rules/survey { Survey }
+
+// A clock that starts on a day of 2026, written as "10-15".
+pub fn noon_on(month_and_day: Str) -> FakeClock {
+  noon = time.parse("{day(month_and_day)}T12:00:00Z") else panic("it's a time")
+  FakeClock { ms: noon.ms() }
+}
+
+expect noon_on("10-20").ms == 1_792_497_600_000
 
 // Opens the page with this survey already saved, and turns to one of its parts.
 pub fn open_with(survey: Survey, part: Str) -> BrowserTab {
   tab = test_tabs.open_tab("/")
-  tab.store(:local, "survey", json.encode(survey))
+  store_survey(tab, survey)
   tab.click(part)
   tab
 }
@@ -21,6 +32,11 @@ pub fn reassures(words: Str) -> Bool {
 expect reassures("The bay is Safe.")
 expect reassures("Nothing to worry about") and reassures("The movement has stopped.")
 
+// The page takes this for another tab's change.
+pub fn store_survey(tab: BrowserTab, survey: Survey) {
+  tab.store(:local, "survey", json.encode(survey))
+}
+
 pub fn saved_survey(tab: BrowserTab) -> Survey {
   json.decode<Survey>(tab.stored(:local, "survey") else "\{}")
 }
@@ -29,14 +45,14 @@ pub fn figure_field(tag: Str, channel: Int = 0) -> Text {
   css(".gauge-fields[data-tag='{tag}'] label:nth-of-type({channel + 1}) input")
 }
 
-// Types a visit of 2026 that's written as "10-01 A=2.00 B=0.40/-1.20".
+pub const temperature_field = "Temperature in °C, if taken"
+
+// Types a visit that's written as "10-01 A=2.00 B=0.40/-1.20".
 pub fn type_visit(tab: BrowserTab, written: Str) {
-  words = written.words().list()
-  tab.type("Date", "2026-{words[0]}")
-  for word in words[1..] {
-    for i, figure in word[2..].split('/').list() {
-      tab.type(figure_field(word[..1], channel: i), figure)
-    }
+  visit = parse_visit(written)
+  tab.type("Date", "{visit.date}")
+  for tag, figures in visit.figures {
+    for i, figure in figures { tab.type(figure_field(tag, channel: i), figure) }
   }
 }
 

@@ -2,14 +2,11 @@
 import json { Json }
 import random
 import test_tabs { BrowserTab, css, open_tab }
-import ../rules/diagnosis { diagnose }
 import ../rules/entry { Entry }
 import ../rules/gauge { Gauge }
-import ../rules/lettering { lettered }
-import ../rules/plan
-import ../rules/samples { drawn_survey, predictions, tied_bay }
+import ../rules/samples { drawn_survey, plan_of, tied_bay }
 import ../rules/survey { Note, Survey }
-import ./helpers { figure_field, open_with, saved_survey, type_visit }
+import ./helpers { figure_field, open_with, saved_survey, store_survey, type_visit }
 
 with test_tabs
 
@@ -76,7 +73,7 @@ fn waiting(tab: BrowserTab) -> Entry {
 }
 
 fn gauges_in_form(survey: Survey, typed: Entry) -> List<Gauge> {
-  rows = lettered(plan.gauges(survey, diagnose(survey, predictions)), survey.logbook)
+  rows = plan_of(survey)
   rows.map(row => row.gauge) + typed.strays(rows)
 }
 
@@ -93,10 +90,9 @@ test "whatever appears in the form or leaves it, keys change only the gauge that
     tab.click(first_field(row))
     for key in ["end", "1"] { tab.press(key) }
 
-    // The page takes this for another tab's change.
     if rng.chance(0.6) {
       survey = drawn_survey(edit rng)
-      tab.store(:local, "survey", json.encode(survey))
+      store_survey(tab, survey)
     }
 
     for _ in 0..rng.below(2) * 4 { tab.press("backspace") }

@@ -1,6 +1,4 @@
 // A pier that's shown to be moving is never played down.
-import clock { FakeClock }
-import json
 import random
 import test_tabs { BrowserTab, css, open_tab, wait }
 import ../notebook { Part }
@@ -11,12 +9,10 @@ import ../rules/logbook { Letter, Visit }
 import ../rules/movement { Movement }
 import ../rules/samples { day, drawn_survey, gap, predictions, sunk, survey_of, visited }
 import ../rules/survey { Survey }
-import ./helpers { add_visit, delete_visit, open_with }
+import ./helpers { add_visit, delete_visit, noon_on, open_with, store_survey }
 
 with test_tabs
-
-// Noon on October 4, 2026.
-with Clock = FakeClock { ms: 1_791_115_200_000 }
+with Clock = noon_on("10-04")
 
 const all_closed = survey_of([], :closed)
 const pier_is_moving = "A pier is moving. Have a structural engineer see this bay this month."
@@ -149,7 +145,7 @@ test "whatever was seen, no part puts off a moving pier or rules it out" {
 
     survey = moving(unread, movement)
     found = diagnose(survey, predictions)
-    tab.store(:local, "survey", json.encode(survey))
+    store_survey(tab, survey)
 
     // "Another cause" leaves room for the moving pier only if it's other than something else.
     is_other_proposed = found.proposal is some(best) and not best.cause.movements().has(movement)

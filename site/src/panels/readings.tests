@@ -2,11 +2,8 @@ import test_tabs { BoundingBox, css }
 import ../advice
 import ../notebook { Part }
 import ../phrases { unapproved_words }
-import ../rules/diagnosis { diagnose }
-import ../rules/lettering { lettered }
 import ../rules/logbook { Figure, Letter, Visit }
-import ../rules/plan
-import ../rules/samples { day, predictions, step, tied_bay, visited }
+import ../rules/samples { day, plan_of, step, tied_bay, visited }
 import ../rules/survey { Survey }
 import ../summary
 import ./helpers { add_visit, figure_field, open_with, reassures, saved_survey }
@@ -17,7 +14,7 @@ with test_tabs
 fn still_for_400_days() -> Survey {
   var survey = Survey { ..tied_bay(), name: "St Oswin, bay 3" }
   survey.record(:left_shoulder, step(:unclear))
-  rows = lettered(plan.gauges(survey, diagnose(survey, predictions)), survey.logbook)
+  rows = plan_of(survey)
   letters = Map.of(rows, row => (row.letter, row.gauge))
   readings: Map<Letter, List<Figure>> =
     Map.of(rows, row => (row.letter, List<Figure>.filled(row.gauge.channels().size, 2)))

@@ -1,12 +1,9 @@
-import clock { FakeClock }
 import test_tabs { BrowserTab, css, wait }
 import ../rules/samples { nearly_sunk, tied_bay, visited }
-import ./helpers { add_visit, open_with }
+import ./helpers { add_visit, noon_on, open_with }
 
 with test_tabs
-
-// Noon on October 20, 2026.
-with Clock = FakeClock { ms: 1_792_497_600_000 }
+with Clock = noon_on("10-20")
 
 fn card(tab: BrowserTab, tag: Str) -> List<Text> { tab.texts(css("article[data-tag={tag}] p")) }
 

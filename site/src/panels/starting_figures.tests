@@ -1,16 +1,14 @@
 // A new visit starts from each gauge's last figures.
-import clock { FakeClock }
 import test_tabs { BrowserTab, css, open_tab, wait }
 import ../rules/samples { nearly_sunk, tied_bay, visited }
-import ./helpers { add_visit, delete_visit, figure_field, open_with, saved_survey, type_visit }
+import ./helpers {
+  add_visit, delete_visit, figure_field, noon_on, open_with, saved_survey, temperature_field,
+  type_visit,
+}
 
 with test_tabs
+with Clock = noon_on("10-15")
 
-// Noon on October 15, 2026.
-with Clock = FakeClock { ms: 1_792_065_600_000 }
-
-const october_29 = 1_793_275_200_000
-const temperature = "Temperature in °C, if taken"
 const two_visits = visited(tied_bay(), ["10-01 A=2.00 B=0.15", "10-15 A=2.40"])
 
 // What each of these gauges has in its first field, and when it says that it was last read.
@@ -23,11 +21,11 @@ fn shown(tab: BrowserTab, tags: Str) -> List<Text> {
 
 test "each visit starts from the one before, and the temperature starts blank" {
   tab = open_with(tied_bay(), "Readings")
-  tab.type(temperature, "12")
+  tab.type(temperature_field, "12")
   add_visit(tab, "10-01 A=2 G=2400.3")
   expect shown(tab, "A G")
     == ["2.00 Last read on Oct 1, 2026.", "2400.30 Last read on Oct 1, 2026."]
-  expect shown(tab, "B C D E F H").all(it => it == "") and tab.value(temperature) == ""
+  expect shown(tab, "B C D E F H").all(it => it == "") and tab.value(temperature_field) == ""
 
   tab.type(figure_field("A"), "2.10")
   tab.type(figure_field("G"), "2400.45")
@@ -43,7 +41,7 @@ test "each visit starts from the one before, and the temperature starts blank" {
     == ["2.10 Last read on Oct 15, 2026.", "2400.45 Last read on Oct 15, 2026."]
 }
 
-test "the starting figures follow the form's date" with Clock = FakeClock { ms: october_29 } {
+test "the starting figures follow the form's date" with Clock = noon_on("10-29") {
   tab = open_with(two_visits, "Readings")
   latest: List<Text> = ["2.40 Last read on Oct 15, 2026.", "0.15 Last read on Oct 1, 2026."]
   expect shown(tab, "A B") == latest
@@ -65,7 +63,7 @@ test "an incomplete date goes by today, and so passes over today's visit" {
 }
 
 test "an edited field keeps what was typed, even if that's nothing or the figure that it had"
-    with Clock = FakeClock { ms: october_29 } {
+    with Clock = noon_on("10-29") {
   typed = each("2.55", "", "2.40")
   tab = open_with(two_visits, "Readings")
   tab.type(figure_field("A"), typed)
@@ -92,7 +90,7 @@ test "a figure that's rubbed out stays out, but doesn't begin a visit" {
 }
 
 test "a correction shows only its own figures, and the starting ones follow it and a deletion"
-    with Clock = FakeClock { ms: october_29 } {
+    with Clock = noon_on("10-29") {
   tab = open_with(two_visits, "Readings")
   tab.click("Correct the visit of Oct 15, 2026")
   expect shown(tab, "A B") == ["2.40", ""]
@@ -138,7 +136,7 @@ test "an example starts from its own figures, which can be read and edited on a 
 }
 
 test "a starting figure that's left alone isn't a reading, so its gauge never counts as still"
-    with Clock = FakeClock { ms: october_29 } {
+    with Clock = noon_on("10-29") {
   tab = open_with(two_visits, "Readings")
   tab.click("Add visit")
   expect saved_survey(tab) == two_visits
@@ -152,7 +150,7 @@ test "a starting figure that's left alone isn't a reading, so its gauge never co
 }
 
 test "a gauge that reads the same takes one press, and then keeps its figure like a typed one"
-    with Clock = FakeClock { ms: october_29 } {
+    with Clock = noon_on("10-29") {
   tab = open_with(two_visits, "Readings")
   tab.click("Gauge A reads the same")
   expect tab.is_disabled("Gauge A reads the same") and not tab.is_disabled("Gauge B reads the same")
@@ -178,7 +176,7 @@ test "editing one of a gauge's figures doesn't vouch for the other" {
 }
 
 test "another tab's changes move the starting figures, and leave what was typed"
-    with Clock = FakeClock { ms: october_29 } {
+    with Clock = noon_on("10-29") {
   first = open_with(two_visits, "Readings")
   second = open_tab("/")
   second.click("Readings")

@@ -1,14 +1,11 @@
 // A year that's typed short would put the newest visit first, and so hide a jump.
-import clock { FakeClock }
 import json
 import test_tabs { BrowserTab, css, open_tab }
 import ../rules/samples { tied_bay, visited }
-import ./helpers { add_visit, delete_visit, figure_field, open_with, saved_survey }
+import ./helpers { add_visit, delete_visit, figure_field, noon_on, open_with, saved_survey }
 
 with test_tabs
-
-// Noon on October 29, 2026.
-with Clock = FakeClock { ms: 1_793_275_200_000 }
+with Clock = noon_on("10-29")
 
 const two_visits = visited(tied_bay(), ["10-01 A=2.00", "10-15 A=1.60"])
 const too_early = "Give the year in full. It can't be before 1900."

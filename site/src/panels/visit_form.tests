@@ -1,24 +1,21 @@
-import clock { FakeClock }
 import test_tabs { BrowserTab, css, wait }
 import ../rules/samples { gap, nearly_sunk, tied_bay, visited }
 import ../rules/survey { Crack }
-import ./helpers { add_visit, figure_field, open_with, saved_survey, type_visit }
+import ./helpers {
+  add_visit, figure_field, noon_on, open_with, saved_survey, temperature_field, type_visit,
+}
 
 with test_tabs
-
-// Noon on October 20, 2026.
-with Clock = FakeClock { ms: 1_792_497_600_000 }
-
-const temperature = "Temperature in °C, if taken"
+with Clock = noon_on("10-20")
 
 test "a visit is saved with the survey, and the form is ready for today" {
   tab = open_with(nearly_sunk(), "Readings")
   expect tab.value("Date") == "2026-10-20"
-  tab.type(temperature, "-2.5")
+  tab.type(temperature_field, "-2.5")
   add_visit(tab, "10-01 A=0.4/-1.20 F=2400")
   expect tab.is_visible("Entered the visit of Oct 1, 2026.")
   expect tab.value("Date") == "2026-10-20"
-  expect tab.value(temperature) == "" and tab.value(figure_field("A")) == "0.40"
+  expect tab.value(temperature_field) == "" and tab.value(figure_field("A")) == "0.40"
 
   [visit] = saved_survey(tab).logbook.visits else panic("there's one visit")
   expect visit.temperature == -2.5
@@ -68,7 +65,7 @@ test "a bad visit is refused with its reason, and what was typed stays" {
   }
 
   tab.type(figure_field("E"), "")
-  tab.type(temperature, "12")
+  tab.type(temperature_field, "12")
   expect_refusal(
     tab,
     "Give a figure for at least one gauge. A grey one counts once you edit it or press “Reads the same”.",
@@ -84,13 +81,13 @@ test "a bad visit is refused with its reason, and what was typed stays" {
   expect_refusal(tab, "That date is in the future.")
   type_visit(tab, "10-01")
   expect_refusal(tab, "There's already a visit on that date. Correct that one, or change the date.")
-  tab.type(temperature, "61")
+  tab.type(temperature_field, "61")
   expect_refusal(tab, "The temperature has to be a number from −40 to 60 °C.")
 
   tab.click("Findings")
   for _ in 0..2 {
     tab.click("Readings")
-    expect ["Date", temperature, figure_field("A")].map(it => tab.value(it))
+    expect ["Date", temperature_field, figure_field("A")].map(it => tab.value(it))
       == ["2026-10-01", "61", "0.4"]
     tab.reload()
   }

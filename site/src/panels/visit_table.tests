@@ -1,6 +1,8 @@
 import test_tabs { BrowserTab, css }
 import ../rules/samples { nearly_sunk, tied_bay, visited }
-import ./helpers { add_visit, delete_visit, figure_field, open_with, saved_survey, type_visit }
+import ./helpers {
+  add_visit, delete_visit, figure_field, open_with, saved_survey, temperature_field, type_visit,
+}
 
 with test_tabs
 
@@ -14,7 +16,7 @@ test "every visit is listed in date order, and a gauge that wasn't read says so"
   tab = open_with(nearly_sunk(), "Readings")
   expect tab.is_visible("There are no visits yet.")
   add_visit(tab, "10-15 A=0.4/-1.2")
-  tab.type("Temperature in °C, if taken", "12")
+  tab.type(temperature_field, "12")
   add_visit(tab, "10-01 A=0/0 F=0")
   expect table_rows(tab) == [
     "Oct 1, 2026 12 °C | A opening 0.00, slide 0.00 F 0.00",

@@ -1,12 +1,9 @@
-import clock { FakeClock }
 import test_tabs { BrowserTab, css, wait }
 import ../rules/samples { nearly_sunk, step, tied_bay, visited }
-import ./helpers { add_visit, delete_visit, open_with, type_visit }
+import ./helpers { add_visit, delete_visit, noon_on, open_with, type_visit }
 
 with test_tabs
-
-// Noon on October 20, 2026.
-with Clock = FakeClock { ms: 1_792_497_600_000 }
+with Clock = noon_on("10-20")
 
 const this_month =
   "Have a structural engineer see this bay this month, or sooner if any crack is fresh."
@@ -43,9 +40,8 @@ test "a jump calls for an engineer today, until it's corrected" {
   expect_warnings(tab, [])
 }
 
-// This one is on November 26.
 test "a drift is found in visits that were entered newest first, and deleting one counts anew"
-    with Clock = FakeClock { ms: 1_795_694_400_000 } {
+    with Clock = noon_on("11-26") {
   tab = open_with(tied_bay(), "Readings")
   for visit in [
     "11-26 H=5197.00", "11-12 H=5197.75", "10-29 H=5198.50", "10-15 H=5199.25", "10-01 H=5200.00",

@@ -4,8 +4,8 @@ import time { Date }
 import ../model/catalogue
 import ./diagnosis { diagnose }
 import ./joints { Joint }
-import ./lettering { lettered }
-import ./logbook { Figure, Letter, Visit }
+import ./lettering { Lettered, lettered }
+import ./logbook { Figure, Letter, Millimetres, Visit }
 import ./plan
 import ./prediction { Prediction }
 import ./survey { Answer, Crack, Gap, Step, Survey }
@@ -124,26 +124,45 @@ pub fn nearly_sunk() -> Survey {
   survey
 }
 
-// Adds visits that are written as "10-01 A=2.00 B=0.40/-1.20", in the letters of the plan.
+// The gauges on this survey's plan, under their letters.
+pub fn plan_of(survey: Survey) -> List<Lettered> {
+  lettered(plan.gauges(survey, diagnose(survey, predictions)), survey.logbook)
+}
+
+// A visit of 2026 as the tests write it: "10-01 A=2.00 B=0.40/-1.20". The figures are by their
+// gauge's tag, and stay as text so that a test can type a bad one.
+pub data WrittenVisit { date: Date, figures: Map<Text, List<Text>> }
+
+pub fn parse_visit(written: Str) -> WrittenVisit {
+  words = written.words().list()
+  var figures = Map<Text, List<Text>>()
+  for word in words[1..] {
+    (tag, some(own)) = word.cut('=') else panic("a tag has figures")
+    figures[tag] = own.split('/').list().map(it => Text(it))
+  }
+
+  WrittenVisit { date: day(words[0]), figures }
+}
+
+// Saves each of these written visits, in the letters of the plan.
 pub fn visited(take survey: Survey, visits: [Str]) -> Survey {
   for written in visits {
-    words = written.words().list()
-    readings = Map.of(words[1..], word => (Letter(word[0] - 'A'), figures_in(word[2..])))
-    rows = lettered(plan.gauges(survey, diagnose(survey, predictions)), survey.logbook)
-    survey.logbook.save(
-      Visit { date: day(words[0]), readings },
-      Map.of(rows, row => (row.letter, row.gauge)),
-    )
+    WrittenVisit { date, figures } = parse_visit(written)
+    readings =
+      Map.of_pairs(figures.map((tag, own) => (letter_of(tag), own.map(it => figure_of(it)))))
+    letters = Map.of(plan_of(survey), row => (row.letter, row.gauge))
+    survey.logbook.save(Visit { date, readings }, letters)
   }
 
   survey
 }
 
-fn figures_in(written: Str) -> List<Figure> {
-  written.split('/')
-    .list()
-    .map(
-      it => Figure.of(logbook.Millimetres.read(it) else panic("it's a number"))
-        else panic("it's a figure")
-    )
+// "A2" comes after "Z".
+fn letter_of(tag: Str) -> Letter {
+  round = if tag.size == 1 { 1 } else { tag[1..].to_int() else panic("it's a tag") }
+  Letter(Int(tag[0] - 'A') + 26 * (round - 1))
+}
+
+fn figure_of(written: Str) -> Figure {
+  Figure.of(Millimetres.read(written) else panic("it's a number")) else panic("it's a figure")
 }
