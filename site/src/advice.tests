@@ -1,10 +1,10 @@
 import random { Rng }
-import ./panels/helpers { reassures }
 import ./rules/diagnosis { Place, diagnose }
 import ./rules/fit
 import ./rules/gauge { mount_for }
 import ./rules/samples { drawn_survey, seen_in, step, three_hinges }
 import ./rules/survey { Crack, Gap, Step }
+import ./sentences { reassures }
 
 const patterns = catalogue.build()
 
@@ -25,8 +25,7 @@ test "any survey is referred to an engineer, and nothing in its plan reassures" 
 test "a stone that has slid is given as the reason, even where a fourth crack could be hidden" {
   var survey = three_hinges(:unseen)
   survey.record(:left_of_keystone, step(:unclear))
-  expect referral(survey)
-    == "A stone of the arch has slid. Keep people out from under it, and call a structural engineer today."
+  expect referral(survey) == sentences.stone_has_slid
 }
 
 test "a leaning pier's wall should both open and slide" {

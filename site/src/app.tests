@@ -1,9 +1,10 @@
 import test_tabs { css, open_tab }
 import ./examples { Example }
-import ./panels/helpers { open_with, reassures }
+import ./panels/helpers { open_with }
 import ./phrases { unapproved_words }
 import ./rules/samples { survey_of }
 import ./rules/survey { Survey }
+import ./sentences { reassures }
 
 with test_tabs
 
@@ -45,7 +46,7 @@ test "the caution and the referral are still there on paper" {
   tab.set_printing(true)
   expect not tab.is_visible("Print")
   expect tab.is_visible(summary.caution)
-  expect tab.is_visible("Give this record to the structural engineer at the next inspection.")
+  expect tab.is_visible(sentences.next_inspection)
 }
 
 test "clicking and typing at random breaks nothing" {

@@ -4,6 +4,7 @@ import test_tabs { BrowserTab, css, open_tab }
 import ./panels/helpers { add_visit, figure_field, open_with, saved_survey, temperature_field }
 import ./rules/joints { joint_count }
 import ./rules/samples { sunk, tied_bay, visited }
+import ./sentences
 
 with test_tabs
 
@@ -220,7 +221,7 @@ test "a visit that can't be saved still counts, and the mason is told" {
   tab = open_with(tied_bay(), "Readings")
   tab.set_storage_full(true)
   add_visit(tab, "10-01 A=2")
-  expect tab.is_visible("Your changes couldn't be saved on this device.")
+  expect tab.is_visible(sentences.could_not_save)
   add_visit(tab, "10-01 B=2")
   expect tab.has_text(css("#problem"), "There's already a visit on that date.")
 }

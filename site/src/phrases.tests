@@ -1,7 +1,7 @@
 // Nothing is ever declared safe. No list of forbidden words can hold that, since there's always
 // another way to say it. So the page may say only what's in phrases.txt, where each line has been
 // read against the rule. The source is searched, so a phrase counts even if no test draws it.
-import ./panels/helpers { reassures }
+import ./sentences { reassures }
 
 const files: [(Str, Str)] = embed "../src/"
 const listing: Str = embed "phrases.txt"

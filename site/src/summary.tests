@@ -9,6 +9,7 @@ import ./rules/joints { Joint }
 import ./rules/movement { Cause, all_causes }
 import ./rules/samples { drawn_survey, gap, predictions, seen_in, survey_of }
 import ./rules/survey { Answer }
+import ./sentences { blames_another_cause }
 
 with test_tabs
 
@@ -30,12 +31,6 @@ fn expect_verdict(tab: BrowserTab, heading: Str, words: Str) {
   }
 }
 
-fn blames_another_cause(words: Str) -> Bool {
-  ["rusting", "frost", "crushing", "another cause", "something else"].any(
-    it => words.lower_ascii().contains(it)
-  )
-}
-
 test "a noted crack rules nothing out before any joint has been seen" {
   for rest in [Answer.unasked, Answer.unseen] {
     tab = open_with(survey_of([], rest), "Interview")
@@ -48,9 +43,8 @@ test "a noted crack rules nothing out before any joint has been seen" {
 
     expect tab.texts(css(".site b"))
       == [diagonal, "Left pier", "Right pier", "Between the capitals"]
-    expect tab.texts(css(".purpose"))[0] == "Unexplained. Shows whether the crack is growing."
-    expect tab.texts(css("#referral"))
-      == ["Have a structural engineer see this bay this month, or sooner if any crack is fresh."]
+    expect tab.texts(css(".purpose"))[0] == sentences.growth_is_open
+    expect tab.texts(css("#referral")) == [sentences.this_month]
     for part in ["Interview", "Findings", "Monitoring plan"] {
       tab.click(part)
       expect not blames_another_cause(tab.screen())
@@ -74,17 +68,15 @@ test "a noted crack is put down to another cause only once the last joint is see
   tab.click("Interview")
   tab.click("13. Wall above the crown: not seen")
   tab.click("It's closed")
-  expect_verdict(tab, "None of these movements fits", nothing_accounts)
-  expect tab.texts(css(".purpose"))[0] == "Unexplained. Growth here points to another cause."
+  expect_verdict(tab, "None of these movements fits", sentences.nothing_accounts)
+  expect tab.texts(css(".purpose"))[0] == sentences.another_cause
   expect blames_another_cause(tab.screen())
 }
-
-const nothing_accounts = "No sinking or outward movement of the piers accounts for what you saw. A pier may have moved inward, which this page can't compare. Or something else may be at work, such as rusting iron, frost or crushing."
 
 test "a cracked joint that no movement would make rules them out, whatever is unseen" {
   tab = open_with(survey_of([(Joint.wall, gap(:wider_at_bottom))], :unseen), "Interview")
   note_a_crack(tab)
-  expect_verdict(tab, "None of these movements fits", nothing_accounts)
+  expect_verdict(tab, "None of these movements fits", sentences.nothing_accounts)
 }
 
 test "the cracks of a pier that moved inward aren't just put down to rust or frost" {
@@ -98,7 +90,7 @@ test "the cracks of a pier that moved inward aren't just put down to rust or fro
     :closed,
   )
   tab = open_with(survey, "Interview")
-  expect_verdict(tab, "None of these movements fits", nothing_accounts)
+  expect_verdict(tab, "None of these movements fits", sentences.nothing_accounts)
   expect tab.texts(css(".limits")).join("").ends_with(" Its piers only sink or move outward.")
 }
 
@@ -119,7 +111,7 @@ test "unseen joints alone aren't a crack" {
   expect_verdict(
     open_with(survey_of([], :unseen), "Interview"),
     "No crack has been reported",
-    "So no movement is proposed. That doesn't show that there has been none.",
+    sentences.nothing_proposed,
   )
 }
 
@@ -166,7 +158,7 @@ test "no part of the page says more than the survey shows" {
       lines = tab.texts(css("h2, h3, p"))
       named = all_causes().filter(cause => lines.has(capitalized(cause_words(cause))))
       is_poor_fit = named.any(cause => not fitting.has(cause))
-      expect lines.has("Nearest movement, though not a full fit") == is_poor_fit
+      expect lines.has(sentences.not_a_full_fit) == is_poor_fit
     }
   }
 }

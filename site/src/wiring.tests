@@ -9,6 +9,7 @@ import ./rules/joints { Joint }
 import ./rules/plan
 import ./rules/samples { drawn_survey, predictions, survey_of }
 import ./rules/survey { Answer, Crack, Gap, Step, Survey }
+import ./sentences
 import ./wording { capitalized, cause_words, joint_label }
 
 with test_tabs
@@ -57,7 +58,7 @@ test "a crack that can't be saved is still accounted for, and the mason is told"
   for label in ["A gap", "About even", "A step", "The pier lower", "Findings"] { tab.click(label) }
   expect tab.texts(css("#explained b, #unexplained b")).sorted()
     == ["1. Foot of the left pier", "13. Wall above the crown"]
-  expect tab.is_visible("Your changes couldn't be saved on this device.")
+  expect tab.is_visible(sentences.could_not_save)
 }
 
 // The joints' numbers in lines such as "3. Left lower haunch" and "Joints 2, 4 and 5".

@@ -1,6 +1,7 @@
 import test_tabs { BrowserTab, css }
 import ../rules/samples { gap, step, sunk, survey_of }
 import ../rules/survey { Survey }
+import ../sentences
 import ./helpers { open_with }
 
 with test_tabs
@@ -32,7 +33,7 @@ test "stray cracks, closed joints and hidden joints each have a list" {
   tab = open_with(survey, "Findings")
 
   expect conclusion(tab) == [
-    "Nearest movement, though not a full fit",
+    sentences.not_a_full_fit,
     "The left pier sank",
     "This explains 3 of the 5 cracks that you reported. It should also have cracked 1 joint that you saw closed.",
   ]
@@ -52,7 +53,7 @@ test "a movement that explains one crack of eleven is named, and owned up to" {
   survey = survey_of([(Joint.left_floor, :closed), (Joint.right_floor, :closed)], gap(:even))
   tab = open_with(survey, "Findings")
   expect conclusion(tab) == [
-    "Nearest movement, though not a full fit",
+    sentences.not_a_full_fit,
     "The left pier spread outward",
     "This explains 1 of the 11 cracks that you reported. It should also have cracked 1 joint that you saw closed.",
     "It's just as likely, from what was seen, that the right pier spread outward.",
@@ -105,10 +106,7 @@ test "a tie of five names all five" {
 
 test "a bay with every joint closed isn't cleared" {
   tab = open_with(survey_of([], :closed), "Findings")
-  expect conclusion(tab) == [
-    "No crack has been reported",
-    "So no movement is proposed. That doesn't show that there has been none.",
-  ]
+  expect conclusion(tab) == ["No crack has been reported", sentences.nothing_proposed]
   expect tab.has_text(css(".caution"), "Nothing here says that the bay is safe.")
 }
 

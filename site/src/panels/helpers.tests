@@ -21,17 +21,6 @@ pub fn open_with(survey: Survey, part: Str) -> BrowserTab {
   tab
 }
 
-pub fn reassures(words: Str) -> Bool {
-  [
-    "safe", "stable", "sound", "secure", "harmless", "no risk", "no danger", "no need", "all clear",
-    "worry", "concern", "stopped", "settled", "dormant", "cosmetic", "is fine", "not moving",
-    "no longer", "no further", "no action",
-  ].any(phrase => words.lower_ascii().contains(phrase))
-}
-
-expect reassures("The bay is Safe.")
-expect reassures("Nothing to worry about") and reassures("The movement has stopped.")
-
 // The page takes this for another tab's change.
 pub fn store_survey(tab: BrowserTab, survey: Survey) {
   tab.store(:local, "survey", json.encode(survey))

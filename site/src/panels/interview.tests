@@ -1,6 +1,7 @@
 import test_tabs { BrowserTab, css, open_tab }
 import ../rules/joints { Joint }
 import ../rules/samples { gap, step, survey_of, tied_bay }
+import ../sentences
 import ./helpers { open_with }
 
 with test_tabs
@@ -193,14 +194,13 @@ test "each choice's picture shows what its words say" {
   expect tab.attribute(css(".choice:first-child .void"), "d") == "M -4 -11 L 4 -23 L 4 11 L -4 23 Z"
 }
 
-const not_a_full_fit = "Nearest movement, though not a full fit"
 const one_rival = "1 other explanation is just as likely."
 
 fn so_far(tab: BrowserTab) -> List<Text> { tab.texts(css(".so-far [role=status] p")) }
 
 test "an interview that ends on a poor fit says so" {
   tab = open_with(survey_of([(Joint.left_floor, step(:left_lower))], :closed), "Interview")
-  expect so_far(tab) == ["What the cracks say", "Both piers sank", not_a_full_fit]
+  expect so_far(tab) == ["What the cracks say", "Both piers sank", sentences.not_a_full_fit]
 }
 
 test "the label of a poor fit follows each answer and each Undo" {
@@ -208,7 +208,12 @@ test "the label of a poor fit follows each answer and each Undo" {
     survey_of([(:wall, gap(:even)), (:left_floor, :closed), (:right_floor, :closed)], :unasked),
     "Interview",
   )
-  poor_fit: List<Text> = ["So far", "The left pier spread outward", not_a_full_fit, one_rival]
+  poor_fit: List<Text> = [
+    "So far",
+    "The left pier spread outward",
+    sentences.not_a_full_fit,
+    one_rival,
+  ]
   expect so_far(tab) == poor_fit
   tab.click("1. Foot of the left pier: closed")
   tab.click("A gap")
@@ -230,7 +235,7 @@ test "an example is labelled just when it's a poor fit" {
   tab.click("Over the crypt")
   tab.click("Interview")
   expect so_far(tab)[1..]
-    == ["The left pier leaned outward and the right pier sank", not_a_full_fit]
+    == ["The left pier leaned outward and the right pier sank", sentences.not_a_full_fit]
   tab.click("The broken drain")
   tab.click("Interview")
   expect so_far(tab)[1..] == ["The left pier sank"]

@@ -1,14 +1,13 @@
 import test_tabs { BrowserTab, css }
 import ../rules/joints { Joint }
 import ../rules/samples {
-  gap, hiding, partly_sunk, step, sunk, survey_of, three_hinges, tied_bay, visited,
+  gap, hiding, nearly_sunk, partly_sunk, step, sunk, survey_of, three_hinges, tied_bay, visited,
 }
 import ../rules/survey { Survey, longest_note }
+import ../sentences
 import ./helpers { open_with }
 
 with test_tabs
-
-const growth_is_open = "Unexplained. Shows whether the crack is growing."
 
 fn plan_for(survey: Survey) -> BrowserTab { open_with(survey, "Monitoring plan") }
 
@@ -28,7 +27,7 @@ test "a sunken pier's plan has a gauge on each crack, with what it should read" 
     "H Between the capitals Tape or laser across the span",
   ]
   expect tab.texts(css(".purpose")) == [
-    growth_is_open,
+    sentences.growth_is_open,
     "Should slide about 10 mm for each 10 mm that the capital moves.",
     "Should open about 0.7 mm for each 10 mm that the capital moves.",
     "Should open about 0.8 mm for each 10 mm that the capital moves.",
@@ -75,14 +74,12 @@ fn pier_gauges(tab: BrowserTab) -> List<Text> {
 }
 
 test "a pair that fits is named and gauged beside a single movement that nearly does" {
-  var survey = partly_sunk(:closed)
-  survey.record(:right_upper_haunch, gap(:wider_at_top))
-  tab = plan_for(survey)
+  tab = plan_for(nearly_sunk())
   expect pier_gauges(tab) == [left_pin, left_tape]
   for part in ["Monitoring plan", "Findings"] {
     tab.click(part)
     expect tab.texts(css(".conclusion > *")) == [
-      "Nearest movement, though not a full fit",
+      sentences.not_a_full_fit,
       "The left pier sank",
       "This explains all 4 cracks that you reported. It should also have cracked 1 joint that you saw closed.",
       "Two movements together would fit fully: the left pier sank and spread outward.",
@@ -143,9 +140,7 @@ test "a pair whose cracks could all be hidden is gauged, but isn't named" {
 
 test "a slipped stone calls for the engineer today" {
   tab = plan_for(survey_of([(Joint.left_of_keystone, step(:right_lower))], :closed))
-  expect tab.texts(css("#referral.danger")) == [
-    "A stone of the arch has slid. Keep people out from under it, and call a structural engineer today.",
-  ]
+  expect tab.texts(css("#referral.danger")) == [sentences.stone_has_slid]
   expect tab.has_text(css("#routine"), "every day until the engineer has been")
 }
 
@@ -170,7 +165,7 @@ test "three cracks in the arch call for today while a fourth could be hidden, on
     (hiding([:left_shoulder], three_hinges(:closed)), "5"),
     (three_hinges(:unasked), "2, 3, 5, 7, 8, 10 or 11"),
   ] {
-    warning = "The arch has cracked at three joints, and a fourth crack could be hidden at joint {joints}. Unless you can rule that out now, keep people out from under it, and call a structural engineer today."
+    warning = sentences.fourth_crack_hidden_at(joints)
     tab = plan_for(survey)
     expect tab.texts(css("#referral.danger")) == [warning]
     expect tab.has_text(css("#routine"), "every day until the engineer has been")
@@ -184,11 +179,9 @@ test "three cracks in the arch call for today while a fourth could be hidden, on
 }
 
 test "a hidden joint that couldn't be the arch's fourth crack leaves it at this month" {
-  outside_the_arch = hiding([:left_floor, :right_floor, :wall], three_hinges(:closed))
-  for survey in [outside_the_arch, hiding([:right_upper_haunch], outside_the_arch)] {
+  for survey in [tied_bay(), hiding([:right_upper_haunch], tied_bay())] {
     tab = plan_for(survey)
-    expect tab.texts(css("#referral:not(.danger)"))
-      == ["Have a structural engineer see this bay this month, or sooner if any crack is fresh."]
+    expect tab.texts(css("#referral:not(.danger)")) == [sentences.this_month]
     tab.close()
   }
 }
@@ -277,7 +270,7 @@ test "a forecast covers every pattern of the movement that fits as well" {
 }
 
 test "a forecast covers each of four movements that tie" {
-  tab = plan_for(hiding([:left_floor, :right_floor, :wall], three_hinges(:closed)))
+  tab = plan_for(tied_bay())
   expect tab.texts(css(".purpose"))[..3] == [
     "Should open about 2.0 to 4.5 mm for each 10 mm that the capital moves.",
     "Should open about 3.0 to 4.5 mm for each 10 mm that the capital moves.",
@@ -293,20 +286,20 @@ test "a hinge that the proposed movement could have made isn't put down to anoth
   survey.record(:right_lower_haunch, gap(:wider_at_top))
   tab = plan_for(survey)
   expect tab.texts(css(".conclusion h2")) == ["The left pier sank"]
-  expect row_of(tab, "10. Right lower haunch")[1] == growth_is_open
+  expect row_of(tab, "10. Right lower haunch")[1] == sentences.growth_is_open
 }
 
 test "a noted crack isn't put down to another cause than the proposed movement" {
   var survey = sunk()
   survey.other_cracks.push("Diagonal crack over the left haunch")
-  expect row_of(plan_for(survey), "Diagonal crack over the left haunch")[1] == growth_is_open
+  expect row_of(plan_for(survey), "Diagonal crack over the left haunch")[1]
+    == sentences.growth_is_open
 }
 
 test "a crack that the proposed movement never makes points to another cause" {
   var survey = sunk()
   survey.record(:right_floor, gap(:wider_at_bottom))
-  expect row_of(plan_for(survey), "12. Foot of the right pier")[1]
-    == "Unexplained. Growth here points to another cause."
+  expect row_of(plan_for(survey), "12. Foot of the right pier")[1] == sentences.another_cause
 }
 
 const long_name =
@@ -349,8 +342,6 @@ fn on_interview(tab: BrowserTab, clicks: [Str]) {
   tab.click("Monitoring plan")
 }
 
-const dropped = "No longer called for. Keep reading it until the engineer says otherwise."
-
 test "a fitted gauge keeps its letter, place and instrument, however the survey changes" {
   tab = plan_for(visited(tied_bay(), ["10-01 A=2.00 C=1.00 G=2400.30"]))
   (sites, forecast) = (tab.texts(css(".site")), tab.texts(css(".purpose"))[0])
@@ -378,7 +369,7 @@ test "a fitted gauge keeps its letter, place and instrument, however the survey 
     "A 4. Left upper haunch Demec studs at the top",
     "B 4. Left upper haunch Demec studs across the middle",
   ]
-  expect tab.texts(css(".purpose"))[0] == dropped
+  expect tab.texts(css(".purpose"))[0] == sentences.dropped
   (a, b) = (
     tab.bounding_box(css(".gauge[data-tag=A] rect")),
     tab.bounding_box(css(".gauge[data-tag=B] rect")),
@@ -389,7 +380,8 @@ test "a fitted gauge keeps its letter, place and instrument, however the survey 
   expect tab.texts(css(".purpose"))[0] == forecast
 
   on_interview(tab, ["9. Right upper haunch: a gap wider at the top", "It's closed"])
-  expect tab.texts(css(".site"))[2] == sites[2] and tab.texts(css(".purpose"))[2] == dropped
+  expect tab.texts(css(".site"))[2] == sites[2]
+    and tab.texts(css(".purpose"))[2] == sentences.dropped
   expect tab.texts(css(".gauge text")).has("C")
 }
 
@@ -398,14 +390,14 @@ test "a fitted gauge outlasts its noted crack, and leaves a gap in the letters" 
   survey.other_cracks = []
   tab = plan_for(survey)
   expect lettered_places(tab) == ["A Left pier", "B Twin", "C Right pier", "F Between the capitals"]
-  expect tab.texts(css(".purpose"))[1] == dropped
+  expect tab.texts(css(".purpose"))[1] == sentences.dropped
   expect tab.has_text(css("figcaption"), "Those on cracks away from the joints aren't drawn.")
 }
 
 test "two cracks in the same words keep a gauge each, whichever is fitted" {
   tab = plan_for(visited(Survey { other_cracks: ["Twin", "Twin"] }, ["10-01 B=0/0"]))
   expect lettered_places(tab)[..3] == ["A Twin", "B Twin", "C Left pier"]
-  expect not tab.texts(css(".purpose")).has(dropped)
+  expect not tab.texts(css(".purpose")).has(sentences.dropped)
 }
 
 test "a survey that was saved before there were visits opens with none, and the same letters" {

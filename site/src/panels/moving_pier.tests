@@ -9,13 +9,13 @@ import ../rules/logbook { Letter, Visit }
 import ../rules/movement { Movement }
 import ../rules/samples { day, drawn_survey, gap, predictions, sunk, survey_of, visited }
 import ../rules/survey { Survey }
+import ../sentences { blames_another_cause }
 import ./helpers { add_visit, delete_visit, noon_on, open_with, store_survey }
 
 with test_tabs
 with Clock = noon_on("10-04")
 
 const all_closed = survey_of([], :closed)
-const pier_is_moving = "A pier is moving. Have a structural engineer see this bay this month."
 
 // The gauge rises by 0.90 a day, which raises no alarm, and reads `last` on October 4.
 fn creeping(survey: Survey, tag: Str, last: Str) -> Survey {
@@ -33,13 +33,13 @@ fn expect_advice(tab: BrowserTab, referral: Str, how_often: Str, due: Str) {
 
 test "a pin that has risen 2 mm calls for the engineer this month, with every joint closed" {
   tab = open_with(creeping(all_closed, "A", each("2.70", "2.00")), "Findings")
-  expect_advice(tab, pier_is_moving, "every 14 days", "Oct 18, 2026")
+  expect_advice(tab, sentences.pier_is_moving, "every 14 days", "Oct 18, 2026")
 }
 
 test "a pin that has risen 1.99 mm waits for the next inspection" {
   expect_advice(
     open_with(creeping(all_closed, "A", "1.99"), "Findings"),
-    "Give this record to the structural engineer at the next inspection.",
+    sentences.next_inspection,
     "every 90 days",
     "Jan 2, 2027",
   )
@@ -64,8 +64,7 @@ fn expect_no_fit(tab: BrowserTab, words: List<Text>, crack_gauge: Str) {
   }
 
   expect tab.texts(css(".purpose"))[0] == crack_gauge
-  expect tab.texts(css("#referral"))
-    == ["Have a structural engineer see this bay this month, or sooner if any crack is fresh."]
+  expect tab.texts(css("#referral")) == [sentences.this_month]
 }
 
 test "a crack that no pattern matches isn't put down to frost while a pier is moving" {
@@ -77,31 +76,22 @@ test "a crack that no pattern matches isn't put down to frost while a pier is mo
       "None of this page's patterns matches what you saw. But a pier is moving, and may be the cause.",
       "Gauge B shows that the left pier is sinking.",
     ],
-    "Unexplained. Shows whether the crack is growing.",
+    sentences.growth_is_open,
   )
   for part in ["Findings", "Monitoring plan"] {
     tab.click(part)
-    expect not tab.screen().contains("frost") and not tab.screen().contains("another cause")
+    expect not blames_another_cause(tab.screen())
   }
 
   tab.click("Readings")
   delete_visit(tab, "Oct 4, 2026")
-  expect_no_fit(
-    tab,
-    [
-      "No sinking or outward movement of the piers accounts for what you saw. A pier may have moved inward, which this page can't compare. Or something else may be at work, such as rusting iron, frost or crushing.",
-    ],
-    "Unexplained. Growth here points to another cause.",
-  )
+  expect_no_fit(tab, [sentences.nothing_accounts], sentences.another_cause)
 }
 
 test "a crack isn't put down to another cause than a proposed movement that's been confirmed" {
   var survey = sunk()
   survey.record(:right_floor, gap(:wider_at_bottom))
-  for (last, words) in [
-    ("1.99", "Unexplained. Growth here points to another cause."),
-    ("2.00", "Unexplained. Shows whether the crack is growing."),
-  ] {
+  for (last, words) in [("1.99", sentences.another_cause), ("2.00", sentences.growth_is_open)] {
     tab = open_with(creeping(survey, "G", last), "Monitoring plan")
     expect tab.texts(css(".conclusion h2")) == ["The left pier sank"]
     expect tab.texts(css(".purpose"))[0] == words
@@ -119,9 +109,7 @@ fn moving(survey: Survey, movement: Movement) -> Survey {
   creeping(fitted, "A", "2.00")
 }
 
-const playing_down = [
-  "next inspection", "90 days", "No sinking", "something else", "rusting", "frost", "crushing",
-]
+const playing_down = sentences.other_causes + ["next inspection", "90 days", "No sinking"]
 
 test "whatever was seen, no part puts off a moving pier or rules it out" {
   set_time_limit(120s)

@@ -5,8 +5,9 @@ import ../phrases { unapproved_words }
 import ../rules/logbook { Figure, Letter, Visit }
 import ../rules/samples { day, plan_of, step, tied_bay, visited }
 import ../rules/survey { Survey }
+import ../sentences { reassures }
 import ../summary
-import ./helpers { add_visit, figure_field, open_with, reassures, saved_survey }
+import ./helpers { add_visit, figure_field, open_with, saved_survey }
 
 with test_tabs
 
@@ -26,14 +27,13 @@ fn still_for_400_days() -> Survey {
   survey
 }
 
-const slid = "A stone of the arch has slid. Keep people out from under it, and call a structural engineer today."
-
 test "400 still visits reassure nobody, and a jump after them is still caught" {
   set_time_limit(120s)
   tab = open_with(still_for_400_days(), "Interview")
   for part in Part.all {
     tab.click(part.title)
-    expect tab.texts(css(".alert")) == if part == :comparison { [] } else { [slid] }
+    expect tab.texts(css(".alert"))
+      == if part == :comparison { [] } else { [sentences.stone_has_slid] }
     expect not reassures(tab.screen().replace(summary.caution, ""))
     expect unapproved_words(tab.screen()).all(word => word is "oswin" | "st" | "jan" | "feb")
   }
@@ -41,7 +41,7 @@ test "400 still visits reassure nobody, and a jump after them is still caught" {
   tab.type(figure_field("C"), "3")
   tab.click("Add visit")
   expect tab.texts(css(".alert")) == [
-    slid,
+    sentences.stone_has_slid,
     "Gauge C moved 1.00 mm between Feb 4, 2027 and Mar 1, 2027. Call a structural engineer today.",
   ]
   expect saved_survey(tab).logbook.visits.size == 401

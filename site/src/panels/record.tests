@@ -1,5 +1,6 @@
 import test_tabs { BrowserTab, css, wait }
-import ../rules/samples { nearly_sunk, tied_bay, visited }
+import ../rules/samples { nearly_sunk, short_of_a_jump, tied_bay, visited }
+import ../sentences
 import ./helpers { add_visit, noon_on, open_with }
 
 with test_tabs
@@ -12,7 +13,7 @@ fn trace(tab: BrowserTab, tag: Str, channel: Int = 0) -> Text? {
 }
 
 test "each gauge has its own change, chart and due date, and one that was left out isn't still" {
-  tab = open_with(visited(tied_bay(), ["10-01 A=2.00 B=0.15", "10-15 A=2.99"]), "Readings")
+  tab = open_with(short_of_a_jump(), "Readings")
   expect card(tab, "A") == [
     "First read on Oct 1, 2026, and last on Oct 15, 2026.",
     "Changed by 0.99 mm",
@@ -53,7 +54,7 @@ test "a gauge that's no longer called for keeps its record" {
   var survey = visited(tied_bay(), ["10-01 C=1.00", "10-15 C=0.75"])
   survey.record(:right_upper_haunch, :closed)
   expect card(open_with(survey, "Readings"), "C") == [
-    "No longer called for. Keep reading it until the engineer says otherwise.",
+    sentences.dropped,
     "First read on Oct 1, 2026, and last on Oct 15, 2026.",
     "Changed by -0.25 mm",
     "Due on Oct 29, 2026",

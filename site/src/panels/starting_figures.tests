@@ -1,6 +1,6 @@
 // A new visit starts from each gauge's last figures.
 import test_tabs { BrowserTab, css, open_tab, wait }
-import ../rules/samples { nearly_sunk, tied_bay, visited }
+import ../rules/samples { nearly_sunk, tied_bay, twice_visited, visited }
 import ./helpers {
   add_visit, delete_visit, figure_field, noon_on, open_with, saved_survey, temperature_field,
   type_visit,
@@ -8,8 +8,6 @@ import ./helpers {
 
 with test_tabs
 with Clock = noon_on("10-15")
-
-const two_visits = visited(tied_bay(), ["10-01 A=2.00 B=0.15", "10-15 A=2.40"])
 
 // What each of these gauges has in its first field, and when it says that it was last read.
 fn shown(tab: BrowserTab, tags: Str) -> List<Text> {
@@ -42,7 +40,7 @@ test "each visit starts from the one before, and the temperature starts blank" {
 }
 
 test "the starting figures follow the form's date" with Clock = noon_on("10-29") {
-  tab = open_with(two_visits, "Readings")
+  tab = open_with(twice_visited(), "Readings")
   latest: List<Text> = ["2.40 Last read on Oct 15, 2026.", "0.15 Last read on Oct 1, 2026."]
   expect shown(tab, "A B") == latest
   for date in ["10-10", "10-15"] {
@@ -57,7 +55,7 @@ test "the starting figures follow the form's date" with Clock = noon_on("10-29")
 }
 
 test "an incomplete date goes by today, and so passes over today's visit" {
-  tab = open_with(two_visits, "Readings")
+  tab = open_with(twice_visited(), "Readings")
   tab.type("Date", "")
   expect shown(tab, "A") == ["2.00 Last read on Oct 1, 2026."]
 }
@@ -65,7 +63,7 @@ test "an incomplete date goes by today, and so passes over today's visit" {
 test "an edited field keeps what was typed, even if that's nothing or the figure that it had"
     with Clock = noon_on("10-29") {
   typed = each("2.55", "", "2.40")
-  tab = open_with(two_visits, "Readings")
+  tab = open_with(twice_visited(), "Readings")
   tab.type(figure_field("A"), typed)
   type_visit(tab, "10-10")
   for label in ["Findings", "Readings"] { tab.click(label) }
@@ -75,7 +73,7 @@ test "an edited field keeps what was typed, even if that's nothing or the figure
 }
 
 test "a figure that's rubbed out stays out, but doesn't begin a visit" {
-  tab = open_with(two_visits, "Readings")
+  tab = open_with(twice_visited(), "Readings")
   tab.type(figure_field("A"), "")
   tab.reload()
   tab.click("Readings")
@@ -91,7 +89,7 @@ test "a figure that's rubbed out stays out, but doesn't begin a visit" {
 
 test "a correction shows only its own figures, and the starting ones follow it and a deletion"
     with Clock = noon_on("10-29") {
-  tab = open_with(two_visits, "Readings")
+  tab = open_with(twice_visited(), "Readings")
   tab.click("Correct the visit of Oct 15, 2026")
   expect shown(tab, "A B") == ["2.40", ""]
   tab.type(figure_field("A"), "2.45")
@@ -137,28 +135,28 @@ test "an example starts from its own figures, which can be read and edited on a 
 
 test "a starting figure that's left alone isn't a reading, so its gauge never counts as still"
     with Clock = noon_on("10-29") {
-  tab = open_with(two_visits, "Readings")
+  tab = open_with(twice_visited(), "Readings")
   tab.click("Add visit")
-  expect saved_survey(tab) == two_visits
+  expect saved_survey(tab) == twice_visited()
 
   tab.type(figure_field("A"), "2.55")
   expect tab.count(css(".starting")) == 1 and tab.is_visible(css("[data-tag=B] .starting"))
   tab.click("Add visit")
-  expect saved_survey(tab) == visited(two_visits, ["10-29 A=2.55"])
+  expect saved_survey(tab) == visited(twice_visited(), ["10-29 A=2.55"])
   expect tab.is_visible("Entered the visit of Oct 29, 2026. Left grey, and so not read: B.")
   expect tab.texts(css("article[data-tag=B] .due")) == ["Due on Oct 15, 2026 Overdue"]
 }
 
 test "a gauge that reads the same takes one press, and then keeps its figure like a typed one"
     with Clock = noon_on("10-29") {
-  tab = open_with(two_visits, "Readings")
+  tab = open_with(twice_visited(), "Readings")
   tab.click("Gauge A reads the same")
   expect tab.is_disabled("Gauge A reads the same") and not tab.is_disabled("Gauge B reads the same")
   type_visit(tab, "10-10")
   tab.reload()
   tab.click("Readings")
   tab.click("Add visit")
-  expect saved_survey(tab) == visited(two_visits, ["10-10 A=2.40"])
+  expect saved_survey(tab) == visited(twice_visited(), ["10-10 A=2.40"])
 }
 
 test "editing one of a gauge's figures doesn't vouch for the other" {
@@ -177,7 +175,7 @@ test "editing one of a gauge's figures doesn't vouch for the other" {
 
 test "another tab's changes move the starting figures, and leave what was typed"
     with Clock = noon_on("10-29") {
-  first = open_with(two_visits, "Readings")
+  first = open_with(twice_visited(), "Readings")
   second = open_tab("/")
   second.click("Readings")
   first.type(figure_field("A"), "2.55")
@@ -202,7 +200,7 @@ test "a visit that was half typed before fields had starting figures still opens
 }
 
 test "Start over clears the starting figures, and Undo brings them back with what was rubbed out" {
-  tab = open_with(two_visits, "Readings")
+  tab = open_with(twice_visited(), "Readings")
   tab.type(figure_field("B"), "")
   for label in ["Interview", "Start over", "Clear them", "Readings"] { tab.click(label) }
   expect shown(tab, "A B") == ["", ""]

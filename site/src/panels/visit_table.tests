@@ -1,5 +1,5 @@
 import test_tabs { BrowserTab, css }
-import ../rules/samples { nearly_sunk, tied_bay, visited }
+import ../rules/samples { nearly_sunk, short_of_a_jump, tied_bay }
 import ./helpers {
   add_visit, delete_visit, figure_field, open_with, saved_survey, temperature_field, type_visit,
 }
@@ -9,8 +9,6 @@ with test_tabs
 fn table_rows(tab: BrowserTab) -> List<Text> {
   tab.texts(css("#visits :is(.when, .figures)")).chunks(2).list().map(cells => cells.join(" | "))
 }
-
-const two_visits = visited(tied_bay(), ["10-01 A=2.00 B=0.15", "10-15 A=2.99"])
 
 test "every visit is listed in date order, and a gauge that wasn't read says so" {
   tab = open_with(nearly_sunk(), "Readings")
@@ -25,7 +23,7 @@ test "every visit is listed in date order, and a gauge that wasn't read says so"
 }
 
 test "a correction outlasts a reload, and leaves a half-typed new visit waiting" {
-  tab = open_with(two_visits, "Readings")
+  tab = open_with(short_of_a_jump(), "Readings")
   type_visit(tab, "10-20 C=7")
   tab.click("Correct the visit of Oct 1, 2026")
   expect ["A", "B", "C"].map(tag => tab.value(figure_field(tag))) == ["2.00", "0.15", ""]
@@ -43,11 +41,11 @@ test "a correction outlasts a reload, and leaves a half-typed new visit waiting"
 }
 
 test "a correction can be given up, and goes if its visit is deleted" {
-  tab = open_with(two_visits, "Readings")
+  tab = open_with(short_of_a_jump(), "Readings")
   tab.click("Correct the visit of Oct 1, 2026")
   type_visit(tab, "10-02 A=9")
   tab.click("Leave it as it was")
-  expect saved_survey(tab) == two_visits and tab.value(figure_field("A")) == "2.99"
+  expect saved_survey(tab) == short_of_a_jump() and tab.value(figure_field("A")) == "2.99"
 
   tab.click("Correct the visit of Oct 1, 2026")
   delete_visit(tab, "Oct 1, 2026")
@@ -55,9 +53,9 @@ test "a correction can be given up, and goes if its visit is deleted" {
 }
 
 test "a visit is deleted only after confirming" {
-  tab = open_with(two_visits, "Readings")
+  tab = open_with(short_of_a_jump(), "Readings")
   for label in ["Delete the visit of Oct 1, 2026", "Cancel"] { tab.click(label) }
-  expect saved_survey(tab) == two_visits
+  expect saved_survey(tab) == short_of_a_jump()
   delete_visit(tab, "Oct 1, 2026")
   expect table_rows(tab) == ["Oct 15, 2026 | A 2.99"]
   expect tab.is_visible("Deleted the visit of Oct 1, 2026.")

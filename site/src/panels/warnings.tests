@@ -1,17 +1,15 @@
 import test_tabs { BrowserTab, css, wait }
-import ../rules/samples { nearly_sunk, step, tied_bay, visited }
+import ../rules/samples { nearly_sunk, short_of_a_jump, step, tied_bay, visited }
+import ../sentences
 import ./helpers { add_visit, delete_visit, noon_on, open_with, type_visit }
 
 with test_tabs
 with Clock = noon_on("10-20")
 
-const this_month =
-  "Have a structural engineer see this bay this month, or sooner if any crack is fresh."
-
 // The plan always has a referral or a warning. The other three parts have only what's for today.
 fn expect_warnings(tab: BrowserTab, urgent: List<Text>) {
   tab.click("Monitoring plan")
-  expect tab.texts(css(".alert")) == if urgent.is_empty() { [this_month] } else { urgent }
+  expect tab.texts(css(".alert")) == if urgent.is_empty() { [sentences.this_month] } else { urgent }
   expect tab.has_text(
     css("#routine"),
     if urgent.is_empty() { "every 14 days" } else { "every day" },
@@ -23,7 +21,7 @@ fn expect_warnings(tab: BrowserTab, urgent: List<Text>) {
 }
 
 test "a jump calls for an engineer today, until it's corrected" {
-  tab = open_with(visited(tied_bay(), ["10-01 A=2.00 B=0.15", "10-15 A=2.99"]), "Readings")
+  tab = open_with(short_of_a_jump(), "Readings")
   expect_warnings(tab, [])
 
   warning =
@@ -83,7 +81,7 @@ test "the alarm stands beside a referral that's for today already" {
   var survey = visited(tied_bay(), ["10-01 H=5200", "10-02 H=5201"])
   survey.record(:left_shoulder, step(:unclear))
   expect_warnings(open_with(survey, "Readings"), [
-    "A stone of the arch has slid. Keep people out from under it, and call a structural engineer today.",
+    sentences.stone_has_slid,
     "Gauge H moved 1.00 mm between Oct 1, 2026 and Oct 2, 2026. Call a structural engineer today.",
   ])
 }

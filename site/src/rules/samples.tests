@@ -117,6 +117,12 @@ pub fn tied_bay() -> Survey {
   hiding([:left_floor, :right_floor, :wall], three_hinges(:closed))
 }
 
+// The tied bay with two visits, of which the second left B out.
+pub fn twice_visited() -> Survey { visited(tied_bay(), ["10-01 A=2.00 B=0.15", "10-15 A=2.40"]) }
+
+// The same, but A has moved by a hundredth less than would raise the alarm.
+pub fn short_of_a_jump() -> Survey { visited(tied_bay(), ["10-01 A=2.00 B=0.15", "10-15 A=2.99"]) }
+
 // A left pier that sank nearly fits. A is a tell-tale at joint 1, E is the pin and F is the tape.
 pub fn nearly_sunk() -> Survey {
   var survey = partly_sunk(:closed)

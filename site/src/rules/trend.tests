@@ -1,5 +1,6 @@
 import test_tabs { BrowserTab, css }
 import ../panels/helpers { open_with }
+import ../sentences
 import ./diagnosis { diagnose }
 import ./joints { Joint }
 import ./movement { Cause }
@@ -83,7 +84,7 @@ test "less growth, or a fall, settles nothing, and a still gauge rules nothing o
 test "two confirmed movements are both given, and don't make a pair the proposal" with test_tabs {
   tab = open_with(fortnightly(nearly_sunk(), "E F", ["0.30", "1.00", "1.70", "2.30"]), "Findings")
   expect_conclusion(tab, [
-    "Nearest movement, though not a full fit",
+    sentences.not_a_full_fit,
     "The left pier sank",
     "Gauge E shows that the left pier is sinking.",
     "Gauge F shows that the left pier is moving outward.",
