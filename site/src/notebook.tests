@@ -1,8 +1,8 @@
 // Nothing that the mason has put in is lost.
-import random
 import test_tabs { BrowserTab, css, open_tab }
-import ./panels/helpers { add_visit, figure_field, open_with, saved_survey, temperature_field }
-import ./rules/joints { joint_count }
+import ./panels/helpers {
+  add_visit, figure_field, open_with, saved_survey, start_another_bay, temperature_field,
+}
 import ./rules/samples { sunk, tied_bay, visited }
 import ./sentences
 
@@ -15,14 +15,6 @@ test "a crack that's been typed but not added is still there after a look at the
   tab.click("Interview")
   tab.click("Add crack")
   expect tab.texts(css(".other-cracks li")) == ["Through the capital"]
-}
-
-test "the bay's name is kept without leaving its field" {
-  tab = open_with(sunk(), "Monitoring plan")
-  tab.type("Building and bay", "St Oswin, bay 3")
-  tab.reload()
-  tab.click("Monitoring plan")
-  expect tab.value("Building and bay") == "St Oswin, bay 3"
 }
 
 const text_field = "input:not([type=range], [type=checkbox], [type=date]), textarea"
@@ -100,75 +92,6 @@ test "a crack can be typed and added while nothing can be saved" {
   tab.click("Add crack")
   expect tab.texts(css(".other-cracks li")) == ["Through the capital"]
   expect tab.value("A crack somewhere else?") == ""
-}
-
-fn name_the_bay(tab: BrowserTab, name: Str) {
-  tab.click("Monitoring plan")
-  tab.type("Building and bay", name)
-  tab.click("Interview")
-}
-
-fn start_another_bay(tab: BrowserTab) {
-  tab.click("Start over")
-  tab.click("Clear them")
-}
-
-test "a bay that Undo brings back has its own name, and not the next bay's" {
-  third = Survey { ..sunk(), name: "Bay 3" }
-  tab = open_with(third, "Interview")
-  start_another_bay(tab)
-  name_the_bay(tab, "Bay 4")
-  tab.click("Undo")
-  expect saved_survey(tab) == third
-}
-
-test "Undo doesn't bring back a name that was rubbed out" {
-  tab = open_with(Survey { name: "The wrong bay" }, "Interview")
-  tab.click("It's closed")
-  name_the_bay(tab, "")
-  tab.click("Undo")
-  expect saved_survey(tab) == Survey {}
-}
-
-// The bays that have been surveyed in turn, each with the name that it was last given.
-data Bay { name: Text = "", answers: Int = 0 }
-
-test "through any run of answers, names, fresh starts and Undos, each bay keeps its own name" {
-  set_time_limit(120s)
-  var rng = random.new(0), bays: List<Bay> = [Bay {}], returns = 0
-  tab = open_tab("/")
-  for step in 0..80 {
-    last = bays.size - 1
-    match rng.below(5) {
-      0 if bays[last].answers < joint_count => {
-        tab.click("It's closed")
-        bays[last].answers += 1
-      }
-      1 => {
-        bays[last].name = if rng.chance(0.3) { "" } else { "Bay {step}" }
-        name_the_bay(tab, bays[last].name)
-      }
-      2 if bays[last].answers > 0 => {
-        start_another_bay(tab)
-        bays.push(Bay {})
-      }
-      3 if bays[last].answers > 0 => {
-        tab.click("Undo")
-        bays[last].answers -= 1
-      }
-      3 if last > 0 => {
-        tab.click("Undo")
-        bays.truncate(last)
-        returns += 1
-      }
-      else => continue
-    }
-
-    kept = saved_survey(tab)
-    expect bays.last() == Bay { name: kept.name, answers: kept.answered_count() }
-  }
-
-  expect returns >= 3
 }
 
 test "Start over warns that it clears the visits, and Undo brings them back with their letters" {

@@ -21,6 +21,8 @@ pub fn open_with(survey: Survey, part: Str) -> BrowserTab {
   tab
 }
 
+pub fn plan_for(survey: Survey) -> BrowserTab { open_with(survey, "Monitoring plan") }
+
 // The page takes this for another tab's change.
 pub fn store_survey(tab: BrowserTab, survey: Survey) {
   tab.store(:local, "survey", json.encode(survey))
@@ -53,4 +55,9 @@ pub fn add_visit(tab: BrowserTab, written: Str) {
 pub fn delete_visit(tab: BrowserTab, date: Str) {
   tab.click("Delete the visit of {date}")
   tab.click("Delete it")
+}
+
+pub fn start_another_bay(tab: BrowserTab) {
+  tab.click("Start over")
+  tab.click("Clear them")
 }

@@ -172,3 +172,16 @@ fn letter_of(tag: Str) -> Letter {
 fn figure_of(written: Str) -> Figure {
   Figure.of(Millimetres.read(written) else panic("it's a number")) else panic("it's a figure")
 }
+
+// Four visits, at which each of these gauges reads the four figures and `others` are read too.
+pub fn fortnightly(take survey: Survey, tags: Str, figures: [Str], others: Str = "") -> Survey {
+  for i, date in ["10-01", "10-15", "10-29", "11-12"] {
+    own = tags.words().list().map(tag => "{tag}={figures[i]}")
+    survey = visited(survey, ["{date} {own.join(" ")} {others}"])
+  }
+
+  survey
+}
+
+// Four figures that grow by just enough to confirm a movement, and raise no alarm.
+pub const growing = ["2400.30", "2401.00", "2401.70", "2402.30"]
