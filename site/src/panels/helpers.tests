@@ -61,3 +61,11 @@ pub fn start_another_bay(tab: BrowserTab) {
   tab.click("Start over")
   tab.click("Clear them")
 }
+
+// What each of these gauges has in its first field, and when it says that it was last read.
+pub fn fields_shown(tab: BrowserTab, tags: Str) -> List<Text> {
+  tags.words().list().map(tag => {
+    last_read = tab.texts(css(".gauge-fields[data-tag='{tag}'] .last-read p"))
+    ([tab.value(figure_field(tag))] + last_read).join(" ")
+  })
+}

@@ -1,9 +1,9 @@
 // A fitted gauge keeps its letter and its place on the plan.
 import test_tabs { BrowserTab, css }
-import ../rules/samples { tied_bay, visited }
+import ../rules/samples { survey_of, tied_bay, visited }
 import ../rules/survey { Survey }
 import ../sentences
-import ./helpers { plan_for }
+import ./helpers { add_visit, plan_for, saved_survey }
 
 with test_tabs
 
@@ -94,4 +94,24 @@ test "a survey that was saved before there were visits opens with none, and the 
   ]
   tab.click("Readings")
   expect tab.is_visible("There are no visits yet.")
+}
+
+test "the letters go on from Z to A2, on the plan, in the record and in the warning" {
+  survey = Survey {
+    ..survey_of([], :closed),
+    other_cracks: List.filled_by(26, i => "Crack {i + 1}"),
+  }
+
+  tab = plan_for(survey)
+  expect lettered_places(tab)[25..]
+    == ["Z Crack 26", "A2 Left pier", "B2 Right pier", "C2 Between the capitals"]
+
+  tab.click("Readings")
+  visits = ["10-01 C2=5200", "10-15 C2=5201"]
+  for visit in visits { add_visit(tab, visit) }
+  expect saved_survey(tab) == visited(survey, visits)
+  expect tab.texts(css("#alarm")) == [
+    "Gauge C2 moved 1.00 mm between Oct 1, 2026 and Oct 15, 2026. Call a structural engineer today.",
+  ]
+  expect tab.texts(css("#unread")).join("").ends_with(" Y, Z, A2 and B2.")
 }

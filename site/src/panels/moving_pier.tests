@@ -7,7 +7,7 @@ import ../rules/gauge { Gauge }
 import ../rules/joints { Joint }
 import ../rules/logbook { Letter, Visit }
 import ../rules/movement { Movement }
-import ../rules/samples { day, drawn_survey, gap, predictions, sunk, survey_of, visited }
+import ../rules/samples { day, drawn_survey, gap, hiding, predictions, sunk, survey_of, visited }
 import ../rules/survey { Survey }
 import ../sentences { blames_another_cause }
 import ./helpers { add_visit, delete_visit, noon_on, open_with, store_survey }
@@ -55,6 +55,26 @@ test "the alarm replaces the referral for a moving pier" {
     "every day until the engineer has been",
     "Oct 6, 2026",
   )
+}
+
+test "an unseen joint is given as the reason ahead of a moving pier, and only on the plan" {
+  tab = open_with(creeping(hiding([:wall], all_closed), "A", "2.50"), "Interview")
+  expect tab.count(css(".alert")) == 0
+  tab.click("Monitoring plan")
+  expect tab.texts(css(".alert, .confirmation")) == [
+    "Some joints weren't seen. Have a structural engineer look at them this month.",
+    "Gauge A shows that the left pier is sinking.",
+  ]
+  expect tab.texts(css(".purpose"))
+    == List<Text>.filled(3, "A baseline, against which any later movement will show.")
+
+  for label in ["Interview", "13. Wall above the crown: not seen", "It's closed"] {
+    tab.click(label)
+  }
+
+  expect tab.count(css(".alert")) == 0
+  tab.click("Monitoring plan")
+  expect tab.texts(css(".alert")) == [sentences.pier_is_moving]
 }
 
 fn expect_no_fit(tab: BrowserTab, words: List<Text>, crack_gauge: Str) {

@@ -1,4 +1,4 @@
-// What the plan expects a crack's gauge to show.
+// What the plan expects each gauge to show.
 import test_tabs { BrowserTab, css }
 import ../rules/joints { Joint }
 import ../rules/samples { gap, partly_sunk, step, sunk, survey_of, tied_bay }
@@ -77,4 +77,22 @@ test "a crack that the proposed movement never makes points to another cause" {
   var survey = sunk()
   survey.record(:right_floor, gap(:wider_at_bottom))
   expect row_of(plan_for(survey), "12. Foot of the right pier")[1] == sentences.another_cause
+}
+
+test "a pair gets no figures, and its own gauges settle no tie" {
+  tab = plan_for(
+    survey_of(
+      [(Joint.left_floor, step(:left_lower)), (Joint.right_floor, step(:right_lower))],
+      :closed,
+    )
+  )
+  expect tab.texts(css(".conclusion h2")) == ["Both piers sank"]
+  expect tab.texts(css(".site i")) == ["A", "B", "C", "D", "E"]
+  expect tab.texts(css(".purpose")) == [
+    "Should grow in step with the piers' gauges.",
+    "Should grow in step with the piers' gauges.",
+    "Shows whether the pier is sinking.",
+    "Shows whether the pier is sinking.",
+    "Any widening flattens the arch.",
+  ]
 }

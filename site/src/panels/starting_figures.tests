@@ -2,28 +2,20 @@
 import test_tabs { BrowserTab, css, open_tab, wait }
 import ../rules/samples { nearly_sunk, tied_bay, twice_visited, visited }
 import ./helpers {
-  add_visit, delete_visit, figure_field, noon_on, open_with, saved_survey, temperature_field,
-  type_visit,
+  add_visit, delete_visit, fields_shown, figure_field, noon_on, open_with, saved_survey,
+  temperature_field, type_visit,
 }
 
 with test_tabs
 with Clock = noon_on("10-15")
 
-// What each of these gauges has in its first field, and when it says that it was last read.
-fn shown(tab: BrowserTab, tags: Str) -> List<Text> {
-  tags.words().list().map(tag => {
-    last_read = tab.texts(css(".gauge-fields[data-tag='{tag}'] .last-read p"))
-    ([tab.value(figure_field(tag))] + last_read).join(" ")
-  })
-}
-
 test "each visit starts from the one before, and the temperature starts blank" {
   tab = open_with(tied_bay(), "Readings")
   tab.type(temperature_field, "12")
   add_visit(tab, "10-01 A=2 G=2400.3")
-  expect shown(tab, "A G")
+  expect fields_shown(tab, "A G")
     == ["2.00 Last read on Oct 1, 2026.", "2400.30 Last read on Oct 1, 2026."]
-  expect shown(tab, "B C D E F H").all(it => it == "") and tab.value(temperature_field) == ""
+  expect fields_shown(tab, "B C D E F H").all(it => it == "") and tab.value(temperature_field) == ""
 
   tab.type(figure_field("A"), "2.10")
   tab.type(figure_field("G"), "2400.45")
@@ -35,29 +27,30 @@ test "each visit starts from the one before, and the temperature starts blank" {
   later = open_tab("/")
   later.click("Readings")
   expect later.value("Date") == "2026-10-29"
-  expect shown(later, "A G")
+  expect fields_shown(later, "A G")
     == ["2.10 Last read on Oct 15, 2026.", "2400.45 Last read on Oct 15, 2026."]
 }
 
 test "the starting figures follow the form's date" with Clock = noon_on("10-29") {
   tab = open_with(twice_visited(), "Readings")
   latest: List<Text> = ["2.40 Last read on Oct 15, 2026.", "0.15 Last read on Oct 1, 2026."]
-  expect shown(tab, "A B") == latest
+  expect fields_shown(tab, "A B") == latest
   for date in ["10-10", "10-15"] {
     type_visit(tab, date)
-    expect shown(tab, "A B") == ["2.00 Last read on Oct 1, 2026.", "0.15 Last read on Oct 1, 2026."]
+    expect fields_shown(tab, "A B")
+      == ["2.00 Last read on Oct 1, 2026.", "0.15 Last read on Oct 1, 2026."]
   }
 
   type_visit(tab, "09-20")
-  expect shown(tab, "A B C D E F G H").all(it => it == "")
+  expect fields_shown(tab, "A B C D E F G H").all(it => it == "")
   tab.type("Date", "")
-  expect shown(tab, "A B") == latest
+  expect fields_shown(tab, "A B") == latest
 }
 
 test "an incomplete date goes by today, and so passes over today's visit" {
   tab = open_with(twice_visited(), "Readings")
   tab.type("Date", "")
-  expect shown(tab, "A") == ["2.00 Last read on Oct 1, 2026."]
+  expect fields_shown(tab, "A") == ["2.00 Last read on Oct 1, 2026."]
 }
 
 test "an edited field keeps what was typed, even if that's nothing or the figure that it had"
@@ -84,19 +77,20 @@ test "a figure that's rubbed out stays out, but doesn't begin a visit" {
   expect tab.value(figure_field("A")) == ""
   tab.click("Add visit")
   wait(24h)
-  expect shown(tab, "A B") == ["2.40 Last read on Oct 15, 2026.", "0.20 Last read on Oct 16, 2026."]
+  expect fields_shown(tab, "A B")
+    == ["2.40 Last read on Oct 15, 2026.", "0.20 Last read on Oct 16, 2026."]
 }
 
 test "a correction shows only its own figures, and the starting ones follow it and a deletion"
     with Clock = noon_on("10-29") {
   tab = open_with(twice_visited(), "Readings")
   tab.click("Correct the visit of Oct 15, 2026")
-  expect shown(tab, "A B") == ["2.40", ""]
+  expect fields_shown(tab, "A B") == ["2.40", ""]
   tab.type(figure_field("A"), "2.45")
   tab.click("Save correction")
-  expect shown(tab, "A") == ["2.45 Last read on Oct 15, 2026."]
+  expect fields_shown(tab, "A") == ["2.45 Last read on Oct 15, 2026."]
   delete_visit(tab, "Oct 15, 2026")
-  expect shown(tab, "A") == ["2.00 Last read on Oct 1, 2026."]
+  expect fields_shown(tab, "A") == ["2.00 Last read on Oct 1, 2026."]
 }
 
 test "a tell-tale starts from both of its figures" {
@@ -116,21 +110,21 @@ test "a gauge that's no longer called for has its figure, and the new one at its
 
   expect tab.has_text(css("article[data-tag=A]"), "No longer called for.")
   expect tab.has_text(css(".gauge-fields[data-tag=B]"), "4. Left upper haunch")
-  expect shown(tab, "A B") == ["2.00 Last read on Oct 1, 2026.", ""]
+  expect fields_shown(tab, "A B") == ["2.00 Last read on Oct 1, 2026.", ""]
 }
 
 test "an example starts from its own figures, which can be read and edited on a phone" {
   tab = open_with(visited(tied_bay(), ["10-01 E=7"]), "Interview")
   tab.resize(360, 740)
   for label in ["Behind the pews", "Readings"] { tab.click(label) }
-  expect shown(tab, "E") == ["2402.75 Last read on Sep 22, 2026."]
+  expect fields_shown(tab, "E") == ["2402.75 Last read on Sep 22, 2026."]
   expect not tab.overflows_horizontally(css("html, .visit, .visit :is(div, input)"))
   tab.focus(figure_field("E"))
   for key in ["end", "backspace", "9"] { tab.press(key) }
   expect tab.value(figure_field("E")) == "2402.79"
 
   for label in ["Back to my bay", "Readings"] { tab.click(label) }
-  expect shown(tab, "E") == ["7.00 Last read on Oct 1, 2026."]
+  expect fields_shown(tab, "E") == ["7.00 Last read on Oct 1, 2026."]
 }
 
 test "a starting figure that's left alone isn't a reading, so its gauge never counts as still"
@@ -182,7 +176,7 @@ test "another tab's changes move the starting figures, and leave what was typed"
   second.click("Correct the visit of Oct 15, 2026")
   type_visit(second, "10-16 A=2.45 B=0.25")
   second.click("Save correction")
-  expect shown(first, "A B")
+  expect fields_shown(first, "A B")
     == ["2.55 Last read on Oct 16, 2026.", "0.25 Last read on Oct 16, 2026."]
 }
 
@@ -196,17 +190,19 @@ test "a visit that was half typed before fields had starting figures still opens
   tab.reload()
   tab.click("Readings")
   expect tab.value("Date") == "2026-10-10"
-  expect shown(tab, "A H") == ["2.00 Last read on Oct 1, 2026.", "5200.1 Last read on Oct 1, 2026."]
+  expect fields_shown(tab, "A H")
+    == ["2.00 Last read on Oct 1, 2026.", "5200.1 Last read on Oct 1, 2026."]
 }
 
 test "Start over clears the starting figures, and Undo brings them back with what was rubbed out" {
   tab = open_with(twice_visited(), "Readings")
   tab.type(figure_field("B"), "")
   for label in ["Interview", "Start over", "Clear them", "Readings"] { tab.click(label) }
-  expect shown(tab, "A B") == ["", ""]
+  expect fields_shown(tab, "A B") == ["", ""]
 
   // A figure that's typed and rubbed out again leaves no visit for Undo to ask about.
   for typed in ["1", ""] { tab.type(figure_field("A"), typed) }
   for label in ["Interview", "Undo", "Readings"] { tab.click(label) }
-  expect shown(tab, "A B") == ["2.00 Last read on Oct 1, 2026.", " Last read on Oct 1, 2026."]
+  expect fields_shown(tab, "A B")
+    == ["2.00 Last read on Oct 1, 2026.", " Last read on Oct 1, 2026."]
 }

@@ -1,5 +1,5 @@
 import test_tabs { BrowserTab, css, wait }
-import ../rules/samples { nearly_sunk, short_of_a_jump, step, tied_bay, visited }
+import ../rules/samples { hiding, nearly_sunk, short_of_a_jump, step, tied_bay, visited }
 import ../sentences
 import ./helpers { add_visit, delete_visit, noon_on, open_with, type_visit }
 
@@ -86,7 +86,40 @@ test "the alarm stands beside a referral that's for today already" {
   ])
 }
 
+test "the alarm stands under a hidden fourth crack on every part but Compare, and then alone" {
+  warning =
+    "Gauge A moved 1.00 mm between Oct 1, 2026 and Oct 2, 2026. Call a structural engineer today."
+  survey = visited(hiding([:left_shoulder], tied_bay()), ["10-01 A=2.00", "10-02 A=3.00"])
+  tab = open_with(survey, "Compare")
+  expect tab.count(css(".alert")) == 0
+  expect_warnings(tab, [sentences.fourth_crack_hidden_at("5"), warning])
+
+  for label in ["Interview", "5. Left shoulder: not seen", "It's closed"] { tab.click(label) }
+  expect tab.texts(css(".alert")) == [warning]
+  expect_warnings(tab, [warning])
+}
+
 test "the plan gives both limits" {
   expect open_with(tied_bay(), "Monitoring plan")
     .has_text(css("#routine"), "moves 1 mm between readings or 3 mm from its first,")
+}
+
+test "a saved survey that can't be read is owned up to in the mason's own bay, and not an example" {
+  tab = test_tabs.open_tab("/")
+  tab.store(:local, "survey", `{"answers":[["spire","closed"]]}`)
+  tab.reload()
+  lost = "The survey that this browser had saved couldn't be read, so this one starts blank."
+  for part in ["Readings", "Interview"] {
+    tab.click(part)
+    expect tab.is_visible(lost)
+  }
+
+  tab.click("The broken drain")
+  for part in ["Readings", "Interview"] {
+    tab.click(part)
+    expect not tab.is_visible(lost)
+  }
+
+  tab.click("Back to my bay")
+  expect tab.is_visible(lost)
 }
