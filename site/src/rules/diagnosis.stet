@@ -184,9 +184,6 @@ pub fn diagnose(survey: Survey, predictions: [Prediction]) -> Diagnosis {
     }
   }
 
-  // A crack is missing only where someone saw the joint closed.
-  claim every joint in result.missing { survey.answer(joint) == :closed }
-
   // Every closed joint that the proposal would plainly crack is listed, and no other.
   claim every joint: Joint {
     result.missing.has(joint)

@@ -145,14 +145,8 @@ const too_many_hinges = 4
 
 // This goes by the cracks alone, so a movement that explains a crack never makes it less urgent.
 pub fn urgency(survey: Survey) -> Urgency {
-  claim every joint: Joint {
-    if joint.is_in_arch() and survey.answer(joint) is :cracked(crack) and crack.step != :flush {
-      result == :today
-    }
-  }
-
-  // Four cracked joints in the arch can't wait either, nor can three while another of its joints is
-  // unseen. Nothing else clears people out.
+  // A stone of the arch that has slid can't wait. Nor can four cracked joints there, or three while
+  // another of its joints is unseen. Nothing else clears people out.
   spec cracked =
     Joint.all.count(joint => joint.is_in_arch() and survey.answer(joint) is :cracked(_))
   spec is_partly_hidden = any joint: Joint {

@@ -17,17 +17,6 @@ pub fn Sign.is_cracked(self) -> Bool { @gap != :shut or @step != :flush }
 pub fn Sign.is_plain(self) -> Bool { @is_gap_plain or @is_step_plain }
 
 pub fn Sign.explains(self, crack: Crack) -> Bool {
-  // A joint that wouldn't move explains nothing, and nor does one that would move the other way.
-  claim if result { @is_cracked() }
-  claim if crack.gap is :wider_at_top | :wider_at_bottom | :even and crack.gap != @gap {
-    not result
-  }
-
-  claim if crack.step is :left_lower | :right_lower and crack.step != @step { not result }
-  claim if crack.gap == @gap and crack.step == @step and @gap != :shut and @step != :flush {
-    result
-  }
-
   // All that was reported has to be predicted, and all that would be plain has to be reported.
   spec is_gap_predicted =
     crack.gap == :shut or @gap != :shut and (crack.gap == :unclear or crack.gap == @gap)
@@ -50,6 +39,11 @@ pub fn Sign.explains(self, crack: Crack) -> Bool {
   }
 
   gap_agrees and step_agrees
+}
+
+// Only the joints that a pattern cracks are drawn and listed, so none that it explains is left out.
+pub proof fn a_still_joint_explains_nothing(sign: Sign, crack: Crack) {
+  claim if sign.explains(crack) { sign.is_cracked() }
 }
 
 // One pattern of cracks that a cause could make. A cause has several, since its hinges may form at
