@@ -8,19 +8,19 @@ import ./wording { answer_words, joint_label }
 
 with test_tabs
 
-type Entry = answer(Joint, Answer) | note(Text) | fresh_start
+type Statement = answer(Joint, Answer) | note(Text) | fresh_start
 type Topic = shape | direction
 
 // A crack that's being described, and the questions that are still to come.
 data Description { joint: Joint, crack: Crack, to_come: List<Topic> }
 
-// All that the mason has said, in order. Undo can't go back past the first `forgotten` entries.
-data Diary { entries: List<Entry> = [], forgotten: Int = 0, unfinished: Description? = none }
+// All that the mason has said, in order. Undo can't reach the first `forgotten` statements.
+data Diary { statements: List<Statement> = [], forgotten: Int = 0, unfinished: Description? = none }
 
-fn replay(entries: [Entry]) -> Survey {
+fn replay(statements: [Statement]) -> Survey {
   var survey = Survey {}
-  for entry in entries {
-    match entry {
+  for statement in statements {
+    match statement {
       :answer(joint, answer) => survey.record(joint, answer)
       :note(words) => survey.other_cracks.push(words)
       :fresh_start => survey = Survey {}
@@ -31,14 +31,14 @@ fn replay(entries: [Entry]) -> Survey {
 }
 
 fn Diary.survey(self) -> Survey {
-  var survey = replay(@entries)
+  var survey = replay(@statements)
   if @unfinished is some(it) { survey.record(it.joint, :cracked(it.crack)) }
   survey
 }
 
 // An answer that changes nothing isn't a step for Undo.
 fn Diary.enter(edit self, joint: Joint, answer: Answer) {
-  if replay(@entries).answer(joint) != answer { @entries.push(:answer(joint, answer)) }
+  if replay(@statements).answer(joint) != answer { @statements.push(:answer(joint, answer)) }
 }
 
 fn Diary.leave_question(edit self) {
@@ -108,20 +108,20 @@ fn make(move: Move, tab: BrowserTab, edit diary: Diary, edit rng: Rng) -> Bool {
       tab.click("Back")
       diary.unfinished = none
     }
-    :undo if not is_open and diary.entries.size > diary.forgotten => {
+    :undo if not is_open and diary.statements.size > diary.forgotten => {
       tab.click("Undo")
-      _ = diary.entries.pop()
+      _ = diary.statements.pop()
     }
     :note => {
-      words = "Crack {diary.entries.size}"
+      words = "Crack {diary.statements.size}"
       tab.type("A crack somewhere else?", words)
       tab.click("Add crack")
-      diary.entries.push(:note(words))
+      diary.statements.push(:note(words))
     }
     :start_over if not diary.survey().is_blank() => {
       for label in ["Start over", "Clear them"] { tab.click(label) }
       diary.leave_question()
-      diary.entries.push(:fresh_start)
+      diary.statements.push(:fresh_start)
     }
     :other_part => {
       tab.click("Findings")
@@ -150,7 +150,7 @@ fn make(move: Move, tab: BrowserTab, edit diary: Diary, edit rng: Rng) -> Bool {
     else => return false
   }
 
-  if move is :example | :reload | :other_tab { diary.forgotten = diary.entries.size }
+  if move is :example | :reload | :other_tab { diary.forgotten = diary.statements.size }
   true
 }
 
@@ -158,7 +158,7 @@ fn expect_agreement(tab: BrowserTab, diary: Diary) {
   expect saved_survey(tab) == diary.survey()
   expect tab.is_visible("Back") == (diary.unfinished is not none)
   if diary.unfinished is none {
-    expect tab.is_disabled("Undo") == (diary.entries.size == diary.forgotten)
+    expect tab.is_disabled("Undo") == (diary.statements.size == diary.forgotten)
   }
 }
 

@@ -81,8 +81,8 @@ pub live starts = if @correcting is none {
 }
 
 // The letters of the gauges that still show a starting figure.
-pub live unconfirmed =
-  @gauges.filter(row => @entry.is_unconfirmed(row.gauge, @starts)).map(row => row.letter)
+pub live still_grey =
+  @gauges.filter(row => @entry.has_starting_figure(row.gauge, @starts)).map(row => row.letter)
 
 // One that's still being typed counts too.
 pub live has_visits =

@@ -57,19 +57,19 @@ pub fn confirmation(it: Confirmation) -> Text {
   "Gauge {tag(it.letter)} shows that the {it.movement.side.name} pier is {advice.doing(it.movement.manner)}."
 }
 
-// `unconfirmed` has the gauges that still show a starting figure, and so look as if they're filled.
-pub fn refusal(reason: Refusal, unconfirmed: [Letter]) -> Text {
+// `still_grey` has the gauges that still show a starting figure, and so look as if they're filled.
+pub fn refusal(reason: Refusal, still_grey: [Letter]) -> Text {
   match reason {
     :no_date => "Give the visit's date."
     :short_year => "Give the year in full. It can't be before 1900."
     :future_date => "That date is in the future."
     :bad_temperature => "The temperature has to be a number from −40 to 60 °C."
     :bad_figure(letter, flaw) => "Gauge {tag(letter)} has a figure {fault(flaw)}."
-    :half_filled(letter) if unconfirmed.has(letter) => "Gauge {tag(letter)} still has a grey figure from an earlier visit. Edit it, or press “Reads the same” if you read that too."
+    :half_filled(letter) if still_grey.has(letter) => "Gauge {tag(letter)} still has a grey figure from an earlier visit. Edit it, or press “Reads the same” if you read that too."
     :half_filled(letter) =>
       "Gauge {tag(letter)} is only partly filled in. Give all of its figures, or leave it blank."
     :off_the_plan(gauge) => "A gauge with figures has left the plan: {advice.place(gauge)}. Rub them out, or change the survey back."
-    :no_figures if not unconfirmed.is_empty() => "Give a figure for at least one gauge. A grey one counts once you edit it or press “Reads the same”."
+    :no_figures if not still_grey.is_empty() => "Give a figure for at least one gauge. A grey one counts once you edit it or press “Reads the same”."
     :no_figures => "Give a figure for at least one gauge."
   }
 }

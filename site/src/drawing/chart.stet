@@ -2,7 +2,7 @@
 import locale
 import time { Date }
 import ../model/plane { point }
-import ../rules/trend { Point }
+import ../rules/trend { DatedFigure }
 import ./figure { line }
 
 const left = 46.0
@@ -12,8 +12,8 @@ const bottom = 84.0
 
 // Each of `lines` is one figure's readings. Every chart runs over the same dates, so a line stops
 // short where its gauge wasn't read.
-pub view Chart(label: Str, lines: [List<Point>], from: Date, to: Date) {
-  live changes = lines.flat_map(points => points.map(it => since_first(it, points)))
+pub view Chart(label: Str, lines: [List<DatedFigure>], from: Date, to: Date) {
+  live changes = lines.flat_map(figures => figures.map(it => since_first(it, figures)))
 
   // The scale takes in the alarm's 1 mm, so that a hundredth doesn't look like a leap.
   live lowest = min(-1.0, (@changes.min() else 0.0).floor())
@@ -38,8 +38,8 @@ pub view Chart(label: Str, lines: [List<Point>], from: Date, to: Date) {
     if to != from {
       <text x={right} y="100" text-anchor="end">{locale.date(to)}</text>
     }
-    for channel, points in lines key channel {
-      places = points.map(it => point(x(it.date), y(since_first(it, points))))
+    for channel, figures in lines key channel {
+      places = figures.map(it => point(x(it.date), y(since_first(it, figures))))
       <g class="trace" data-channel={channel}>
         <path d={line(places)}/>
         for i, place in places key i {
@@ -50,7 +50,9 @@ pub view Chart(label: Str, lines: [List<Point>], from: Date, to: Date) {
   </svg>
 }
 
-fn since_first(reading: Point, points: [Point]) -> F64 { F64(reading.figure - points[0].figure) }
+fn since_first(dated: DatedFigure, figures: [DatedFigure]) -> F64 {
+  F64(dated.figure - figures[0].figure)
+}
 
 // A sample of one figure's line.
 pub view Swatch(channel: Size) {

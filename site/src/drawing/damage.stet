@@ -29,7 +29,7 @@ pub view Damage(prediction: Prediction?, pose: Pose) {
 pub view Openings(joints: [Joint], prediction: Prediction?, pose: Pose) {
   for joint in joints key joint.name {
     if prediction is some(shown) and shown.sign(joint).is_cracked() {
-      <Opening joint={joint} pose={pose} is_confirmed={verdict_at(joint, shown) == :explained}/>
+      <Opening joint={joint} pose={pose} is_explained={verdict_at(joint, shown) == :explained}/>
     }
   }
 }

@@ -7,11 +7,12 @@ import ../rules/joints { Joint }
 import ../rules/movement { Manner, Movement }
 import ./figure { line, polygon }
 
-// The space that has opened between a joint's two blocks. `is_confirmed` says that it was reported.
-pub view Opening(joint: Joint, pose: Pose, is_confirmed: Bool) {
+// The space that has opened between a joint's two blocks. `is_explained` says that this crack was
+// reported, and isn't only predicted.
+pub view Opening(joint: Joint, pose: Pose, is_explained: Bool) {
   <path
     class="opening"
-    class.confirmed={is_confirmed}
+    class.explained={is_explained}
     data-joint={joint.number()}
     d={polygon(between_faces(joint, pose))}
   />

@@ -1,6 +1,6 @@
 // The drawing that goes beside each part of the page.
 import ../advice
-import ../model/pose { Pose, at_rest }
+import ../model/pose { at_rest }
 import ../notebook
 import ../rules/joints { Joint }
 import ../rules/plan { target_of }

@@ -20,7 +20,7 @@ test "the pier that sank is drawn sinking, and the slider scales that" {
   expect tab.attribute(css(".right-pier"), "transform") == unmoved
   expect tab.attribute(css(".arrow"), "data-movement") == "left_sank"
   expect tab.attribute(css(".arrow"), "transform") == "scale(1 1)"
-  expect joints_matching(tab, ".opening.confirmed") == [1, 2, 6, 9, 13]
+  expect joints_matching(tab, ".opening.explained") == [1, 2, 6, 9, 13]
   expect tab.attribute(css(".opening[data-joint=\"1\"]"), "d")
     == "M -2.400 -1.150 L -2.400 -0.800 L -2.400 0.000 L -2.400 -0.350 Z"
   expect tab.texts(css(".legend li")) == ["Closed", "Explained"]
@@ -38,7 +38,7 @@ test "the drawing tells reported cracks from predicted ones, and hidden joints f
   tab = open_with(survey, "Findings")
 
   expect joints_matching(tab, ".opening") == [1, 2, 6, 9, 13]
-  expect joints_matching(tab, ".opening.confirmed") == [2, 9, 13]
+  expect joints_matching(tab, ".opening.explained") == [2, 9, 13]
   expect joints_matching(tab, ".reported.unexplained") == [4]
   expect tab.texts(css(".marker.unseen")) == ["1"] and tab.texts(css(".marker.missing")) == ["6"]
   expect tab.texts(css(".marker.closed")) == ["3", "5", "7", "8", "10", "11", "12"]

@@ -2,7 +2,7 @@
 import ../drawing/close_up { CloseUp }
 import ../notebook
 import ../rules/joints { Joint }
-import ../rules/survey { Answer, Crack, Gap, Step }
+import ../rules/survey { Crack, Gap, Step }
 import ../wording
 
 pub view Question(joint: Joint) {

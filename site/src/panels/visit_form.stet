@@ -17,10 +17,10 @@ pub view VisitForm(on.done: Text) {
     + notebook.entry.strays(notebook.gauges).map(gauge => Row { tag: "?", gauge })
 
   fn save() {
-    unconfirmed = copy notebook.unconfirmed
+    still_grey = copy notebook.still_grey
     date = notebook.save_visit() catch reason {
       @problem = match reason {
-        Refusal(it) => remarks.refusal(it, unconfirmed)
+        Refusal(it) => remarks.refusal(it, still_grey)
         Clash(it) => remarks.clash(it)
       }
 
@@ -28,7 +28,7 @@ pub view VisitForm(on.done: Text) {
     }
 
     @problem = ""
-    on.done(remarks.entered(date, unconfirmed, is_example: notebook.example is not none))
+    on.done(remarks.entered(date, still_grey, is_example: notebook.example is not none))
   }
 
   <form
@@ -88,9 +88,9 @@ fn drop_correction() {
 }
 
 // The figures are taken first, since a change to the entry may move its date past midnight.
-fn confirm(gauge: Gauge) {
+fn mark_as_same(gauge: Gauge) {
   shown = copy notebook.starts
-  notebook.change_entry(it => it.confirm(gauge, shown))
+  notebook.change_entry(it => it.mark_as_same(gauge, shown))
 }
 
 // A browser keeps one history for all fields, so Ctrl+Z in one would run on into the one before.
@@ -128,8 +128,8 @@ view GaugeFields(tag: Str, gauge: Gauge) {
             type="button"
             class="small"
             aria-label="Gauge {tag} reads the same"
-            disabled={not notebook.entry.is_unconfirmed(gauge, notebook.starts)}
-            on.click={confirm(gauge)}
+            disabled={not notebook.entry.has_starting_figure(gauge, notebook.starts)}
+            on.click={mark_as_same(gauge)}
           >
             "Reads the same"
           </button>

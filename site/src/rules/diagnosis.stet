@@ -314,11 +314,11 @@ spec fn is_measured(found: Fit, survey: Survey, predictions: [Prediction]) -> Bo
 
 // Each cause at its best, with the likeliest first.
 pub fn standings(survey: Survey, predictions: [Prediction]) -> List<Fit> {
-  // Each entry has the counts of a real pattern, and no pattern of its cause would rank higher.
-  claim every entry in result { is_measured(entry, survey, predictions) }
+  // Each has the counts of a real pattern, and no pattern of its cause would rank higher.
+  claim every standing in result { is_measured(standing, survey, predictions) }
   claim every index, one in predictions {
-    any entry in result {
-      entry.cause == one.cause and rank(entry) <= rank(measure(survey, one, index))
+    any standing in result {
+      standing.cause == one.cause and rank(standing) <= rank(measure(survey, one, index))
     }
   }
 
@@ -326,13 +326,13 @@ pub fn standings(survey: Survey, predictions: [Prediction]) -> List<Fit> {
 
   var best = Map<Cause, Fit>()
   for index, prediction in predictions {
-    invariant every cause, entry in best {
-      entry.cause == cause and is_measured(entry, survey, predictions)
+    invariant every cause, standing in best {
+      standing.cause == cause and is_measured(standing, survey, predictions)
     }
 
     invariant every at in 0..index {
-      best.get(predictions[at].cause) is some(entry)
-        and rank(entry) <= rank(measure(survey, predictions[at], at))
+      best.get(predictions[at].cause) is some(standing)
+        and rank(standing) <= rank(measure(survey, predictions[at], at))
     }
 
     found = measure(survey, prediction, index)
@@ -357,7 +357,7 @@ pub spec fn is_as_likely(other: Prediction, proposed: Prediction, survey: Survey
 fn rivals_of(proposal: Fit, survey: Survey, predictions: [Prediction]) -> List<Fit> {
   proved require propose(survey, predictions) == proposal
 
-  // Every reading that's just as likely is named, and no other.
+  // Every explanation that's just as likely is named, and no other.
   claim every other in predictions {
     if is_as_likely(other, predictions[proposal.index], survey) {
       any rival in result { rival.cause == other.cause }

@@ -11,7 +11,8 @@ import ./logbook { Celsius, Figure, Letter, Millimetres, Visit }
 // their place among its channels, and one that's been rubbed out is kept as "".
 pub type TypedFigures = Map<Gauge, Map<Size, Text>>
 
-// This has only what the mason put in. A starting figure stays out until it's edited or confirmed.
+// This has only what the mason put in. A starting figure stays out until it's edited, or its
+// gauge is marked as reading the same.
 pub data Entry { date: Text, temperature: Text = "", figures: TypedFigures = Map() }
 
 pub Entry is Json
@@ -66,13 +67,13 @@ pub table Field.text(self) -> Text {
 }
 
 // Whether any of the gauge's fields still holds its starting figure.
-pub fn Entry.is_unconfirmed(self, gauge: Gauge, starts: LastReadings) -> Bool {
+pub fn Entry.has_starting_figure(self, gauge: Gauge, starts: LastReadings) -> Bool {
   starts.get(gauge) is some(last)
     and List.filled_by(last.figures.size, channel => @figure(gauge, channel)).has(none)
 }
 
 // The mason has read the gauge, and found its starting figures right. They now count as typed.
-pub fn Entry.confirm(edit self, gauge: Gauge, starts: LastReadings) {
+pub fn Entry.mark_as_same(edit self, gauge: Gauge, starts: LastReadings) {
   // Only this gauge's starting figures are taken in, and nothing that was typed is overwritten.
   claim @date == old @date and @temperature == old @temperature
   claim every other: Gauge, place: Size {
@@ -196,8 +197,8 @@ pub fn Entry.visit(self, plan: [Lettered], today: Date) -> Visit {
     }
   }
 
-  // Every figure of a reading was typed or confirmed, so none comes from a field that was left
-  // alone.
+  // Every figure of a reading was typed or marked as the same, so none comes from a field that was
+  // left alone.
   claim if succeeds {
     every letter, _ in result.readings {
       any row in plan {

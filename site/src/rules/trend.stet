@@ -4,43 +4,43 @@ import ./gauge { Gauge }
 import ./logbook { Figure, Letter, Logbook, Millimetres }
 import ./movement { Movement }
 
-pub data Point { key date: Date, figure: Figure }
+pub data DatedFigure { key date: Date, figure: Figure }
 
 // One figure's readings, in date order.
-pub fn series(book: Logbook, letter: Letter, channel: Size) -> List<Point> {
-  // There's a point for each visit that read the gauge, and for no visit that didn't.
+pub fn series(book: Logbook, letter: Letter, channel: Size) -> List<DatedFigure> {
+  // There's one for each visit that read the gauge, and for no visit that didn't.
   claim every visit in book.visits {
     if visit.figure(letter, channel) is some(figure) {
-      result.has(Point { date: visit.date, figure })
+      result.has(DatedFigure { date: visit.date, figure })
     }
   }
 
-  claim every point in result {
+  claim every dated in result {
     any visit in book.visits {
-      visit.date == point.date and visit.figure(letter, channel) == point.figure
+      visit.date == dated.date and visit.figure(letter, channel) == dated.figure
     }
   }
 
   claim every later in 1..result.size { result[later - 1].date < result[later].date }
 
   book.visits.filter_map(visit => visit.figure(letter, channel)
-    .map(figure => Point { date: visit.date, figure }))
+    .map(figure => DatedFigure { date: visit.date, figure }))
 }
 
 // It takes two readings to know of any change, even of none.
-pub fn change(points: [Point]) -> Millimetres? {
-  claim (result is none) == (points.size < 2)
+pub fn change(figures: [DatedFigure]) -> Millimetres? {
+  claim (result is none) == (figures.size < 2)
 
-  if points.size < 2 { none } else { points[points.size - 1].figure - points[0].figure }
+  if figures.size < 2 { none } else { figures[figures.size - 1].figure - figures[0].figure }
 }
 
 pub data Confirmation { letter: Letter, movement: Movement }
 
 const enough_to_confirm: Millimetres = 2
 
-spec fn has_grown_enough(points: [Point]) -> Bool {
-  points.first() is some(first)
-    and points.last() is some(latest)
+spec fn has_grown_enough(figures: [DatedFigure]) -> Bool {
+  figures.first() is some(first)
+    and figures.last() is some(latest)
     and latest.figure.units >= first.figure.units + 200
 }
 
