@@ -1,4 +1,4 @@
-# All that the page may say, under the first file that says it. "…" is a hole for other words.
+# All that the page may say, under a file that says it. "…" is a hole for other words.
 # phrases.tests fails if the source has a string with a word in it that isn't here.
 #
 # Before you add or change a line, read it as a mason would who hopes for good news, along with
@@ -101,6 +101,11 @@ Compare
 Monitoring plan
 Readings
 
+# panels/common/heading.stet
+Building and bay
+Name the building and bay
+Print
+
 # panels/comparison.stet
 Movement
 Missing
@@ -153,9 +158,6 @@ Go back
 # panels/monitoring.stet
 Not seen, so still to be inspected
 The model is a typical pointed arch of 5.2 m span, made of rigid blocks and carrying only its own weight. It wasn't measured from this bay. Its piers only sink or move outward.
-Building and bay
-Name the building and bay
-Print
 Gauge
 What to expect
 Gauges to fit

@@ -6,7 +6,7 @@ import ../rules/fit { Fit, Verdict, verdict }
 import ../rules/joints { Joint }
 import ../rules/movement { Cause }
 import ../wording
-import ./findings { Entry, Ledger }
+import ./common/ledger { Line, Ledger }
 
 var picked: Cause? = none
 
@@ -64,7 +64,7 @@ pub view Comparison() {
   <Ledger
     id="predicted"
     title="If {wording.cause_words(@shown.cause)}"
-    entries={predicted_cracks(@shown)}
+    lines={predicted_cracks(@shown)}
   />
 }
 
@@ -75,12 +75,12 @@ fn pick(movement: Str) {
   Window.scroll_into_view("sheet")
 }
 
-fn predicted_cracks(found: Fit) -> List<Entry> {
+fn predicted_cracks(found: Fit) -> List<Line> {
   prediction = notebook.patterns.predictions[found.index]
   Joint.all.filter(joint => prediction.sign(joint).is_cracked()).map(joint => {
     sign = prediction.sign(joint)
     remark = remark_on(verdict(notebook.survey.answer(joint), sign))
-    Entry {
+    Line {
       place: wording.joint_label(joint),
       detail: "{wording.crack_words(joint, sign.gap, sign.step)}{remark}",
     }

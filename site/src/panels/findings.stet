@@ -5,6 +5,7 @@ import ../rules/diagnosis { Place }
 import ../rules/joints { Joint }
 import ../summary
 import ../wording
+import ./common/ledger { Ledger, Line }
 import ./warnings { UrgentWarning }
 
 pub view Findings() {
@@ -13,7 +14,7 @@ pub view Findings() {
   <Unexplained/>
   <Explained/>
   <Missing/>
-  <Ledger id="unchecked" title="Not seen, so counted neither way" entries={unchecked()}/>
+  <Ledger id="unchecked" title="Not seen, so counted neither way" lines={unchecked()}/>
 }
 
 pub view Conclusion() {
@@ -36,14 +37,14 @@ pub view Conclusion() {
 }
 
 pub view Unexplained() {
-  <Ledger id="unexplained" title="Unexplained" entries={notebook.found.unexplained.map(reported)}/>
+  <Ledger id="unexplained" title="Unexplained" lines={notebook.found.unexplained.map(reported)}/>
 }
 
 pub view Explained() {
   <Ledger
     id="explained"
     title="Explained"
-    entries={notebook.found.explained.map(joint => reported(:joint(joint)))}
+    lines={notebook.found.explained.map(joint => reported(:joint(joint)))}
   />
 }
 
@@ -51,56 +52,40 @@ pub view Missing() {
   <Ledger
     id="missing"
     title="Seen closed, where a crack was expected"
-    entries={notebook.found.missing.map(expected)}
+    lines={notebook.found.missing.map(expected)}
   />
 }
 
-pub data Entry { place: Text, detail: Text }
-
-// A list with a heading, which is left out while it's empty.
-pub view Ledger(id: HtmlName, title: Str, entries: [Entry]) {
-  if not entries.is_empty() {
-    <section id={id} class="ledger">
-      <h3>{title}</h3>
-      <ul>
-        for i, entry in entries key i {
-          <li><b>{entry.place}</b> " " <span>{entry.detail}</span></li>
-        }
-      </ul>
-    </section>
-  }
-}
-
-fn reported(place: Place) -> Entry {
+fn reported(place: Place) -> Line {
   detail = match place {
     :joint(joint) => wording.answer_words(joint, notebook.survey.answer(joint))
     :elsewhere(_) => "not at a joint that the model has"
   }
 
-  Entry { place: summary.place_label(place), detail }
+  Line { place: summary.place_label(place), detail }
 }
 
-fn expected(joint: Joint) -> Entry {
+fn expected(joint: Joint) -> Line {
   sign = notebook.proposed?.sign(joint) else panic("only a proposal expects a crack")
-  Entry {
+  Line {
     place: wording.joint_label(joint),
     detail: "expected {wording.crack_words(joint, sign.gap, sign.step)}",
   }
 }
 
 // The joints where a crack is expected come first, and the rest share a line.
-pub fn unchecked() -> List<Entry> {
+pub fn unchecked() -> List<Line> {
   joints = notebook.survey.unchecked()
   telling = joints.filter(joint => notebook.proposed?.sign(joint).is_plain() else false)
   others = joints.filter(joint => not telling.has(joint)).map(joint => "{joint.number()}")
-  var entries = telling.map(expected)
+  var lines = telling.map(expected)
   if not others.is_empty() {
     noun = if others.size == 1 { "Joint" } else { "Joints" }
-    entries.push(Entry {
+    lines.push(Line {
       place: "{noun} {wording.listed(others)}",
       detail: "could be cracked or closed",
     })
   }
 
-  entries
+  lines
 }

@@ -1,13 +1,14 @@
 // The sheet that goes to the engineer.
 import fields
-import icons { Icon }
-import locale
 import extra/data_table
 import ../advice
 import ../notebook
 import ../rules/lettering { Lettered }
 import ../rules/plan
-import ./findings { Conclusion, Explained, Ledger, Missing, Unexplained }
+import ./common/gauge_site { Site }
+import ./common/heading { Heading }
+import ./common/ledger { Ledger }
+import ./findings { Conclusion, Explained, Missing, Unexplained }
 import ./warnings { AlarmWarning }
 
 data Row { tag: Text, place: Text, instrument: Text, purpose: Text }
@@ -48,24 +49,10 @@ pub view Monitoring() {
   <Unexplained/>
   <Explained/>
   <Missing/>
-  <Ledger id="unchecked" title="Not seen, so still to be inspected" entries={findings.unchecked()}/>
+  <Ledger id="unchecked" title="Not seen, so still to be inspected" lines={findings.unchecked()}/>
   <p class="muted limits">
     "The model is a typical pointed arch of 5.2 m span, made of rigid blocks and carrying only its own weight. It wasn't measured from this bay. Its piers only sink or move outward."
   </p>
-}
-
-pub view Heading() {
-  <div class="heading">
-    <input
-      aria-label="Building and bay"
-      placeholder="Name the building and bay"
-      value={notebook.survey.name}
-      on.input={notebook.rename(value)}
-    />
-    <p class="printed-name">{notebook.survey.name}</p>
-    <span class="muted">{locale.date(notebook.today)}</span>
-    <button class="primary" on.click={Window.print()}><Icon name={icons.printer}/>"Print"</button>
-  </div>
 }
 
 view Gauges() {
@@ -87,8 +74,4 @@ view Gauges() {
       }
     </data_table.Table>
   </section>
-}
-
-pub view Site(tag: Str, place: Str, instrument: Str) {
-  <div class="site"><i>{tag}</i> " " <b>{place}</b> " " <span>{instrument}</span></div>
 }

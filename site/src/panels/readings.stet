@@ -1,6 +1,6 @@
 // Where the gauges' readings are entered and kept.
 import ../notebook
-import ./monitoring { Heading }
+import ./common/heading { Heading }
 import ./record { Record }
 import ./visit_form { VisitForm }
 import ./visit_table { VisitTable }

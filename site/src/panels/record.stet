@@ -8,7 +8,7 @@ import ../rules/lettering { Lettered }
 import ../rules/plan
 import ../rules/trend
 import ../wording
-import ./monitoring { Site }
+import ./common/gauge_site { Site }
 
 live book = notebook.survey.logbook
 live interval = plan.urgency_with_readings(notebook.survey).days_between_readings

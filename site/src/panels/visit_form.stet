@@ -7,7 +7,7 @@ import ../remarks
 import ../rules/entry { Refusal }
 import ../rules/gauge { Gauge }
 import ../rules/logbook { Clash }
-import ./monitoring { Site }
+import ./common/gauge_site { Site }
 
 data Row { tag: Text, gauge: Gauge }
 
