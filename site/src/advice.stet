@@ -8,7 +8,7 @@ import ./rules/logbook { Letter }
 import ./rules/movement { Manner, Movement }
 import ./rules/plan
 import ./rules/survey { Survey }
-import ./rules/trend { confirmations }
+import ./rules/trend { confirmations, is_pier_moving }
 import ./summary
 import ./wording
 
@@ -54,7 +54,7 @@ pub fn purpose(gauge: Gauge, survey: Survey, found: Diagnosis, patterns: Catalog
   // No crack's gauge points away from a movement that the readings confirm.
   confirmed = confirmations(survey.logbook)
   best = found.proposal else return match plan.target_of(gauge) {
-    :crack(_) if found.outcome(survey) == :none_fits and confirmed.is_empty() =>
+    :crack(_) if found.outcome(survey) == :none_fits and not is_pier_moving(confirmed) =>
       blames_another_cause
     :crack(_) => blames_nothing
     else => "A baseline, against which any later movement will show."
@@ -149,67 +149,6 @@ fn reading(verb: Str, millimetres: [F64]) -> Text {
 // A joint that stays shut can come out a hair below zero, which would be written "-0.0".
 fn rounded(millimetres: F64) -> Text {
   millimetres.abs().to_fixed(if millimetres < 5.0 { 1 } else { 0 })
-}
-
-pub fn referral(survey: Survey) -> Text {
-  // No survey lets the mason do without an engineer, and an urgent one is put as urgent.
-  claim result.contains("structural engineer")
-  claim if plan.urgency(survey) == :today {
-    result.ends_with("Keep people out from under it, and call a structural engineer today.")
-      or result.ends_with("keep people out from under it, and call a structural engineer today.")
-  }
-
-  claim if not confirmations(survey.logbook).is_empty() {
-    result.ends_with("call a structural engineer today.") or result.contains("this month")
-  }
-
-  // Only a crack that may be hidden leaves room for an "unless".
-  claim if plan.has_slipped_stone(survey)
-      or plan.urgency(survey) == :today and plan.could_hide_fourth_crack(survey).is_empty() {
-    result.ends_with("Keep people out from under it, and call a structural engineer today.")
-  }
-
-  claim result.starts_with("A stone of the arch has slid.") == plan.has_slipped_stone(survey)
-
-  hidden = plan.could_hide_fourth_crack(survey)
-  match plan.urgency(survey) {
-    :today if not hidden.is_empty() and not plan.has_slipped_stone(survey) => {
-      joints = wording.listed(hidden.map(joint => "{joint.number()}"), conjunction: "or")
-      "The arch has cracked at three joints, and a fourth crack could be hidden at joint {joints}. Unless you can rule that out now, keep people out from under it, and call a structural engineer today."
-    }
-    :today => {
-      reason = if plan.has_slipped_stone(survey) {
-        "A stone of the arch has slid."
-      } else {
-        "The arch has cracked at four joints or more."
-      }
-
-      "{reason} Keep people out from under it, and call a structural engineer today."
-    }
-    :this_month if survey.crack_count() == 0 =>
-      "Some joints weren't seen. Have a structural engineer look at them this month."
-    :this_month =>
-      "Have a structural engineer see this bay this month, or sooner if any crack is fresh."
-    :next_inspection if not confirmations(survey.logbook).is_empty() =>
-      "A pier is moving. Have a structural engineer see this bay this month."
-    :next_inspection => "Give this record to the structural engineer at the next inspection."
-  }
-}
-
-pub fn routine(survey: Survey) -> List<Text> {
-  days = plan.urgency_with_readings(survey).days_between_readings
-  how_often = if days == 1 {
-    "every day until the engineer has been, and then as directed"
-  } else {
-    "every {days} days"
-  }
-
-  [
-    "Read every gauge {how_often}. Keep on for at least a year, since cracks open and close with the seasons.",
-    "Note the temperature with each reading, and photograph each crack beside a scale.",
-    "Call the engineer at once if a gauge moves 1 mm between readings or 3 mm from its first, a new crack appears, or any stone or mortar falls.",
-    "Gauges that stay still don't clear the bay. Only the engineer can end the watch.",
-  ]
 }
 
 expect tag(0) == "A" and tag(25) == "Z" and tag(26) == "A2"

@@ -2,30 +2,28 @@ import random { Rng }
 import ./rules/diagnosis { Place, diagnose }
 import ./rules/fit
 import ./rules/gauge { mount_for }
-import ./rules/samples { drawn_survey, seen_in, step, three_hinges }
+import ./rules/referral { call_for }
+import ./rules/samples { drawn_survey, seen_in, step }
 import ./rules/survey { Crack, Gap, Step }
 import ./sentences { reassures }
+import ./words/referral_words
 
 const patterns = catalogue.build()
 
 test "any survey is referred to an engineer, and nothing in its plan reassures" (survey: Survey) {
   found = diagnose(survey, patterns.predictions)
+  call = call_for(survey)
+  referral = referral_words.sentence(call.reason)
 
-  var sentences = routine(survey)
-    + [referral(survey), summary.headline(survey, found), summary.grounds(survey, found)]
+  var said = referral_words.routine(call.urgency)
+    + [referral, summary.headline(survey, found), summary.grounds(survey, found)]
   for gauge in plan.gauges(survey, found) {
-    sentences.push(instrument(gauge))
-    sentences.push(purpose(gauge, survey, found, patterns))
+    said.push(instrument(gauge))
+    said.push(purpose(gauge, survey, found, patterns))
   }
 
-  expect referral(survey).contains("structural engineer")
-  expect not sentences.any(sentence => reassures(sentence))
-}
-
-test "a stone that has slid is given as the reason, even where a fourth crack could be hidden" {
-  var survey = three_hinges(:unseen)
-  survey.record(:left_of_keystone, step(:unclear))
-  expect referral(survey) == sentences.stone_has_slid
+  expect referral.contains("structural engineer")
+  expect not said.any(sentence => reassures(sentence))
 }
 
 test "a leaning pier's wall should both open and slide" {

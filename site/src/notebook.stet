@@ -7,7 +7,6 @@ import extra/undo
 import ./examples { Example }
 import ./model/catalogue
 import ./model/pose
-import ./rules/alarm
 import ./rules/diagnosis
 import ./rules/entry { Entry, TypedFigures, entry_for }
 import ./rules/interview { next_joint }
@@ -16,6 +15,7 @@ import ./rules/last_reading { LastReadings, last_readings }
 import ./rules/lettering { lettered }
 import ./rules/plan
 import ./rules/prediction { Prediction }
+import ./rules/referral
 import ./rules/survey { Answer, Crack, Gap, Note, Survey }
 import ./rules/trend
 
@@ -160,7 +160,7 @@ pub live standings =
 pub live called_for = plan.gauges(@survey, @found)
 pub live gauges = lettered(@called_for, @survey.logbook)
 pub live fitted = @gauges.filter(row => @survey.logbook.fitted.has(row.letter))
-pub live alarms = alarm.alarms(@survey.logbook)
+pub live call = referral.call_for(@survey)
 pub live confirmations = trend.confirmations(@survey.logbook)
 
 pub table Part | title: Str {

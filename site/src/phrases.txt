@@ -34,21 +34,6 @@ slide
 … about … mm
 … about … to … mm
 Should … for each 10 mm that the capital moves.
-or
-The arch has cracked at three joints, and a fourth crack could be hidden at joint …. Unless you can rule that out now, keep people out from under it, and call a structural engineer today.
-A stone of the arch has slid.
-The arch has cracked at four joints or more.
-… Keep people out from under it, and call a structural engineer today.
-Some joints weren't seen. Have a structural engineer look at them this month.
-Have a structural engineer see this bay this month, or sooner if any crack is fresh.
-A pier is moving. Have a structural engineer see this bay this month.
-Give this record to the structural engineer at the next inspection.
-every day until the engineer has been, and then as directed
-every … days
-Read every gauge …. Keep on for at least a year, since cracks open and close with the seasons.
-Note the temperature with each reading, and photograph each crack beside a scale.
-Call the engineer at once if a gauge moves 1 mm between readings or 3 mm from its first, a new crack appears, or any stone or mortar falls.
-Gauges that stay still don't clear the bay. Only the engineer can end the watch.
 No longer called for. Keep reading it until the engineer says otherwise.
 
 # app.stet
@@ -248,8 +233,6 @@ that isn't under 100,000 mm either way
 There's already a visit on that date. Correct that one, or change the date.
 Another tab has changed the plan. Check the letters, and try again.
 not read
-Gauge … moved … mm between … and ….
-… Call a structural engineer today.
 Gauge … shows that the … pier is ….
 Read only on …, so there's nothing to compare yet.
 First read on …, and last on ….
@@ -336,9 +319,27 @@ the … pier … and the … pier …
 sank
 … outward
 
+# words/referral_words.stet
+or
+The arch has cracked at three joints, and a fourth crack could be hidden at joint …. Unless you can rule that out now, keep people out from under it, and call a structural engineer today.
+A stone of the arch has slid.
+The arch has cracked at four joints or more.
+… Keep people out from under it, and call a structural engineer today.
+Some joints weren't seen. Have a structural engineer look at them this month.
+Have a structural engineer see this bay this month, or sooner if any crack is fresh.
+A pier is moving. Have a structural engineer see this bay this month.
+Give this record to the structural engineer at the next inspection.
+every day until the engineer has been, and then as directed
+every … days
+Read every gauge …. Keep on for at least a year, since cracks open and close with the seasons.
+Note the temperature with each reading, and photograph each crack beside a scale.
+Call the engineer at once if a gauge moves 1 mm between readings or 3 mm from its first, a new crack appears, or any stone or mortar falls.
+Gauges that stay still don't clear the bay. Only the engineer can end the watch.
+Gauge … moved … mm between … and ….
+… Call a structural engineer today.
+
 # Never shown: keys, transforms, and strings in claims.
 structural engineer
-call a structural engineer today.
 this month
 keep people out from under it, and call a structural engineer today.
 Keep people out from under it, and call a structural engineer today.

@@ -2,7 +2,6 @@
 import locale
 import time { Date }
 import ./advice { tag }
-import ./rules/alarm { Alarm }
 import ./rules/entry { Flaw, Refusal }
 import ./rules/gauge { Channel, Gauge }
 import ./rules/lettering { Lettered }
@@ -42,15 +41,6 @@ pub fn period(first: Date, last: Date) -> Text {
   }
 
   "First read on {locale.date(first)}, and last on {locale.date(last)}."
-}
-
-pub fn warning(alarms: [Alarm]) -> Text {
-  moves = alarms.map(it => {
-    (from, to) = (locale.date(it.move.from), locale.date(it.move.to))
-    "Gauge {tag(it.letter)} moved {it.move.size} mm between {from} and {to}."
-  })
-
-  "{moves.join(" ")} Call a structural engineer today."
 }
 
 pub fn confirmation(it: Confirmation) -> Text {

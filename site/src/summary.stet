@@ -2,7 +2,7 @@
 import ./rules/diagnosis { Diagnosis, Place }
 import ./rules/fit { Fit }
 import ./rules/survey { Survey }
-import ./rules/trend { confirmations }
+import ./rules/trend { confirmations, is_pier_moving }
 import ./wording { capitalized, cause_words }
 
 // This stands under every part of the page, whatever was found.
@@ -39,7 +39,7 @@ pub fn grounds(survey: Survey, found: Diagnosis) -> Text {
       unseen = survey.unchecked().size.with_noun("joint wasn't", "joints weren't")
       "A crack away from the joints can't be compared with the movements, and {unseen} seen. A pier may still have moved."
     }
-    :none_fits if not confirmations(survey.logbook).is_empty() => "None of this page's patterns matches what you saw. But a pier is moving, and may be the cause."
+    :none_fits if is_pier_moving(confirmations(survey.logbook)) => "None of this page's patterns matches what you saw. But a pier is moving, and may be the cause."
     :none_fits => "No sinking or outward movement of the piers accounts for what you saw. A pier may have moved inward, which this page can't compare. Or something else may be at work, such as rusting iron, frost or crushing."
   }
 }

@@ -7,10 +7,12 @@ import ./panels/helpers { saved_survey, store_survey }
 import ./rules/diagnosis { Diagnosis, diagnose }
 import ./rules/joints { Joint }
 import ./rules/plan
+import ./rules/referral { call_for }
 import ./rules/samples { drawn_survey, predictions, survey_of }
 import ./rules/survey { Answer, Crack, Gap, Step, Survey }
 import ./sentences
 import ./wording { capitalized, cause_words, joint_label }
+import ./words/referral_words
 
 with test_tabs
 
@@ -114,7 +116,7 @@ test "the page shows all that was found, and draws no unseen joint as closed" {
     tab.click("Monitoring plan")
     expect_account(tab, survey, diagnosed)
     expect tab.texts(css(".site b")) == plan.gauges(survey, diagnosed).map(advice.place)
-    expect tab.texts(css("#referral")) == [advice.referral(survey)]
+    expect tab.texts(css("#referral")) == [referral_words.sentence(call_for(survey).reason)]
     seen.push(diagnosed)
   }
 

@@ -6,10 +6,10 @@ import ../rules/joints { Joint }
 import ../summary
 import ../wording
 import ./common/ledger { Ledger, Line }
-import ./warnings { UrgentWarning }
+import ./warnings { EngineerCall }
 
 pub view Findings() {
-  <UrgentWarning/>
+  <EngineerCall/>
   <Conclusion/>
   <Unexplained/>
   <Explained/>

@@ -7,7 +7,7 @@ import ../summary
 import ./example_picker { ExamplePicker }
 import ./other_cracks { OtherCracks }
 import ./question { Question }
-import ./warnings { LostSurveyWarning, UrgentWarning }
+import ./warnings { EngineerCall, LostSurveyWarning }
 
 pub view Interview() {
   live answered = notebook.survey.answered_count()
@@ -37,7 +37,7 @@ pub view Interview() {
     }
   </div>
   if notebook.current_joint is some(joint) { <Question joint={joint}/> } else { <Finished/> }
-  <UrgentWarning/>
+  <EngineerCall/>
   <SoFar/>
   <OtherCracks/>
   <ExamplePicker/>

@@ -1,5 +1,3 @@
-.alert { font-weight: 500; }
-
 #gauges { display: grid; grid-template-columns: minmax(0, 1fr); gap: 0.25rem; }
 .purpose { padding-block: 0.2rem; line-height: 1.3; white-space: normal; overflow-wrap: anywhere; }
 

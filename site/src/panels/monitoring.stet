@@ -4,12 +4,12 @@ import extra/data_table
 import ../advice
 import ../notebook
 import ../rules/lettering { Lettered }
-import ../rules/plan
+import ../words/referral_words
 import ./common/gauge_site { Site }
 import ./common/heading { Heading }
 import ./common/ledger { Ledger }
 import ./findings { Conclusion, Explained, Missing, Unexplained }
-import ./warnings { AlarmWarning }
+import ./warnings { EngineerCall }
 
 data Row { tag: Text, place: Text, instrument: Text, purpose: Text }
 pub Row is fields.Fields
@@ -29,21 +29,14 @@ live rows = notebook.gauges.map(it => {
 })
 
 pub view Monitoring() {
-  live is_for_today = plan.urgency(notebook.survey) == :today
-
   <Heading/>
-  if @is_for_today or notebook.alarms.is_empty() {
-    <p id="referral" class="alert" class.danger={@is_for_today}>
-      {advice.referral(notebook.survey)}
-    </p>
-  }
-  <AlarmWarning/>
+  <EngineerCall is_on_plan={true}/>
   <Conclusion/>
   <Gauges/>
   <section id="routine">
     <h3>"Readings"</h3>
     <ul>
-      for step in advice.routine(notebook.survey) { <li>{step}</li> }
+      for step in referral_words.routine(notebook.call.urgency) { <li>{step}</li> }
     </ul>
   </section>
   <Unexplained/>

@@ -4,7 +4,7 @@ import ./common/heading { Heading }
 import ./record { Record }
 import ./visit_form { VisitForm }
 import ./visit_table { VisitTable }
-import ./warnings { LostSurveyWarning, UrgentWarning }
+import ./warnings { EngineerCall, LostSurveyWarning }
 
 pub view Readings() {
   var news = ""
@@ -18,7 +18,7 @@ pub view Readings() {
   <div id="news" tabindex="-1">
     <Heading/>
     <LostSurveyWarning/>
-    <UrgentWarning/>
+    <EngineerCall/>
     <p role="status">{@news}</p>
   </div>
   <VisitForm key={notebook.correcting} on.done={announce(value)}/>

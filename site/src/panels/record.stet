@@ -5,13 +5,12 @@ import ../drawing/chart { Chart, Swatch }
 import ../notebook
 import ../remarks
 import ../rules/lettering { Lettered }
-import ../rules/plan
 import ../rules/trend
 import ../wording
 import ./common/gauge_site { Site }
 
 live book = notebook.survey.logbook
-live interval = plan.urgency_with_readings(notebook.survey).days_between_readings
+live interval = notebook.call.urgency.days_between_readings
 
 pub view Record() {
   live unread = notebook.gauges.filter(row => not @book.fitted.has(row.letter))

@@ -1,5 +1,5 @@
 // A new visit starts from each gauge's last figures.
-import test_tabs { BrowserTab, css, open_tab, wait }
+import test_tabs { css, open_tab, wait }
 import ../rules/samples { nearly_sunk, tied_bay, twice_visited, visited }
 import ./helpers {
   add_visit, delete_visit, fields_shown, figure_field, noon_on, open_with, saved_survey,

@@ -1,19 +1,23 @@
-// What shouldn't wait until someone opens the plan.
-import ../advice
+// The call for an engineer, and the warning that a survey was lost.
 import ../notebook
-import ../remarks
-import ../rules/plan
+import ../words/referral_words
 
-pub view UrgentWarning() {
-  if plan.urgency(notebook.survey) == :today {
-    <p id="urgent" class="alert danger" role="alert">{advice.referral(notebook.survey)}</p>
+// The plan's referral is part of the sheet. Anywhere else it's news, and is announced.
+pub view EngineerCall(is_on_plan: Bool = false) {
+  if notebook.call.shows_referral(is_on_plan) {
+    reason = notebook.call.reason
+    if is_on_plan {
+      <p id="referral" class="alert" class.danger={reason.urgency() == :today}>
+        {referral_words.sentence(reason)}
+      </p>
+    } else {
+      <p id="urgent" class="alert danger" role="alert">{referral_words.sentence(reason)}</p>
+    }
   }
-  <AlarmWarning/>
-}
-
-pub view AlarmWarning() {
-  if not notebook.alarms.is_empty() {
-    <p id="alarm" class="alert danger" role="alert">{remarks.warning(notebook.alarms)}</p>
+  if not notebook.call.alarms.is_empty() {
+    <p id="alarm" class="alert danger" role="alert">
+      {referral_words.warning(notebook.call.alarms)}
+    </p>
   }
 }
 

@@ -1,14 +1,11 @@
-// Where to put gauges, and how soon to call the engineer.
-import ./alarm { alarms, is_alarming }
+// Where to put gauges.
 import ./diagnosis { Diagnosis, Place, diagnose, no_single_fits }
 import ./fit { credible, doubt_of, fits }
 import ./gauge { Gauge, mount_for }
 import ./joints { Joint }
-import ./logbook { Letter }
 import ./movement { Cause, Movement }
 import ./prediction { Prediction }
 import ./survey { Survey }
-import ./trend { confirmations }
 
 // What a gauge is there to watch. `pier` is that one movement, and `span` is the distance between
 // the capitals.
@@ -129,124 +126,4 @@ fn is_worth_measuring(movement: Movement, suspects: [Cause]) -> Bool {
 
 pub fn is_part_of(movement: Movement, causes: [Cause]) -> Bool {
   causes.any(cause => cause.movements().has(movement))
-}
-
-// There's no case for a bay that needs no engineer, or no more readings.
-pub table Urgency | days_between_readings: Int {
-  today           | 1
-  this_month      | 14
-  next_inspection | 90
-}
-
-claim every urgency: Urgency { 1 <= urgency.days_between_readings <= 90 }
-
-// An arch stands on three hinges, but a fourth can let it fold.
-const too_many_hinges = 4
-
-// This goes by the cracks alone, so a movement that explains a crack never makes it less urgent.
-pub fn urgency(survey: Survey) -> Urgency {
-  // A stone of the arch that has slid can't wait. Nor can four cracked joints there, or three while
-  // another of its joints is unseen. Nothing else clears people out.
-  spec cracked =
-    Joint.all.count(joint => joint.is_in_arch() and survey.answer(joint) is :cracked(_))
-  spec is_partly_hidden = any joint: Joint {
-    joint.is_in_arch() and survey.answer(joint) is :unasked | :unseen
-  }
-
-  claim (result == :today)
-    == (cracked >= 4 or cracked == 3 and is_partly_hidden or has_slipped_stone(survey))
-
-  claim (result == :next_inspection)
-    == (survey.other_cracks.is_empty() and every joint: Joint { survey.answer(joint) == :closed })
-
-  if has_slipped_stone(survey) or cracks_in_arch(survey) >= too_many_hinges { return :today }
-  if not could_hide_fourth_crack(survey).is_empty() { return :today }
-  if survey.crack_count() > 0 or not survey.unchecked().is_empty() {
-    :this_month
-  } else {
-    :next_inspection
-  }
-}
-
-pub fn urgency_with_readings(survey: Survey) -> Urgency {
-  claim (result == :today) == (urgency(survey) == :today or not alarms(survey.logbook).is_empty())
-  claim if alarms(survey.logbook).is_empty() and confirmations(survey.logbook).is_empty() {
-    result == urgency(survey)
-  }
-
-  // A pier that's shown to be moving never waits, whatever the survey says.
-  claim if not confirmations(survey.logbook).is_empty() {
-    result is :today | :this_month and result.days_between_readings <= 14
-  }
-
-  // No reading can put off the engineer, or the next reading.
-  claim Int(result) <= Int(urgency(survey))
-  claim result.days_between_readings <= urgency(survey).days_between_readings
-
-  if not alarms(survey.logbook).is_empty() { return :today }
-  match urgency(survey) {
-    :next_inspection if not confirmations(survey.logbook).is_empty() => :this_month
-    by_the_cracks => by_the_cracks
-  }
-}
-
-// From the saved visits to the advice: this holds for any figure of any gauge, whether or not the
-// survey still calls for it.
-pub proof fn no_jump_or_drift_waits(
-  survey: Survey,
-  letter: Letter,
-  channel: Size,
-  from: Int,
-  to: Int,
-) {
-  claim if is_alarming(survey.logbook.visits, letter, channel, from, to) {
-    urgency_with_readings(survey) == :today
-  }
-}
-
-// An unseen joint never counts as closed. If a look at any one joint could show four cracks in the
-// arch, the call for an engineer doesn't wait for that look.
-pub proof fn no_hidden_crack_delays_the_call(survey: Survey, hidden: Joint, after_a_look: Survey) {
-  require survey.answer(hidden) is :unasked | :unseen
-  require every joint: Joint {
-    joint == hidden or after_a_look.answer(joint) == survey.answer(joint)
-  }
-
-  claim if Joint.all.count(joint => joint.is_in_arch() and after_a_look.is_cracked(joint)) >= 4 {
-    urgency(survey) == :today
-  }
-
-  count_differs_at(
-    Joint.all,
-    Int(hidden),
-    joint => joint.is_in_arch() and survey.is_cracked(joint),
-    joint => joint.is_in_arch() and after_a_look.is_cracked(joint),
-  )
-}
-
-pub fn has_slipped_stone(survey: Survey) -> Bool {
-  claim result == any joint: Joint {
-    joint.is_in_arch() and survey.answer(joint) is :cracked(crack) and crack.step != :flush
-  }
-
-  Joint.all.any(
-    joint => joint.is_in_arch() and survey.crack(joint) is some(crack) and crack.step != :flush
-  )
-}
-
-// The joints that nobody has seen, where a crack would be the arch's fourth.
-pub fn could_hide_fourth_crack(survey: Survey) -> List<Joint> {
-  spec cracked =
-    Joint.all.count(joint => joint.is_in_arch() and survey.answer(joint) is :cracked(_))
-  claim every joint: Joint {
-    result.has(joint)
-      == (cracked == 3 and joint.is_in_arch() and survey.answer(joint) is :unasked | :unseen)
-  }
-
-  if cracks_in_arch(survey) != too_many_hinges - 1 { return [] }
-  survey.unchecked().filter(joint => joint.is_in_arch())
-}
-
-fn cracks_in_arch(survey: Survey) -> Int {
-  Joint.all.count(joint => joint.is_in_arch() and survey.is_cracked(joint))
 }

@@ -1,6 +1,7 @@
 import ./diagnosis { diagnose }
 import ./gauge { Mount }
-import ./samples { gap, predictions, step, sunk, survey_of }
+import ./joints { Joint }
+import ./samples { gap, predictions, survey_of }
 
 test "unexplained cracks are gauged first, then the rest, then the pier and the span" {
   var survey = survey_of([(Joint.wall, gap(:even))], :unseen)
@@ -17,22 +18,6 @@ test "unexplained cracks are gauged first, then the rest, then the pier and the 
 test "a bay with no cracks still gets a baseline" {
   expect targets(diagnose(survey_of([], :closed), predictions))
     == [Target.pier(:left_sank), Target.pier(:right_sank), Target.span]
-}
-
-test "a fourth crack in the arch is urgent, but steps in the wall and the floor aren't" {
-  var survey = sunk()
-  expect urgency(survey) == :this_month
-  survey.record(:right_springing, gap(:unclear))
-  expect urgency(survey) == :today
-}
-
-test "one slipped stone is urgent, even if nobody can tell which way it went" {
-  expect urgency(survey_of([(Joint.right_shoulder, step(:unclear))], :closed)) == :today
-}
-
-test "only a bay that was seen closed all over can wait for its next inspection" {
-  expect urgency(survey_of([], :closed)) == :next_inspection
-  expect urgency(survey_of([(Joint.wall, :unseen)], :closed)) == :this_month
 }
 
 test "a gauge is known by its instrument and spot, and twin cracks have one each" {

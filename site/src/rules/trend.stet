@@ -68,3 +68,10 @@ pub fn confirmations(book: Logbook) -> List<Confirmation> {
 
   found.sorted_by(it => it.letter)
 }
+
+// Any pier's gauge that confirms its movement shows this, even one that's no longer called for.
+pub fn is_pier_moving(confirmed: [Confirmation]) -> Bool {
+  claim result == (confirmed.size > 0)
+
+  not confirmed.is_empty()
+}

@@ -1,0 +1,1 @@
+#referral { font-weight: 500; }
