@@ -4,7 +4,7 @@ import test_tabs { BrowserTab, css, open_tab }
 import ./panels/helpers { saved_survey }
 import ./rules/joints { Joint }
 import ./rules/survey { Answer, Crack, Survey }
-import ./wording { answer_words, joint_label }
+import ./words/joint_words { answer_words, joint_label }
 
 with test_tabs
 

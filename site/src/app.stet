@@ -9,7 +9,7 @@ import ./panels/interview { Interview }
 import ./panels/monitoring { Monitoring }
 import ./panels/readings { Readings }
 import ./rules/joints { Joint }
-import ./summary
+import ./words/finding_words
 
 view Page() {
   <div class="page">
@@ -48,7 +48,7 @@ view Page() {
           :plan => <Monitoring/>
           :readings => <Readings/>
         }
-        <p class="caution">{summary.caution}</p>
+        <p class="caution">{finding_words.caution}</p>
       </tabs.Panel>
     </main>
     <dialog.ConfirmDialog/>

@@ -5,6 +5,7 @@ import ./phrases { unapproved_words }
 import ./rules/samples { survey_of }
 import ./rules/survey { Survey }
 import ./sentences { reassures }
+import ./words/finding_words
 
 with test_tabs
 
@@ -32,8 +33,8 @@ test "no part of the page declares anything safe, and each says so" {
     tab = open_with(survey, "Interview")
     for part in Part.all {
       tab.click(part.title)
-      expect tab.is_visible(summary.caution)
-      expect not reassures(tab.screen().replace(summary.caution, ""))
+      expect tab.is_visible(finding_words.caution)
+      expect not reassures(tab.screen().replace(finding_words.caution, ""))
       expect unapproved_words(tab.screen()) == []
     }
 
@@ -45,7 +46,7 @@ test "the caution and the referral are still there on paper" {
   tab = open_with(survey_of([], :closed), "Monitoring plan")
   tab.set_printing(true)
   expect not tab.is_visible("Print")
-  expect tab.is_visible(summary.caution)
+  expect tab.is_visible(finding_words.caution)
   expect tab.is_visible(sentences.next_inspection)
 }
 

@@ -125,7 +125,7 @@ test "the style sheets and the page's frame add no words of their own" {
 }
 
 test "the only approved phrases with a reassuring word in them go on to deny it" {
-  expect approved.filter(phrase => reassures(phrase)) == [
+  expect approved.filter(phrase => reassures(phrase)).sorted() == [
     "No longer called for. Keep reading it until the engineer says otherwise.",
     "Nothing here says that the bay is safe. Cracks can be filled, hidden or still to come, so only a structural engineer on site can judge that.",
   ]

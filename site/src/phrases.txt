@@ -5,37 +5,6 @@
 # whatever can fill its holes. It mustn't say or suggest that the bay is safe, that a crack doesn't
 # matter, that a movement is over, or that the engineer or the readings can be done without.
 
-# advice.stet
-ABCDEFGHIJKLMNOPQRSTUVWXYZ
-… pier
-Between the capitals
-Two-way tell-tale across its widest part
-Levelling pin in the plinth, read from a benchmark outside the bay
-Plumb line from the capital
-Tape from the plinth to a pin in the middle of the floor
-Tape or laser across the span
-Demec studs
-Two-way tell-tale
-… at the …
-… at each end, to find its shape
-… across the middle
-Unexplained. Shows whether the crack is growing.
-A baseline, against which any later movement will show.
-Should grow in step with the piers' gauges.
-This helps to settle the tie.
-Any widening flattens the arch.
-Unexplained. Growth here points to another cause.
-sinking
-leaning further
-moving outward
-Shows whether the pier is ….
-open
-slide
-… about … mm
-… about … to … mm
-Should … for each 10 mm that the capital moves.
-No longer called for. Keep reading it until the engineer says otherwise.
-
 # app.stet
 Reading Cracks in Stone
 Cracks tell a mason which way a building is moving.
@@ -208,35 +177,6 @@ Delete the visit of …
 # panels/warnings.stet
 The survey that this browser had saved couldn't be read, so this one starts blank.
 
-# remarks.stet
-Slide
-Opening
-Figure that grows as the pier sinks
-Figure that grows as the pier goes outward
-Span
-Give the visit's date.
-Give the year in full. It can't be before 1900.
-That date is in the future.
-The temperature has to be a number from −40 to 60 °C.
-Gauge … has a figure ….
-Gauge … still has a grey figure from an earlier visit. Edit it, or press “Reads the same” if you read that too.
-Gauge … is only partly filled in. Give all of its figures, or leave it blank.
-A gauge with figures has left the plan: …. Rub them out, or change the survey back.
-Give a figure for at least one gauge. A grey one counts once you edit it or press “Reads the same”.
-Give a figure for at least one gauge.
-Entered the visit of ….
-Left grey, and so not read: ….
-Changes to an example aren't saved.
-that isn't a number, such as 2.35 or -0.4
-with more than two decimals
-that isn't under 100,000 mm either way
-There's already a visit on that date. Correct that one, or change the date.
-Another tab has changed the plan. Check the letters, and try again.
-not read
-Gauge … shows that the … pier is ….
-Read only on …, so there's nothing to compare yet.
-First read on …, and last on ….
-
 # rules/joints.stet
 Foot of the left pier
 Left springing
@@ -252,7 +192,8 @@ Right springing
 Foot of the right pier
 Wall above the crown
 
-# summary.stet
+# words/finding_words.stet
+Gauge … shows that the … pier is ….
 Nothing here says that the bay is safe. Cracks can be filled, hidden or still to come, so only a structural engineer on site can judge that.
 No crack has been reported
 No movement can be named
@@ -281,8 +222,27 @@ It's just as likely, from what was seen, that ….
 , or
 Two movements together would fit fully: ….
 
-# wording.stet
-and
+# words/gauge_words.stet
+ABCDEFGHIJKLMNOPQRSTUVWXYZ
+… pier
+Between the capitals
+Two-way tell-tale across its widest part
+Levelling pin in the plinth, read from a benchmark outside the bay
+Plumb line from the capital
+Tape from the plinth to a pin in the middle of the floor
+Tape or laser across the span
+Demec studs
+Two-way tell-tale
+… at the …
+… at each end, to find its shape
+… across the middle
+Slide
+Opening
+Figure that grows as the pier sinks
+Figure that grows as the pier goes outward
+Span
+
+# words/joint_words.stet
 Look at the upright joint that runs from the point of the arch to the top of the wall.
 Look where the paving meets the plinth. Lift any matting first.
 Look at the flat bed where the arch sits on its capital.
@@ -312,12 +272,35 @@ the upper stone slid inward
 closed
 not asked yet
 not seen
+
+# words/movement_words.stet
+sinking
+leaning further
+moving outward
 the … pier …
 both piers …
 the … pier … and …
 the … pier … and the … pier …
 sank
 … outward
+
+# words/prose.stet
+and
+
+# words/purpose_words.stet
+Unexplained. Shows whether the crack is growing.
+A baseline, against which any later movement will show.
+Should grow in step with the piers' gauges.
+This helps to settle the tie.
+Any widening flattens the arch.
+Unexplained. Growth here points to another cause.
+Shows whether the pier is ….
+open
+slide
+… about … mm
+… about … to … mm
+Should … for each 10 mm that the capital moves.
+No longer called for. Keep reading it until the engineer says otherwise.
 
 # words/referral_words.stet
 or
@@ -337,6 +320,29 @@ Call the engineer at once if a gauge moves 1 mm between readings or 3 mm from it
 Gauges that stay still don't clear the bay. Only the engineer can end the watch.
 Gauge … moved … mm between … and ….
 … Call a structural engineer today.
+
+# words/visit_words.stet
+Give the visit's date.
+Give the year in full. It can't be before 1900.
+That date is in the future.
+The temperature has to be a number from −40 to 60 °C.
+Gauge … has a figure ….
+Gauge … still has a grey figure from an earlier visit. Edit it, or press “Reads the same” if you read that too.
+Gauge … is only partly filled in. Give all of its figures, or leave it blank.
+A gauge with figures has left the plan: …. Rub them out, or change the survey back.
+Give a figure for at least one gauge. A grey one counts once you edit it or press “Reads the same”.
+Give a figure for at least one gauge.
+Entered the visit of ….
+Left grey, and so not read: ….
+Changes to an example aren't saved.
+that isn't a number, such as 2.35 or -0.4
+with more than two decimals
+that isn't under 100,000 mm either way
+There's already a visit on that date. Correct that one, or change the date.
+Another tab has changed the plan. Check the letters, and try again.
+not read
+Read only on …, so there's nothing to compare yet.
+First read on …, and last on ….
 
 # Never shown: keys, transforms, and strings in claims.
 structural engineer

@@ -2,7 +2,6 @@
 // the mason's clicks, and the way out to the page.
 import random
 import test_tabs { BrowserTab, css, open_tab }
-import ./advice
 import ./panels/helpers { saved_survey, store_survey }
 import ./rules/diagnosis { Diagnosis, diagnose }
 import ./rules/joints { Joint }
@@ -11,7 +10,10 @@ import ./rules/referral { call_for }
 import ./rules/samples { drawn_survey, predictions, survey_of }
 import ./rules/survey { Answer, Crack, Gap, Step, Survey }
 import ./sentences
-import ./wording { capitalized, cause_words, joint_label }
+import ./words/gauge_words
+import ./words/joint_words { joint_label }
+import ./words/movement_words { cause_words }
+import ./words/prose { capitalized }
 import ./words/referral_words
 
 with test_tabs
@@ -115,7 +117,7 @@ test "the page shows all that was found, and draws no unseen joint as closed" {
 
     tab.click("Monitoring plan")
     expect_account(tab, survey, diagnosed)
-    expect tab.texts(css(".site b")) == plan.gauges(survey, diagnosed).map(advice.place)
+    expect tab.texts(css(".site b")) == plan.gauges(survey, diagnosed).map(gauge_words.place)
     expect tab.texts(css("#referral")) == [referral_words.sentence(call_for(survey).reason)]
     seen.push(diagnosed)
   }

@@ -1,11 +1,12 @@
 // The drawing that goes beside each part of the page.
-import ../advice
 import ../model/pose { at_rest }
 import ../notebook
 import ../rules/joints { Joint }
 import ../rules/plan { target_of }
 import ../rules/prediction { Prediction }
-import ../wording
+import ../words/gauge_words
+import ../words/joint_words { joint_label }
+import ../words/movement_words { cause_words }
 import ./damage { Damage, Openings, verdict_at }
 import ./exaggeration { exaggerated }
 import ./gauges { GaugeMark }
@@ -118,7 +119,7 @@ pub view GaugeSheet() {
     for i, row in notebook.gauges {
       <GaugeMark
         gauge={row.gauge}
-        tag={advice.tag(row.letter)}
+        tag={gauge_words.tag(row.letter)}
         neighbours={notebook.gauges[..i].count(it => target_of(it.gauge) == target_of(row.gauge))}
         pose={@pose}
       />
@@ -148,9 +149,9 @@ fn has_unreported_crack(shown: Prediction) -> Bool {
 
 fn sheet_label(prediction: Prediction?) -> Text {
   shown = prediction else return "The bay, with the cracks that you've reported"
-  "The bay, exaggerated to show how it would look if {wording.cause_words(shown.cause)}"
+  "The bay, exaggerated to show how it would look if {cause_words(shown.cause)}"
 }
 
 fn marker_label(joint: Joint) -> Text {
-  "{wording.joint_label(joint)}: {wording.answer_words(joint, notebook.survey.answer(joint))}"
+  "{joint_label(joint)}: {joint_words.answer_words(joint, notebook.survey.answer(joint))}"
 }

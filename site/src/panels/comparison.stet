@@ -5,7 +5,9 @@ import ../notebook
 import ../rules/fit { Fit, Verdict, verdict }
 import ../rules/joints { Joint }
 import ../rules/movement { Cause }
-import ../wording
+import ../words/joint_words { joint_label }
+import ../words/movement_words { cause_words }
+import ../words/prose { capitalized }
 import ./common/ledger { Line, Ledger }
 
 var picked: Cause? = none
@@ -20,7 +22,7 @@ pub live shown = @contenders.first_where(it => it.cause == @picked) else @conten
 data Row { movement: Text, explained: Int, unexplained: Int, missing: Int }
 pub Row is fields.Fields
 
-fn title(found: Fit) -> Text { wording.capitalized(wording.cause_words(found.cause)) }
+fn title(found: Fit) -> Text { capitalized(cause_words(found.cause)) }
 
 fn row_for(found: Fit) -> Row {
   Row {
@@ -61,11 +63,7 @@ pub view Comparison() {
       }
     </data_table.Table>
   </section>
-  <Ledger
-    id="predicted"
-    title="If {wording.cause_words(@shown.cause)}"
-    lines={predicted_cracks(@shown)}
-  />
+  <Ledger id="predicted" title="If {cause_words(@shown.cause)}" lines={predicted_cracks(@shown)}/>
 }
 
 fn pick(movement: Str) {
@@ -81,8 +79,8 @@ fn predicted_cracks(found: Fit) -> List<Line> {
     sign = prediction.sign(joint)
     remark = remark_on(verdict(notebook.survey.answer(joint), sign))
     Line {
-      place: wording.joint_label(joint),
-      detail: "{wording.crack_words(joint, sign.gap, sign.step)}{remark}",
+      place: joint_label(joint),
+      detail: "{joint_words.crack_words(joint, sign.gap, sign.step)}{remark}",
     }
   })
 }

@@ -1,7 +1,7 @@
 // Opening and closing the worked examples.
 import ../examples { Example }
 import ../notebook
-import ../remarks
+import ../words/visit_words
 
 pub view ExamplePicker() {
   <section class="examples">
@@ -26,7 +26,7 @@ pub view ExampleBanner() {
   if notebook.example is some(example) {
     <p class="example-banner">
       <span>
-        "Example: " <b>{example.title}</b> " " <span class="unsaved">{remarks.unsaved}</span>
+        "Example: " <b>{example.title}</b> " " <span class="unsaved">{visit_words.unsaved}</span>
       </span>
       <button class="small" on.click={notebook.close_example()}>"Back to my bay"</button>
     </p>

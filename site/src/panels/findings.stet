@@ -1,10 +1,10 @@
 // The proposed movement, and the account of every crack.
 import ../notebook
-import ../remarks
 import ../rules/diagnosis { Place }
 import ../rules/joints { Joint }
-import ../summary
-import ../wording
+import ../words/finding_words
+import ../words/joint_words { joint_label, place_label }
+import ../words/prose { listed }
 import ./common/ledger { Ledger, Line }
 import ./warnings { EngineerCall }
 
@@ -20,17 +20,17 @@ pub view Findings() {
 pub view Conclusion() {
   <section class="conclusion">
     if notebook.found.proposal is not none {
-      <p class="eyebrow">{summary.caveat(notebook.found) else "Likeliest movement"}</p>
+      <p class="eyebrow">{finding_words.caveat(notebook.found) else "Likeliest movement"}</p>
     }
-    <h2>{summary.headline(notebook.survey, notebook.found)}</h2>
-    <p id="grounds">{summary.grounds(notebook.survey, notebook.found)}</p>
+    <h2>{finding_words.headline(notebook.survey, notebook.found)}</h2>
+    <p id="grounds">{finding_words.grounds(notebook.survey, notebook.found)}</p>
     for it in notebook.confirmations key it.letter {
-      <p class="confirmation">{remarks.confirmation(it)}</p>
+      <p class="confirmation">{finding_words.confirmation(it)}</p>
     }
     if not notebook.found.rivals.is_empty() {
-      <p id="rivals" class="aside">{summary.rivals_words(notebook.found.rivals)}</p>
+      <p id="rivals" class="aside">{finding_words.rivals_words(notebook.found.rivals)}</p>
     }
-    if summary.pairs_words(notebook.found) is some(words) {
+    if finding_words.pairs_words(notebook.found) is some(words) {
       <p id="pairs" class="aside">{words}</p>
     }
   </section>
@@ -58,18 +58,18 @@ pub view Missing() {
 
 fn reported(place: Place) -> Line {
   detail = match place {
-    :joint(joint) => wording.answer_words(joint, notebook.survey.answer(joint))
+    :joint(joint) => joint_words.answer_words(joint, notebook.survey.answer(joint))
     :elsewhere(_) => "not at a joint that the model has"
   }
 
-  Line { place: summary.place_label(place), detail }
+  Line { place: place_label(place), detail }
 }
 
 fn expected(joint: Joint) -> Line {
   sign = notebook.proposed?.sign(joint) else panic("only a proposal expects a crack")
   Line {
-    place: wording.joint_label(joint),
-    detail: "expected {wording.crack_words(joint, sign.gap, sign.step)}",
+    place: joint_label(joint),
+    detail: "expected {joint_words.crack_words(joint, sign.gap, sign.step)}",
   }
 }
 
@@ -81,10 +81,7 @@ pub fn unchecked() -> List<Line> {
   var lines = telling.map(expected)
   if not others.is_empty() {
     noun = if others.size == 1 { "Joint" } else { "Joints" }
-    lines.push(Line {
-      place: "{noun} {wording.listed(others)}",
-      detail: "could be cracked or closed",
-    })
+    lines.push(Line { place: "{noun} {listed(others)}", detail: "could be cracked or closed" })
   }
 
   lines

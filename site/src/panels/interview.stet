@@ -3,7 +3,7 @@ import icons { Icon }
 import widgets/dialog
 import ../notebook
 import ../rules/joints { joint_count }
-import ../summary
+import ../words/finding_words
 import ./example_picker { ExamplePicker }
 import ./other_cracks { OtherCracks }
 import ./question { Question }
@@ -100,8 +100,8 @@ view SoFar() {
         <p class="eyebrow">
           if @is_finished { "What the cracks say" } else { "So far" }
         </p>
-        <p id="so-far">{summary.headline(notebook.survey, notebook.found)}</p>
-        if summary.caveat(notebook.found) is some(caveat) { <p>{caveat}</p> }
+        <p id="so-far">{finding_words.headline(notebook.survey, notebook.found)}</p>
+        if finding_words.caveat(notebook.found) is some(caveat) { <p>{caveat}</p> }
         if not notebook.found.rivals.is_empty() {
           <p class="muted">
             "{notebook.found.rivals.size.with_noun("other explanation is", "other explanations are")} just as likely."

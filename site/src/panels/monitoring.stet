@@ -1,9 +1,10 @@
 // The sheet that goes to the engineer.
 import fields
 import extra/data_table
-import ../advice
 import ../notebook
 import ../rules/lettering { Lettered }
+import ../words/gauge_words
+import ../words/purpose_words
 import ../words/referral_words
 import ./common/gauge_site { Site }
 import ./common/heading { Heading }
@@ -17,13 +18,15 @@ pub Row is fields.Fields
 live rows = notebook.gauges.map(it => {
   Lettered { letter, gauge } = it
   Row {
-    tag: advice.tag(letter),
-    place: advice.place(gauge),
-    instrument: advice.instrument(gauge),
+    tag: gauge_words.tag(letter),
+    place: gauge_words.place(gauge),
+    instrument: gauge_words.instrument(gauge),
     purpose: if notebook.called_for.has(gauge) {
-      advice.purpose(gauge, notebook.survey, notebook.found, notebook.patterns)
+      purpose_words.purpose(
+        gauge, notebook.survey, notebook.found, notebook.confirmations, notebook.patterns,
+      )
     } else {
-      advice.dropped
+      purpose_words.dropped
     },
   }
 })

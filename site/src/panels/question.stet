@@ -3,16 +3,17 @@ import ../drawing/close_up { CloseUp }
 import ../notebook
 import ../rules/joints { Joint }
 import ../rules/survey { Crack, Gap, Step }
-import ../wording
+import ../words/joint_words { joint_label }
+import ../words/prose { capitalized }
 
 pub view Question(joint: Joint) {
   live recorded = notebook.survey.answer(joint)
 
   <section class="question">
-    <h2>{wording.joint_label(joint)}</h2>
-    <p class="muted">{wording.where_to_look(joint)}</p>
+    <h2>{joint_label(joint)}</h2>
+    <p class="muted">{joint_words.where_to_look(joint)}</p>
     if @recorded != :unasked {
-      <p class="earlier">"Recorded so far: {wording.answer_words(joint, @recorded)}."</p>
+      <p class="earlier">"Recorded so far: {joint_words.answer_words(joint, @recorded)}."</p>
     }
     <h3 id="prompt" tabindex="-1">
       <span class="sr-only">"{joint.title}: "</span>
@@ -31,7 +32,7 @@ pub view Question(joint: Joint) {
 fn prompt(joint: Joint, follow_up: notebook.FollowUp?) -> Text {
   match follow_up {
     none => "What do you see at this joint?"
-    some(:gap(_)) => "Is the gap wider at the {wording.top_of(joint)}?"
+    some(:gap(_)) => "Is the gap wider at the {joint_words.top_of(joint)}?"
     some(:step(_)) => "Which way has it slid?"
   }
 }
@@ -72,8 +73,8 @@ view GapChoices(joint: Joint, has_step: Bool) {
 
 fn gap_label(joint: Joint, gap: Gap) -> Text {
   match gap {
-    :wider_at_top => "Wider at the {wording.top_of(joint)}"
-    :wider_at_bottom => "Wider at the {wording.bottom_of(joint)}"
+    :wider_at_top => "Wider at the {joint_words.top_of(joint)}"
+    :wider_at_bottom => "Wider at the {joint_words.bottom_of(joint)}"
     :even => "About even"
     :unclear | :shut => "I can't tell"
   }
@@ -84,7 +85,7 @@ view StepChoices(joint: Joint, gap: Gap) {
     label = if step == :unclear {
       "I can't tell"
     } else {
-      wording.capitalized(wording.slide_words(joint, step))
+      capitalized(joint_words.slide_words(joint, step))
     }
     <Choice label={label} on.choose={notebook.answer(joint, :cracked(Crack { gap, step }))}>
       <CloseUp joint={joint} gap={gap} step={step}/>

@@ -1,12 +1,12 @@
 import test_tabs { BoundingBox, css }
-import ../advice
 import ../notebook { Part }
 import ../phrases { unapproved_words }
 import ../rules/logbook { Figure, Letter, Visit }
 import ../rules/samples { day, plan_of, step, tied_bay, visited }
 import ../rules/survey { Survey }
 import ../sentences { reassures }
-import ../summary
+import ../words/finding_words
+import ../words/gauge_words
 import ./helpers { add_visit, figure_field, open_with, saved_survey }
 
 with test_tabs
@@ -34,7 +34,7 @@ test "400 still visits reassure nobody, and a jump after them is still caught" {
     tab.click(part.title)
     expect tab.texts(css(".alert"))
       == if part == :comparison { [] } else { [sentences.stone_has_slid] }
-    expect not reassures(tab.screen().replace(summary.caution, ""))
+    expect not reassures(tab.screen().replace(finding_words.caution, ""))
     expect unapproved_words(tab.screen()).all(word => word is "oswin" | "st" | "jan" | "feb")
   }
 
@@ -54,7 +54,7 @@ test "all 400 visits are printed under the bay's name, without the form" {
   tab.set_printing(true)
   dates = tab.texts(css(".when b"))
   expect dates.size == 400 and dates[0] == "Jan 1, 2026" and dates[399] == "Feb 4, 2027"
-  expect tab.is_visible("St Oswin, bay 3") and tab.is_visible(summary.caution)
+  expect tab.is_visible("St Oswin, bay 3") and tab.is_visible(finding_words.caution)
   name = tab.bounding_box(css(".printed-name"))
   expect name.y + name.height <= tab.bounding_box(css("#urgent")).y
   expect not tab.is_visible(css("input, .panel button"))
@@ -73,7 +73,7 @@ test "the last of 400 visits can be scrolled to and corrected" {
 
 test "a visit of 26 gauges fits the paper" {
   survey = Survey { other_cracks: List.filled_by(26, i => "Crack {i}") }
-  readings = List.filled_by(26, letter => "{advice.tag(letter)}=-99999.99/-99999.99")
+  readings = List.filled_by(26, letter => "{gauge_words.tag(letter)}=-99999.99/-99999.99")
   tab = open_with(visited(survey, ["10-01 {readings.join(" ")}"]), "Readings")
   tab.resize(720, 1000)
   tab.set_printing(true)

@@ -1,12 +1,13 @@
 // How each fitted gauge has gone, and when it's next due.
 import locale
-import ../advice
 import ../drawing/chart { Chart, Swatch }
 import ../notebook
-import ../remarks
 import ../rules/lettering { Lettered }
 import ../rules/trend
-import ../wording
+import ../words/gauge_words
+import ../words/prose { listed }
+import ../words/purpose_words
+import ../words/visit_words
 import ./common/gauge_site { Site }
 
 live book = notebook.survey.logbook
@@ -23,7 +24,7 @@ pub view Record() {
       </div>
       if not @unread.is_empty() {
         <p id="unread">
-          "Not read yet: {wording.listed(@unread.map(row => advice.tag(row.letter)))}."
+          "Not read yet: {listed(@unread.map(row => gauge_words.tag(row.letter)))}."
         </p>
       }
     </section>
@@ -31,7 +32,7 @@ pub view Record() {
 }
 
 view GaugeRecord(row: Lettered) {
-  live tag = advice.tag(row.letter)
+  live tag = gauge_words.tag(row.letter)
   live channels = row.gauge.channels()
   live lines = List.filled_by(@channels.size, channel => trend.series(@book, row.letter, channel))
 
@@ -40,14 +41,19 @@ view GaugeRecord(row: Lettered) {
   due = last.plus_days(@interval) else panic("a visit's date has come")
 
   <article data-tag={@tag}>
-    <Site tag={@tag} place={advice.place(row.gauge)} instrument={advice.instrument(row.gauge)}/>
-    if not notebook.called_for.has(row.gauge) { <p>{advice.dropped}</p> }
-    <p class="dates muted">{remarks.period(first, last)}</p>
+    <Site
+      tag={@tag}
+      place={gauge_words.place(row.gauge)}
+      instrument={gauge_words.instrument(row.gauge)}
+    />
+    if not notebook.called_for.has(row.gauge) { <p>{purpose_words.dropped}</p> }
+    <p class="dates muted">{visit_words.period(first, last)}</p>
     for i, channel in @channels key i {
       change = trend.change(@lines[i]) else continue
       <p class="change">
         if @channels.size > 1 {
-          <Swatch channel={i}/>"{remarks.channel_name(row.gauge, channel)} changed by {change} mm"
+          <Swatch channel={i}/>
+          "{gauge_words.channel_name(row.gauge, channel)} changed by {change} mm"
         } else {
           "Changed by {change} mm"
         }

@@ -1,34 +1,34 @@
 // The fields for one visit.
 import browser
 import locale
-import ../advice
 import ../notebook
-import ../remarks
 import ../rules/entry { Refusal }
 import ../rules/gauge { Gauge }
 import ../rules/logbook { Clash }
+import ../words/gauge_words
+import ../words/visit_words
 import ./common/gauge_site { Site }
 
 data Row { tag: Text, gauge: Gauge }
 
 pub view VisitForm(on.done: Text) {
   var problem = ""
-  live rows = notebook.gauges.map(it => Row { tag: advice.tag(it.letter), gauge: it.gauge })
+  live rows = notebook.gauges.map(it => Row { tag: gauge_words.tag(it.letter), gauge: it.gauge })
     + notebook.entry.strays(notebook.gauges).map(gauge => Row { tag: "?", gauge })
 
   fn save() {
     still_grey = copy notebook.still_grey
     date = notebook.save_visit() catch reason {
       @problem = match reason {
-        Refusal(it) => remarks.refusal(it, still_grey)
-        Clash(it) => remarks.clash(it)
+        Refusal(it) => visit_words.refusal(it, still_grey)
+        Clash(it) => visit_words.clash(it)
       }
 
       return
     }
 
     @problem = ""
-    on.done(remarks.entered(date, still_grey, is_example: notebook.example is not none))
+    on.done(visit_words.entered(date, still_grey, is_example: notebook.example is not none))
   }
 
   <form
@@ -105,13 +105,13 @@ fn refuse_undo_from_elsewhere(handle: EventHandle) {
 // The fields don't ask for a phone's number pad, since some of those have no minus.
 view GaugeFields(tag: Str, gauge: Gauge) {
   <div class="gauge-fields" data-tag={tag}>
-    <Site tag={tag} place={advice.place(gauge)} instrument={advice.instrument(gauge)}/>
+    <Site tag={tag} place={gauge_words.place(gauge)} instrument={gauge_words.instrument(gauge)}/>
     <div class="fields">
       for i, channel in gauge.channels() key i {
         field = notebook.entry.field(gauge, i, notebook.starts)
         <label>
           <span>
-            <span class="sr-only">"Gauge {tag}: "</span>{remarks.channel_name(gauge, channel)}
+            <span class="sr-only">"Gauge {tag}: "</span>{gauge_words.channel_name(gauge, channel)}
           </span>
           <input
             autocomplete="off"

@@ -5,9 +5,9 @@ import locale
 import time { Date }
 import extra/data_table
 import widgets/dialog
-import ../advice
 import ../notebook
-import ../remarks
+import ../words/gauge_words
+import ../words/visit_words
 
 data Row { date: Date }
 pub Row is fields.Fields
@@ -53,7 +53,7 @@ pub view VisitTable(on.done: Text) {
                 class.several={it.gauge.channels().size > 1}
                 class.unread={not visit.readings.has(it.letter)}
               >
-                <b>{advice.tag(it.letter)}</b> " {remarks.reading(it, visit)} "
+                <b>{gauge_words.tag(it.letter)}</b> " {visit_words.reading(it, visit)} "
               </span>
             }
           </div>

@@ -4,7 +4,7 @@ import ./joints { Joint }
 import ./movement { Cause, Movement }
 import ./prediction { Prediction }
 import ./survey { Note, Survey }
-import ./trend { Confirmation, confirmations }
+import ./trend { Confirmation, confirmations, is_pier_moving }
 
 // How many of a cause's movements the gauges have confirmed.
 fn support(cause: Cause, confirmed: [Confirmation]) -> Int {
@@ -296,6 +296,22 @@ pub fn Diagnosis.outcome(self, survey: Survey) -> Outcome {
   if Joint.all.any(joint => survey.is_cracked(joint)) { return :none_fits }
   if survey.other_cracks.is_empty() { return :no_crack }
   if survey.unchecked().is_empty() { :none_fits } else { :too_little_seen }
+}
+
+// Whether growth at this unexplained crack would show some other cause to be at work. It never
+// points away from a movement that the readings confirm.
+pub fn Diagnosis.points_to_another_cause(
+  self,
+  crack: Place,
+  survey: Survey,
+  confirmed: [Confirmation],
+) -> Bool {
+  match @outcome(survey) {
+    :proposed(best) =>
+      crack is :joint(joint) and @foreign.has(joint) and support(best.cause, confirmed) == 0
+    :none_fits => not is_pier_moving(confirmed)
+    :no_crack | :too_little_seen => false
+  }
 }
 
 // The movements are never ruled out while one still fits. A pattern with no plain crack would fit

@@ -1,9 +1,9 @@
 // What's said of calling the engineer: the referral, the alarm, and how often to read the gauges.
 import locale
-import ../advice { tag }
 import ../rules/alarm { Alarm }
 import ../rules/referral { Reason, Urgency }
-import ../wording
+import ./gauge_words { tag }
+import ./prose { listed }
 
 pub fn sentence(reason: Reason) -> Text {
   // No reason lets the mason do without an engineer, and each is put as urgently as it counts.
@@ -23,7 +23,7 @@ pub fn sentence(reason: Reason) -> Text {
     :slipped_stone => keep_out("A stone of the arch has slid.")
     :four_cracks => keep_out("The arch has cracked at four joints or more.")
     :hidden_fourth_crack(at) => {
-      joints = wording.listed(at.map(joint => "{joint.number()}"), conjunction: "or")
+      joints = listed(at.map(joint => "{joint.number()}"), conjunction: "or")
       "The arch has cracked at three joints, and a fourth crack could be hidden at joint {joints}. Unless you can rule that out now, keep people out from under it, and call a structural engineer today."
     }
     :cracks =>

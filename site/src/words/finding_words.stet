@@ -1,11 +1,13 @@
-// Puts a diagnosis into words.
-import ./rules/diagnosis { Diagnosis, Place }
-import ./rules/fit { Fit }
-import ./rules/survey { Survey }
-import ./rules/trend { confirmations, is_pier_moving }
-import ./wording { capitalized, cause_words }
+// What the page concludes and why, and the caution that stands under every part.
+import ../rules/diagnosis { Diagnosis }
+import ../rules/fit { Fit }
+import ../rules/survey { Survey }
+import ../rules/trend { Confirmation, confirmations, is_pier_moving }
+import ./gauge_words { tag }
+import ./movement_words { cause_words }
+import ./prose { capitalized }
 
-// This stands under every part of the page, whatever was found.
+// This is shown whatever was found.
 pub const caution = "Nothing here says that the bay is safe. Cracks can be filled, hidden or still to come, so only a structural engineer on site can judge that."
 
 pub fn headline(survey: Survey, found: Diagnosis) -> Text {
@@ -87,9 +89,6 @@ pub fn pairs_words(found: Diagnosis) -> Text? {
   "Two movements together would fit fully: {found.fitting_pairs.map(cause_words).join(", or ")}."
 }
 
-pub fn place_label(place: Place) -> Text {
-  match place {
-    :joint(joint) => wording.joint_label(joint)
-    :elsewhere(note) => note
-  }
+pub fn confirmation(it: Confirmation) -> Text {
+  "Gauge {tag(it.letter)} shows that the {it.movement.side.name} pier is {movement_words.doing(it.movement.manner)}."
 }

@@ -13,13 +13,3 @@ test "a flat bed has edges in place of a top and a bottom" {
   expect crack_words(:wall, :wider_at_top, :left_lower)
     == "a gap wider at the top, and a step with the left side lower"
 }
-
-test "two movements are told in one phrase" {
-  expect cause_words(:pair(:left_sank, :right_sank)) == "both piers sank"
-  expect cause_words(:pair(:right_sank, :right_leaned)) == "the right pier sank and leaned outward"
-  expect cause_words(:pair(:left_spread, :right_sank))
-    == "the left pier spread outward and the right pier sank"
-}
-
-expect listed([]) == "" and listed(["a"]) == "a" and listed(["a", "b", "c"]) == "a, b and c"
-expect capitalized("an even gap") == "An even gap" and capitalized("") == ""

@@ -1,14 +1,22 @@
 import random { Rng }
-import ./rules/diagnosis { Place, diagnose }
-import ./rules/fit
-import ./rules/gauge { mount_for }
-import ./rules/referral { call_for }
-import ./rules/samples { drawn_survey, seen_in, step }
-import ./rules/survey { Crack, Gap, Step }
-import ./sentences { reassures }
-import ./words/referral_words
+import ../model/pose { Parting }
+import ../rules/diagnosis { Place, diagnose }
+import ../rules/fit
+import ../rules/gauge { mount_for }
+import ../rules/referral { call_for }
+import ../rules/samples { drawn_survey, seen_in, step }
+import ../rules/survey { Crack, Gap, Step }
+import ../sentences { reassures }
+import ./finding_words
+import ./gauge_words { instrument }
+import ./joint_words
+import ./referral_words
 
 const patterns = catalogue.build()
+
+fn purpose_of(gauge: Gauge, survey: Survey, found: Diagnosis) -> Text {
+  purpose(gauge, survey, found, trend.confirmations(survey.logbook), patterns)
+}
 
 test "any survey is referred to an engineer, and nothing in its plan reassures" (survey: Survey) {
   found = diagnose(survey, patterns.predictions)
@@ -16,10 +24,10 @@ test "any survey is referred to an engineer, and nothing in its plan reassures" 
   referral = referral_words.sentence(call.reason)
 
   var said = referral_words.routine(call.urgency)
-    + [referral, summary.headline(survey, found), summary.grounds(survey, found)]
+    + [referral, finding_words.headline(survey, found), finding_words.grounds(survey, found)]
   for gauge in plan.gauges(survey, found) {
     said.push(instrument(gauge))
-    said.push(purpose(gauge, survey, found, patterns))
+    said.push(purpose_of(gauge, survey, found))
   }
 
   expect referral.contains("structural engineer")
@@ -33,15 +41,29 @@ test "a leaning pier's wall should both open and slide" {
     patterns.predictions.find_where(it => it.cause == :single(:left_leaned))
       else panic("it's catalogued")
   ]
-  expect forecast(:wall, Mount { spot: :top, reads_slide: true }, [pose.parting(:wall)])
-    == "Should open about 24 mm and slide about 6 mm for each 10 mm that the capital moves."
+  expect forecast_words(:wall, forecast(Mount { spot: :top, reads_slide: true }, [
+    pose.parting(:wall),
+  ])) == "Should open about 24 mm and slide about 6 mm for each 10 mm that the capital moves."
+}
+
+// The words for a joint that opens evenly, and slides as far, by each of these in 10 mm.
+fn evenly(millimetres: [F64]) -> Text {
+  partings = millimetres.map(it => Parting { top: it / 10.0, bottom: it / 10.0, slip: it / 10.0 })
+  forecast_words(:wall, forecast(Mount { spot: :top, reads_slide: true }, partings))
 }
 
 test "each end of a range is rounded by itself, and ends that round alike are one figure" {
-  expect reading("open", [6.6, 0.44, 2.0]) == "open about 0.4 to 7 mm"
-  expect reading("open", [0.76, 0.84]) == "open about 0.8 mm"
-  expect reading("slide", [4.96, 5.2]) == "slide about 5 mm"
-  expect reading("open", [-1e-15, 0.4]) == "open about 0.0 to 0.4 mm"
+  cases: List<(List<F64>, Text)> = [
+    ([6.6, 0.44, 2.0], "0.4 to 7"),
+    ([0.76, 0.84], "0.8"),
+    ([4.96, 5.2], "5"),
+    ([-1e-15, 0.4], "0.0 to 0.4"),
+  ]
+
+  for (millimetres, range) in cases {
+    expect evenly(millimetres)
+      == "Should open about {range} mm and slide about {range} mm for each 10 mm that the capital moves."
+  }
 }
 
 // How far the joint opens where these words put a gauge. It's none if they name no one place.
@@ -91,7 +113,7 @@ test "each forecast is what its own gauge would read, however the crack was repo
         survey.record(joint, :cracked(crack))
         gauge = gauge_on(:joint(joint), survey)
         fitted = instrument(gauge)
-        expected = purpose(gauge, survey, diagnose(survey, [pattern]), Catalogue {
+        expected = purpose(gauge, survey, diagnose(survey, [pattern]), [], Catalogue {
           predictions: [pattern],
           poses: [pose],
         })
@@ -175,7 +197,7 @@ test "a pier that moves in any of the likeliest ways gives readings within the f
     best = found.proposal else continue
     for joint in found.explained {
       gauge = gauge_on(:joint(joint), survey)
-      (fitted, words) = (instrument(gauge), purpose(gauge, survey, found, patterns))
+      (fitted, words) = (instrument(gauge), purpose_of(gauge, survey, found))
       if best.cause.is_pair() {
         expect not words.contains("mm")
         continue
@@ -194,8 +216,8 @@ test "a pier that moves in any of the likeliest ways gives readings within the f
       if expect_range(words, "slide", slides.map(it => it * 10.0)) { ranges += 1 }
 
       tapers = partings.map(it => (it.top - it.bottom) * 10.0)
-      names_top = words.contains("at the {wording.top_of(joint)}")
-      names_bottom = words.contains("at the {wording.bottom_of(joint)}")
+      names_top = words.contains("at the {joint_words.top_of(joint)}")
+      names_bottom = words.contains("at the {joint_words.bottom_of(joint)}")
       expect names_top == (is_at_each_end and tapers.all(it => it >= 0.1))
       expect names_bottom == (is_at_each_end and tapers.all(it => it <= -0.1))
       if names_top or names_bottom {
@@ -227,7 +249,7 @@ test "beside a proposal, another cause is blamed for just the cracks that it can
     possible = cracks_within(best.cause.movements(), survey)
     for crack in found.unexplained {
       is_impossible = crack is :joint(joint) and not possible.has(joint)
-      words = purpose(gauge_on(crack, survey), survey, found, patterns)
+      words = purpose_of(gauge_on(crack, survey), survey, found)
       expect words.starts_with("Unexplained.")
       expect words.contains("another cause") == is_impossible
       if is_impossible { blamed += 1 } else if crack is :joint(_) { spared += 1 }

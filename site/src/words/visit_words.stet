@@ -1,27 +1,12 @@
-// Puts visits and their readings into words.
+// What's said of a visit: its readings, that it was entered, or why it was refused.
 import locale
 import time { Date }
-import ./advice { tag }
-import ./rules/entry { Flaw, Refusal }
-import ./rules/gauge { Channel, Gauge }
-import ./rules/lettering { Lettered }
-import ./rules/logbook { Clash, Letter, Visit }
-import ./rules/trend { Confirmation }
-import ./wording
-
-pub fn channel_name(gauge: Gauge, channel: Channel) -> Text {
-  motion = if channel.is_slide { "Slide" } else { "Opening" }
-  match gauge {
-    :across(joint, _) if channel.end is some(end) => {
-      spot = if end == :top { wording.top_of(joint) } else { wording.bottom_of(joint) }
-      "{motion} at the {spot}"
-    }
-    :across(_, _) | :noted(_, _) => motion
-    :pier(movement) if movement.manner == :sank => "Figure that grows as the pier sinks"
-    :pier(_) => "Figure that grows as the pier goes outward"
-    :span => "Span"
-  }
-}
+import ../rules/entry { Flaw, Refusal }
+import ../rules/gauge { Gauge }
+import ../rules/lettering { Lettered }
+import ../rules/logbook { Clash, Letter, Visit }
+import ./gauge_words { channel_name, tag }
+import ./prose { listed }
 
 pub fn reading(row: Lettered, visit: Visit) -> Text {
   figures = visit.readings.get(row.letter) else return "not read"
@@ -43,10 +28,6 @@ pub fn period(first: Date, last: Date) -> Text {
   "First read on {locale.date(first)}, and last on {locale.date(last)}."
 }
 
-pub fn confirmation(it: Confirmation) -> Text {
-  "Gauge {tag(it.letter)} shows that the {it.movement.side.name} pier is {advice.doing(it.movement.manner)}."
-}
-
 // `still_grey` has the gauges that still show a starting figure, and so look as if they're filled.
 pub fn refusal(reason: Refusal, still_grey: [Letter]) -> Text {
   match reason {
@@ -58,7 +39,7 @@ pub fn refusal(reason: Refusal, still_grey: [Letter]) -> Text {
     :half_filled(letter) if still_grey.has(letter) => "Gauge {tag(letter)} still has a grey figure from an earlier visit. Edit it, or press “Reads the same” if you read that too."
     :half_filled(letter) =>
       "Gauge {tag(letter)} is only partly filled in. Give all of its figures, or leave it blank."
-    :off_the_plan(gauge) => "A gauge with figures has left the plan: {advice.place(gauge)}. Rub them out, or change the survey back."
+    :off_the_plan(gauge) => "A gauge with figures has left the plan: {gauge_words.place(gauge)}. Rub them out, or change the survey back."
     :no_figures if not still_grey.is_empty() => "Give a figure for at least one gauge. A grey one counts once you edit it or press “Reads the same”."
     :no_figures => "Give a figure for at least one gauge."
   }
@@ -69,7 +50,7 @@ pub const unsaved = "Changes to an example aren't saved."
 pub fn entered(date: Date, left_out: [Letter], is_example: Bool) -> Text {
   var news: List<Text> = ["Entered the visit of {locale.date(date)}."]
   if not left_out.is_empty() {
-    news.push("Left grey, and so not read: {wording.listed(left_out.map(letter => tag(letter)))}.")
+    news.push("Left grey, and so not read: {listed(left_out.map(letter => tag(letter)))}.")
   }
 
   if is_example { news.push(unsaved) }

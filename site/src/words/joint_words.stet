@@ -1,19 +1,17 @@
-// Puts joints, cracks and movements into a mason's words.
-import ./rules/joints { Joint }
-import ./rules/movement { Cause, Movement }
-import ./rules/survey { Answer, Gap, Step }
-
-pub fn capitalized(words: Str) -> Text {
-  words.first_bytes(1).upper_ascii() + words[min(1, words.size)..]
-}
-
-// As in "a, b and c".
-pub fn listed(items: [Text], conjunction: Str = "and") -> Text {
-  last = items.last() else return ""
-  if items.size == 1 { last } else { "{items[..items.size - 1].join(", ")} {conjunction} {last}" }
-}
+// Where a joint is and what was seen there, in a mason's words.
+import ../rules/diagnosis { Place }
+import ../rules/gauge { End }
+import ../rules/joints { Joint }
+import ../rules/survey { Answer, Gap, Step }
 
 pub fn joint_label(joint: Joint) -> Text { "{joint.number()}. {joint.title}" }
+
+pub fn place_label(place: Place) -> Text {
+  match place {
+    :joint(joint) => joint_label(joint)
+    :elsewhere(note) => note
+  }
+}
 
 pub table where_to_look(joint: Joint) -> Str {
   :wall                                     => "Look at the upright joint that runs from the point of the arch to the top of the wall."
@@ -31,6 +29,10 @@ pub fn top_of(joint: Joint) -> Str {
 
 pub fn bottom_of(joint: Joint) -> Str {
   if joint.kind == :bed { "inner edge" } else { "bottom" }
+}
+
+pub fn end_of(joint: Joint, end: End) -> Str {
+  if end == :top { top_of(joint) } else { bottom_of(joint) }
 }
 
 pub fn gap_words(joint: Joint, gap: Gap) -> Text {
@@ -90,17 +92,4 @@ pub fn answer_words(joint: Joint, answer: Answer) -> Text {
     :closed => "closed"
     :cracked(crack) => crack_words(joint, crack.gap, crack.step)
   }
-}
-
-pub fn cause_words(cause: Cause) -> Text {
-  match cause {
-    :single(only) => "the {only.side.name} pier {deed(only)}"
-    :pair(a, b) if a.manner == b.manner => "both piers {deed(a)}"
-    :pair(a, b) if a.side == b.side => "the {a.side.name} pier {a.manner.name} and {deed(b)}"
-    :pair(a, b) => "the {a.side.name} pier {deed(a)} and the {b.side.name} pier {deed(b)}"
-  }
-}
-
-fn deed(movement: Movement) -> Text {
-  if movement.manner == :sank { "sank" } else { "{movement.manner.name} outward" }
 }
