@@ -1,7 +1,6 @@
 import widgets/dialog
 import widgets/tabs
 import ./drawing/sheets { GaugeSheet, MovementSheet, SurveySheet }
-import ./notebook { Part }
 import ./panels/comparison { Comparison }
 import ./panels/example_picker { ExampleBanner }
 import ./panels/findings { Findings }
@@ -9,6 +8,9 @@ import ./panels/interview { Interview }
 import ./panels/monitoring { Monitoring }
 import ./panels/readings { Readings }
 import ./rules/joints { Joint }
+import ./state/notebook
+import ./state/parts { Part }
+import ./state/results
 import ./words/finding_words
 
 view Page() {
@@ -24,16 +26,16 @@ view Page() {
         class="parts"
         aria-label="Parts"
         items={Part.all}
-        selected={notebook.part}
-        on.select={notebook.turn_to(value)}
+        selected={parts.current}
+        on.select={parts.turn_to(value)}
       >
         view label(part) { {part.title} }
       </tabs.Tabs>
       <figure id="sheet" class="sheet">
-        match notebook.part {
+        match parts.current {
           :interview => <SurveySheet on.pick={ask_about(value)}/>
           :findings => <MovementSheet
-            index={notebook.found.proposal?.index}
+            index={results.found.proposal?.index}
             on.pick={ask_about(value)}
           />
           :comparison => <MovementSheet index={comparison.shown.index} on.pick={ask_about(value)}/>
@@ -41,7 +43,7 @@ view Page() {
         }
       </figure>
       <tabs.Panel id="parts" class="panel">
-        match notebook.part {
+        match parts.current {
           :interview => <Interview/>
           :findings => <Findings/>
           :comparison => <Comparison/>
@@ -56,7 +58,7 @@ view Page() {
 }
 
 fn ask_about(joint: Joint) {
-  notebook.turn_to(:interview)
+  parts.turn_to(:interview)
   notebook.ask_about(joint)
   Window.focus("prompt")
 }

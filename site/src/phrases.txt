@@ -48,13 +48,6 @@ Over the crypt
 More than one thing seems to be going on.
 Rust-stained split in the right capital
 
-# notebook.stet
-Interview
-Findings
-Compare
-Monitoring plan
-Readings
-
 # panels/common/heading.stet
 Building and bay
 Name the building and bay
@@ -110,6 +103,7 @@ This clears every visit that you've entered or begun since starting over.
 Go back
 
 # panels/monitoring.stet
+Readings
 Not seen, so still to be inspected
 The model is a typical pointed arch of 5.2 m span, made of rigid blocks and carrying only its own weight. It wasn't measured from this bay. Its piers only sink or move outward.
 Gauge
@@ -191,6 +185,12 @@ Right lower haunch
 Right springing
 Foot of the right pier
 Wall above the crown
+
+# state/parts.stet
+Interview
+Findings
+Compare
+Monitoring plan
 
 # words/finding_words.stet
 Gauge … shows that the … pier is ….

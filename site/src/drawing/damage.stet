@@ -1,9 +1,9 @@
 // A movement's cracks, set against the ones that were reported.
 import ../model/pose { Pose }
-import ../notebook
 import ../rules/fit { Verdict, verdict }
 import ../rules/joints { Joint }
 import ../rules/prediction { Prediction, Sign }
+import ../state/notebook
 import ./markers { ReportedCrack }
 import ./movement { Arrow, Ghost, Opening }
 

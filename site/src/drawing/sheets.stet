@@ -1,9 +1,10 @@
 // The drawing that goes beside each part of the page.
 import ../model/pose { at_rest }
-import ../notebook
 import ../rules/joints { Joint }
 import ../rules/plan { target_of }
 import ../rules/prediction { Prediction }
+import ../state/notebook
+import ../state/results
 import ../words/gauge_words
 import ../words/joint_words { joint_label }
 import ../words/movement_words { cause_words }
@@ -49,9 +50,9 @@ const growing_ms = 1100.0
 // The bay after one of the catalogue's movements, or as it was built if `index` is none.
 pub view MovementSheet(index: Size?, on.pick: Joint) {
   var growth = 1.0
-  live prediction = index.map(it => notebook.patterns.predictions[it])
+  live prediction = index.map(it => results.patterns.predictions[it])
   live pose = index.map(
-    it => exaggerated(notebook.patterns.poses[it], @growth * F64(@percent) / 100.0)
+    it => exaggerated(results.patterns.poses[it], @growth * F64(@percent) / 100.0)
   ) else at_rest()
 
   // Seeing the stones move says more than seeing where they end up.
@@ -105,22 +106,22 @@ pub view MovementSheet(index: Size?, on.pick: Joint) {
 // The proposed movement with the gauges on it. It holds still, since this is the one that's
 // printed.
 pub view GaugeSheet() {
-  live pose = if notebook.proposed is none {
+  live pose = if results.proposed is none {
     at_rest()
   } else {
-    exaggerated(notebook.proposed_pose, 0.6)
+    exaggerated(results.proposed_pose, 0.6)
   }
 
-  <Elevation pose={@pose} label="{sheet_label(notebook.proposed)}, and where each gauge goes">
+  <Elevation pose={@pose} label="{sheet_label(results.proposed)}, and where each gauge goes">
     view behind_arch() {
-      <Openings joints={[Joint.wall]} prediction={notebook.proposed} pose={@pose}/>
+      <Openings joints={[Joint.wall]} prediction={results.proposed} pose={@pose}/>
     }
-    <Damage prediction={notebook.proposed} pose={@pose}/>
-    for i, row in notebook.gauges {
+    <Damage prediction={results.proposed} pose={@pose}/>
+    for i, row in results.gauges {
       <GaugeMark
         gauge={row.gauge}
         tag={gauge_words.tag(row.letter)}
-        neighbours={notebook.gauges[..i].count(it => target_of(it.gauge) == target_of(row.gauge))}
+        neighbours={results.gauges[..i].count(it => target_of(it.gauge) == target_of(row.gauge))}
         pose={@pose}
       />
     }
@@ -128,10 +129,10 @@ pub view GaugeSheet() {
   <figcaption>
     <p>
       "Each letter is a gauge in the plan. "
-      if notebook.gauges.any(it => it.gauge is :noted(_, _)) {
+      if results.gauges.any(it => it.gauge is :noted(_, _)) {
         "Those on cracks away from the joints aren't drawn. "
       }
-      if notebook.proposed is not none { "The movement is greatly exaggerated. " }
+      if results.proposed is not none { "The movement is greatly exaggerated. " }
       "Red cracks are explained, purple ones aren't, and yellow ones are only predicted."
     </p>
   </figcaption>

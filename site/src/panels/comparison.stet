@@ -1,10 +1,11 @@
 // Each movement side by side, with the cracks that the chosen one would make.
 import fields
 import extra/data_table
-import ../notebook
 import ../rules/fit { Fit, Verdict, verdict }
 import ../rules/joints { Joint }
 import ../rules/movement { Cause }
+import ../state/notebook
+import ../state/results
 import ../words/joint_words { joint_label }
 import ../words/movement_words { cause_words }
 import ../words/prose { capitalized }
@@ -13,8 +14,8 @@ import ./common/ledger { Line, Ledger }
 var picked: Cause? = none
 
 // Pairs are left out, unless one has been proposed.
-live contenders = notebook.standings.filter(it => {
-  not it.cause.is_pair() or it == notebook.found.proposal or notebook.found.rivals.has(it)
+live contenders = results.standings.filter(it => {
+  not it.cause.is_pair() or it == results.found.proposal or results.found.rivals.has(it)
 })
 
 pub live shown = @contenders.first_where(it => it.cause == @picked) else @contenders[0]
@@ -74,7 +75,7 @@ fn pick(movement: Str) {
 }
 
 fn predicted_cracks(found: Fit) -> List<Line> {
-  prediction = notebook.patterns.predictions[found.index]
+  prediction = results.patterns.predictions[found.index]
   Joint.all.filter(joint => prediction.sign(joint).is_cracked()).map(joint => {
     sign = prediction.sign(joint)
     remark = remark_on(verdict(notebook.survey.answer(joint), sign))

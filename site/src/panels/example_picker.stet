@@ -1,6 +1,7 @@
 // Opening and closing the worked examples.
 import ../examples { Example }
-import ../notebook
+import ../state/notebook
+import ../state/parts
 import ../words/visit_words
 
 pub view ExamplePicker() {
@@ -19,7 +20,13 @@ pub view ExamplePicker() {
 
 fn open(example: Example) {
   notebook.open_example(example)
+  parts.turn_to(:findings)
   Window.focus("top")
+}
+
+fn close() {
+  notebook.close_example()
+  parts.turn_to(:interview)
 }
 
 pub view ExampleBanner() {
@@ -28,7 +35,7 @@ pub view ExampleBanner() {
       <span>
         "Example: " <b>{example.title}</b> " " <span class="unsaved">{visit_words.unsaved}</span>
       </span>
-      <button class="small" on.click={notebook.close_example()}>"Back to my bay"</button>
+      <button class="small" on.click={close()}>"Back to my bay"</button>
     </p>
   }
 }

@@ -1,7 +1,7 @@
 import test_tabs { BrowserTab, css, open_tab }
-import ../notebook { Part }
 import ../rules/samples { tied_bay }
 import ../rules/survey { Survey }
+import ../state/parts { Part }
 import ./helpers { add_visit, open_with, saved_survey }
 
 with test_tabs

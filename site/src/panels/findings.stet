@@ -1,7 +1,8 @@
 // The proposed movement, and the account of every crack.
-import ../notebook
 import ../rules/diagnosis { Place }
 import ../rules/joints { Joint }
+import ../state/notebook
+import ../state/results
 import ../words/finding_words
 import ../words/joint_words { joint_label, place_label }
 import ../words/prose { listed }
@@ -19,32 +20,32 @@ pub view Findings() {
 
 pub view Conclusion() {
   <section class="conclusion">
-    if notebook.found.proposal is not none {
-      <p class="eyebrow">{finding_words.caveat(notebook.found) else "Likeliest movement"}</p>
+    if results.found.proposal is not none {
+      <p class="eyebrow">{finding_words.caveat(results.found) else "Likeliest movement"}</p>
     }
-    <h2>{finding_words.headline(notebook.survey, notebook.found)}</h2>
-    <p id="grounds">{finding_words.grounds(notebook.survey, notebook.found)}</p>
-    for it in notebook.confirmations key it.letter {
+    <h2>{finding_words.headline(notebook.survey, results.found)}</h2>
+    <p id="grounds">{finding_words.grounds(notebook.survey, results.found)}</p>
+    for it in results.confirmations key it.letter {
       <p class="confirmation">{finding_words.confirmation(it)}</p>
     }
-    if not notebook.found.rivals.is_empty() {
-      <p id="rivals" class="aside">{finding_words.rivals_words(notebook.found.rivals)}</p>
+    if not results.found.rivals.is_empty() {
+      <p id="rivals" class="aside">{finding_words.rivals_words(results.found.rivals)}</p>
     }
-    if finding_words.pairs_words(notebook.found) is some(words) {
+    if finding_words.pairs_words(results.found) is some(words) {
       <p id="pairs" class="aside">{words}</p>
     }
   </section>
 }
 
 pub view Unexplained() {
-  <Ledger id="unexplained" title="Unexplained" lines={notebook.found.unexplained.map(reported)}/>
+  <Ledger id="unexplained" title="Unexplained" lines={results.found.unexplained.map(reported)}/>
 }
 
 pub view Explained() {
   <Ledger
     id="explained"
     title="Explained"
-    lines={notebook.found.explained.map(joint => reported(:joint(joint)))}
+    lines={results.found.explained.map(joint => reported(:joint(joint)))}
   />
 }
 
@@ -52,7 +53,7 @@ pub view Missing() {
   <Ledger
     id="missing"
     title="Seen closed, where a crack was expected"
-    lines={notebook.found.missing.map(expected)}
+    lines={results.found.missing.map(expected)}
   />
 }
 
@@ -66,7 +67,7 @@ fn reported(place: Place) -> Line {
 }
 
 fn expected(joint: Joint) -> Line {
-  sign = notebook.proposed?.sign(joint) else panic("only a proposal expects a crack")
+  sign = results.proposed?.sign(joint) else panic("only a proposal expects a crack")
   Line {
     place: joint_label(joint),
     detail: "expected {joint_words.crack_words(joint, sign.gap, sign.step)}",
@@ -76,7 +77,7 @@ fn expected(joint: Joint) -> Line {
 // The joints where a crack is expected come first, and the rest share a line.
 pub fn unchecked() -> List<Line> {
   joints = notebook.survey.unchecked()
-  telling = joints.filter(joint => notebook.proposed?.sign(joint).is_plain() else false)
+  telling = joints.filter(joint => results.proposed?.sign(joint).is_plain() else false)
   others = joints.filter(joint => not telling.has(joint)).map(joint => "{joint.number()}")
   var lines = telling.map(expected)
   if not others.is_empty() {

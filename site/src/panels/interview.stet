@@ -1,8 +1,10 @@
 // The interview, one joint at a time.
 import icons { Icon }
 import widgets/dialog
-import ../notebook
 import ../rules/joints { joint_count }
+import ../state/notebook
+import ../state/parts
+import ../state/results
 import ../words/finding_words
 import ./example_picker { ExamplePicker }
 import ./other_cracks { OtherCracks }
@@ -80,7 +82,7 @@ fn back_to_first_question() {
 }
 
 fn see_findings() {
-  notebook.turn_to(:findings)
+  parts.turn_to(:findings)
   Window.focus("top")
 }
 
@@ -100,11 +102,11 @@ view SoFar() {
         <p class="eyebrow">
           if @is_finished { "What the cracks say" } else { "So far" }
         </p>
-        <p id="so-far">{finding_words.headline(notebook.survey, notebook.found)}</p>
-        if finding_words.caveat(notebook.found) is some(caveat) { <p>{caveat}</p> }
-        if not notebook.found.rivals.is_empty() {
+        <p id="so-far">{finding_words.headline(notebook.survey, results.found)}</p>
+        if finding_words.caveat(results.found) is some(caveat) { <p>{caveat}</p> }
+        if not results.found.rivals.is_empty() {
           <p class="muted">
-            "{notebook.found.rivals.size.with_noun("other explanation is", "other explanations are")} just as likely."
+            "{results.found.rivals.size.with_noun("other explanation is", "other explanations are")} just as likely."
           </p>
         }
       </div>

@@ -1,8 +1,9 @@
 // The sheet that goes to the engineer.
 import fields
 import extra/data_table
-import ../notebook
 import ../rules/lettering { Lettered }
+import ../state/notebook
+import ../state/results
 import ../words/gauge_words
 import ../words/purpose_words
 import ../words/referral_words
@@ -15,15 +16,15 @@ import ./warnings { EngineerCall }
 data Row { tag: Text, place: Text, instrument: Text, purpose: Text }
 pub Row is fields.Fields
 
-live rows = notebook.gauges.map(it => {
+live rows = results.gauges.map(it => {
   Lettered { letter, gauge } = it
   Row {
     tag: gauge_words.tag(letter),
     place: gauge_words.place(gauge),
     instrument: gauge_words.instrument(gauge),
-    purpose: if notebook.called_for.has(gauge) {
+    purpose: if results.called_for.has(gauge) {
       purpose_words.purpose(
-        gauge, notebook.survey, notebook.found, notebook.confirmations, notebook.patterns,
+        gauge, notebook.survey, results.found, results.confirmations, results.patterns,
       )
     } else {
       purpose_words.dropped
@@ -39,7 +40,7 @@ pub view Monitoring() {
   <section id="routine">
     <h3>"Readings"</h3>
     <ul>
-      for step in referral_words.routine(notebook.call.urgency) { <li>{step}</li> }
+      for step in referral_words.routine(results.call.urgency) { <li>{step}</li> }
     </ul>
   </section>
   <Unexplained/>

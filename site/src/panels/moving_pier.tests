@@ -1,7 +1,6 @@
 // A pier that's shown to be moving is never played down.
 import random
 import test_tabs { BrowserTab, css, open_tab, wait }
-import ../notebook { Part }
 import ../rules/diagnosis { diagnose }
 import ../rules/gauge { Gauge }
 import ../rules/joints { Joint }
@@ -10,6 +9,7 @@ import ../rules/movement { Movement }
 import ../rules/samples { day, drawn_survey, gap, hiding, predictions, sunk, survey_of, visited }
 import ../rules/survey { Survey }
 import ../sentences { blames_another_cause }
+import ../state/parts { Part }
 import ./helpers { add_visit, delete_visit, noon_on, open_with, store_survey }
 
 with test_tabs

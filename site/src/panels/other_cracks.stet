@@ -1,8 +1,8 @@
 // Cracks that don't follow any of the numbered joints.
 import icons { Icon }
 import unicode
-import ../notebook
 import ../rules/survey { Note }
+import ../state/notebook
 
 pub view OtherCracks() {
   var problem = ""

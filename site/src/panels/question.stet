@@ -1,8 +1,8 @@
 // The questions about one joint.
 import ../drawing/close_up { CloseUp }
-import ../notebook
 import ../rules/joints { Joint }
 import ../rules/survey { Crack, Gap, Step }
+import ../state/notebook
 import ../words/joint_words { joint_label }
 import ../words/prose { capitalized }
 

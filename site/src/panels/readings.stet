@@ -1,5 +1,5 @@
 // Where the gauges' readings are entered and kept.
-import ../notebook
+import ../state/notebook
 import ./common/heading { Heading }
 import ./record { Record }
 import ./visit_form { VisitForm }

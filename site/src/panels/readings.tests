@@ -1,10 +1,10 @@
 import test_tabs { BoundingBox, css }
-import ../notebook { Part }
 import ../phrases { unapproved_words }
 import ../rules/logbook { Figure, Letter, Visit }
 import ../rules/samples { day, plan_of, step, tied_bay, visited }
 import ../rules/survey { Survey }
 import ../sentences { reassures }
+import ../state/parts { Part }
 import ../words/finding_words
 import ../words/gauge_words
 import ./helpers { add_visit, figure_field, open_with, saved_survey }

@@ -1,9 +1,11 @@
 // How each fitted gauge has gone, and when it's next due.
 import locale
 import ../drawing/chart { Chart, Swatch }
-import ../notebook
 import ../rules/lettering { Lettered }
 import ../rules/trend
+import ../state/calendar
+import ../state/notebook
+import ../state/results
 import ../words/gauge_words
 import ../words/prose { listed }
 import ../words/purpose_words
@@ -11,16 +13,16 @@ import ../words/visit_words
 import ./common/gauge_site { Site }
 
 live book = notebook.survey.logbook
-live interval = notebook.call.urgency.days_between_readings
+live interval = results.call.urgency.days_between_readings
 
 pub view Record() {
-  live unread = notebook.gauges.filter(row => not @book.fitted.has(row.letter))
+  live unread = results.gauges.filter(row => not @book.fitted.has(row.letter))
 
-  if not notebook.fitted.is_empty() {
+  if not results.fitted.is_empty() {
     <section id="record">
       <h2>"The record"</h2>
       <div class="cards">
-        for row in notebook.fitted { <GaugeRecord row={row}/> }
+        for row in results.fitted { <GaugeRecord row={row}/> }
       </div>
       if not @unread.is_empty() {
         <p id="unread">
@@ -46,7 +48,7 @@ view GaugeRecord(row: Lettered) {
       place={gauge_words.place(row.gauge)}
       instrument={gauge_words.instrument(row.gauge)}
     />
-    if not notebook.called_for.has(row.gauge) { <p>{purpose_words.dropped}</p> }
+    if not results.called_for.has(row.gauge) { <p>{purpose_words.dropped}</p> }
     <p class="dates muted">{visit_words.period(first, last)}</p>
     for i, channel in @channels key i {
       change = trend.change(@lines[i]) else continue
@@ -67,7 +69,7 @@ view GaugeRecord(row: Lettered) {
     />
     <p class="due">
       "Due on {locale.date(due)}"
-      if notebook.today > due { " " <span class="badge danger">"Overdue"</span> }
+      if calendar.today > due { " " <span class="badge danger">"Overdue"</span> }
     </p>
   </article>
 }

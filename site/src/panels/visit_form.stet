@@ -1,10 +1,11 @@
 // The fields for one visit.
 import browser
 import locale
-import ../notebook
 import ../rules/entry { Refusal }
 import ../rules/gauge { Gauge }
 import ../rules/logbook { Clash }
+import ../state/notebook
+import ../state/results
 import ../words/gauge_words
 import ../words/visit_words
 import ./common/gauge_site { Site }
@@ -13,8 +14,8 @@ data Row { tag: Text, gauge: Gauge }
 
 pub view VisitForm(on.done: Text) {
   var problem = ""
-  live rows = notebook.gauges.map(it => Row { tag: gauge_words.tag(it.letter), gauge: it.gauge })
-    + notebook.entry.strays(notebook.gauges).map(gauge => Row { tag: "?", gauge })
+  live rows = results.gauges.map(it => Row { tag: gauge_words.tag(it.letter), gauge: it.gauge })
+    + notebook.entry.strays(results.gauges).map(gauge => Row { tag: "?", gauge })
 
   fn save() {
     still_grey = copy notebook.still_grey

@@ -5,7 +5,8 @@ import locale
 import time { Date }
 import extra/data_table
 import widgets/dialog
-import ../notebook
+import ../state/notebook
+import ../state/results
 import ../words/gauge_words
 import ../words/visit_words
 
@@ -48,7 +49,7 @@ pub view VisitTable(on.done: Text) {
           </div>
         } else {
           <div class="figures">
-            for it in notebook.fitted {
+            for it in results.fitted {
               <span
                 class.several={it.gauge.channels().size > 1}
                 class.unread={not visit.readings.has(it.letter)}

@@ -1,11 +1,12 @@
 // The call for an engineer, and the warning that a survey was lost.
-import ../notebook
+import ../state/notebook
+import ../state/results
 import ../words/referral_words
 
 // The plan's referral is part of the sheet. Anywhere else it's news, and is announced.
 pub view EngineerCall(is_on_plan: Bool = false) {
-  if notebook.call.shows_referral(is_on_plan) {
-    reason = notebook.call.reason
+  if results.call.shows_referral(is_on_plan) {
+    reason = results.call.reason
     if is_on_plan {
       <p id="referral" class="alert" class.danger={reason.urgency() == :today}>
         {referral_words.sentence(reason)}
@@ -14,9 +15,9 @@ pub view EngineerCall(is_on_plan: Bool = false) {
       <p id="urgent" class="alert danger" role="alert">{referral_words.sentence(reason)}</p>
     }
   }
-  if not notebook.call.alarms.is_empty() {
+  if not results.call.alarms.is_empty() {
     <p id="alarm" class="alert danger" role="alert">
-      {referral_words.warning(notebook.call.alarms)}
+      {referral_words.warning(results.call.alarms)}
     </p>
   }
 }

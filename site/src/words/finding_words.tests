@@ -2,7 +2,6 @@
 import random
 import test_tabs { BrowserTab, css }
 import ../model/catalogue { inward_patterns }
-import ../notebook { Part }
 import ../panels/helpers { open_with, store_survey }
 import ../rules/fit { measure }
 import ../rules/joints { Joint }
@@ -10,6 +9,7 @@ import ../rules/movement { Cause, all_causes }
 import ../rules/samples { drawn_survey, gap, predictions, seen_in, survey_of }
 import ../rules/survey { Answer }
 import ../sentences { blames_another_cause }
+import ../state/parts { Part }
 
 with test_tabs
 

@@ -1,7 +1,8 @@
 // The bay's name and the date, at the head of each part that's printed.
 import icons { Icon }
 import locale
-import ../../notebook
+import ../../state/calendar
+import ../../state/notebook
 
 pub view Heading() {
   <div class="heading">
@@ -12,7 +13,7 @@ pub view Heading() {
       on.input={notebook.rename(value)}
     />
     <p class="printed-name">{notebook.survey.name}</p>
-    <span class="muted">{locale.date(notebook.today)}</span>
+    <span class="muted">{locale.date(calendar.today)}</span>
     <button class="primary" on.click={Window.print()}><Icon name={icons.printer}/>"Print"</button>
   </div>
 }

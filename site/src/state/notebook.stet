@@ -1,25 +1,16 @@
 // The survey that's open, and where the interview has got to.
 import json { Json }
-import locale
 import storage
 import time { Date }
 import extra/undo
-import ./examples { Example }
-import ./model/catalogue
-import ./model/pose
-import ./rules/diagnosis
-import ./rules/entry { Entry, TypedFigures, entry_for }
-import ./rules/interview { next_joint }
-import ./rules/joints { Joint }
-import ./rules/last_reading { LastReadings, last_readings }
-import ./rules/lettering { lettered }
-import ./rules/plan
-import ./rules/prediction { Prediction }
-import ./rules/referral
-import ./rules/survey { Answer, Crack, Gap, Note, Survey }
-import ./rules/trend
-
-pub live patterns = catalogue.build()
+import ../examples { Example }
+import ../rules/entry { Entry, TypedFigures, entry_for }
+import ../rules/interview { next_joint }
+import ../rules/joints { Joint }
+import ../rules/last_reading { LastReadings, last_readings }
+import ../rules/survey { Answer, Crack, Gap, Note, Survey }
+import ./calendar
+import ./results
 
 live saved =
   storage.slot("survey", Survey {}, on.outside_change: if @example is none { start_afresh() })
@@ -40,18 +31,6 @@ pub fn set_draft(words: Str) {
   if @example is none { @saved_draft.set(words) } else { @example_draft = words }
 }
 
-pub var today = local_today()
-
-fn local_today() -> Date { locale.local_date(Clock.now()) else time.date(Clock.now()) }
-
-// The page may be left open from one visit to the next.
-task follow_the_calendar {
-  loop {
-    await sleep(1m)
-    @today = local_today()
-  }
-}
-
 // What's been typed on Readings and not yet entered. A new visit waits while one is corrected.
 // Until one is begun, `rubbed_out` has the fields that mustn't go back to their starting figures.
 data Entries {
@@ -67,12 +46,12 @@ live saved_entries = storage.slot("entries", Entries {})
 var example_entries = Entries {}
 
 live entries = if @example is none { @saved_entries.value } else { @example_entries }
-live blank_entry = Entry { date: "{@today}", figures: @entries.rubbed_out }
+live blank_entry = Entry { date: "{calendar.today}", figures: @entries.rubbed_out }
 pub live entry = @entries.correction?.entry else @entries.new_visit else @blank_entry
 pub live correcting = @entries.correction?.date
 
 // What the fields start from. A correction shows only its own visit's figures.
-live entry_date = Date.parse(@entry.date) else @today
+live entry_date = Date.parse(@entry.date) else calendar.today
 
 pub live starts = if @correcting is none {
   last_readings(@survey.logbook, @entry_date)
@@ -81,8 +60,9 @@ pub live starts = if @correcting is none {
 }
 
 // The letters of the gauges that still show a starting figure.
-pub live still_grey =
-  @gauges.filter(row => @entry.has_starting_figure(row.gauge, @starts)).map(row => row.letter)
+pub live still_grey = results.gauges
+  .filter(row => @entry.has_starting_figure(row.gauge, @starts))
+  .map(row => row.letter)
 
 // One that's still being typed counts too.
 pub live has_visits =
@@ -94,12 +74,12 @@ fn set_entries(next: Entries) {
 
 // Once anything is typed, the date is kept with it, and doesn't move on at midnight.
 pub fn change_entry(make_change: fn(edit Entry)) {
-  @today = local_today()
+  calendar.catch_up()
   var changed = @entry, next = copy @entries
   make_change(edit changed)
   if edit next.correction is some(open) {
     open.entry = changed
-  } else if changed.is_begun(@today) {
+  } else if changed.is_begun(calendar.today) {
     next = Entries { new_visit: changed }
   } else {
     next = Entries { rubbed_out: changed.figures }
@@ -110,9 +90,9 @@ pub fn change_entry(make_change: fn(edit Entry)) {
 
 // No change to the visits is a step for Undo, which is on another part of the page.
 pub fn save_visit() -> Date {
-  @today = local_today()
-  (visit, replacing) = (@entry.visit(@gauges, @today), @correcting)
-  letters = Map.of(@gauges, row => (row.letter, row.gauge))
+  calendar.catch_up()
+  (visit, replacing) = (@entry.visit(results.gauges, calendar.today), @correcting)
+  letters = Map.of(results.gauges, row => (row.letter, row.gauge))
   before = if replacing is some(date) { @survey.logbook.visit_on(date) } else { none }
   write(it => it.logbook.save(visit, letters, replacing: replacing))
   if replacing is none {
@@ -147,34 +127,6 @@ pub fn delete_visit(date: Date) {
 
 pub live is_unreadable = @example is none and @saved.is_unreadable
 
-pub live found = diagnosis.diagnose(@survey, @patterns.predictions)
-pub live proposed: Prediction? = @found.proposal.map(best => @patterns.predictions[best.index])
-
-pub live proposed_pose =
-  @found.proposal.map(best => @patterns.poses[best.index]) else pose.at_rest()
-
-// The readings may have put the proposal ahead of those that it ties with.
-pub live standings =
-  diagnosis.standings(@survey, @patterns.predictions).sorted_by(it => it != @found.proposal)
-
-pub live called_for = plan.gauges(@survey, @found)
-pub live gauges = lettered(@called_for, @survey.logbook)
-pub live fitted = @gauges.filter(row => @survey.logbook.fitted.has(row.letter))
-pub live call = referral.call_for(@survey)
-pub live confirmations = trend.confirmations(@survey.logbook)
-
-pub table Part | title: Str {
-  interview    | "Interview"
-  findings     | "Findings"
-  comparison   | "Compare"
-  plan         | "Monitoring plan"
-  readings     | "Readings"
-}
-
-pub var part = Part.interview
-
-pub fn turn_to(next: Part) { @part = next }
-
 // Undo leaves the name and the visits alone, unless it goes back to the bay before this one.
 data Change { before: Survey, is_new_bay: Bool = false, entries: Entries = Entries {} }
 
@@ -204,7 +156,7 @@ pub live follow_up = @unfinished?.question
 pub live current_joint: Joint? = if @unfinished is some(unfinished) {
   unfinished.joint
 } else if @chosen is none {
-  next_joint(@survey, @patterns.predictions)
+  next_joint(@survey, results.patterns.predictions)
 } else {
   @chosen
 }
@@ -269,13 +221,13 @@ pub fn start_over() {
 }
 
 pub fn open_example(opened: Example) {
-  (@example, @example_survey, @example_draft, @part) = (opened, opened.survey(), "", :findings)
+  (@example, @example_survey, @example_draft) = (opened, opened.survey(), "")
   @example_entries = Entries {}
   start_afresh()
 }
 
 pub fn close_example() {
-  (@example, @part) = (none, :interview)
+  @example = none
   start_afresh()
 }
 

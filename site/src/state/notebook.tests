@@ -1,10 +1,11 @@
 // Nothing that the mason has put in is lost.
 import test_tabs { BrowserTab, css, open_tab }
-import ./panels/helpers {
+import ../panels/helpers {
   add_visit, figure_field, open_with, saved_survey, start_another_bay, temperature_field,
 }
-import ./rules/samples { sunk, tied_bay, visited }
-import ./sentences
+import ../rules/samples { sunk, tied_bay, visited }
+import ../sentences
+import ./parts { Part }
 
 with test_tabs
 
