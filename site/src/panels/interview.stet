@@ -5,6 +5,7 @@ import ../rules/joints { joint_count }
 import ../state/notebook
 import ../state/parts
 import ../state/results
+import ../state/visits
 import ../words/finding_words
 import ./example_picker { ExamplePicker }
 import ./other_cracks { OtherCracks }
@@ -50,11 +51,7 @@ action start_over() {
 
   if await dialog.confirm(
     "Clear every answer for this bay?",
-    detail: if notebook.has_visits {
-      "This also clears every visit, with its readings."
-    } else {
-      ""
-    },
+    detail: if visits.has_any { "This also clears every visit, with its readings." } else { "" },
     accept: "Clear them",
     is_destructive: true,
   ) {

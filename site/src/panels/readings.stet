@@ -1,5 +1,5 @@
 // Where the gauges' readings are entered and kept.
-import ../state/notebook
+import ../state/visits
 import ./common/heading { Heading }
 import ./record { Record }
 import ./visit_form { VisitForm }
@@ -21,7 +21,7 @@ pub view Readings() {
     <EngineerCall/>
     <p role="status">{@news}</p>
   </div>
-  <VisitForm key={notebook.correcting} on.done={announce(value)}/>
+  <VisitForm key={visits.correcting} on.done={announce(value)}/>
   <Record/>
   <VisitTable on.done={announce(value)}/>
 }

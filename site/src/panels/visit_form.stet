@@ -6,6 +6,7 @@ import ../rules/gauge { Gauge }
 import ../rules/logbook { Clash }
 import ../state/notebook
 import ../state/results
+import ../state/visits
 import ../words/gauge_words
 import ../words/visit_words
 import ./common/gauge_site { Site }
@@ -15,11 +16,11 @@ data Row { tag: Text, gauge: Gauge }
 pub view VisitForm(on.done: Text) {
   var problem = ""
   live rows = results.gauges.map(it => Row { tag: gauge_words.tag(it.letter), gauge: it.gauge })
-    + notebook.entry.strays(results.gauges).map(gauge => Row { tag: "?", gauge })
+    + visits.entry.strays(results.gauges).map(gauge => Row { tag: "?", gauge })
 
   fn save() {
-    still_grey = copy notebook.still_grey
-    date = notebook.save_visit() catch reason {
+    still_grey = copy visits.still_grey
+    date = visits.save() catch reason {
       @problem = match reason {
         Refusal(it) => visit_words.refusal(it, still_grey)
         Clash(it) => visit_words.clash(it)
@@ -39,7 +40,7 @@ pub view VisitForm(on.done: Text) {
     on.beforeinput={refuse_undo_from_elsewhere(event.handle)}
   >
     <h2 id="visit" tabindex="-1">
-      if notebook.correcting is some(date) {
+      if visits.correcting is some(date) {
         "Correct the visit of {locale.date(date)}"
       } else {
         "Add a visit"
@@ -47,7 +48,7 @@ pub view VisitForm(on.done: Text) {
     </h2>
     <p class="muted">
       "Figures are in millimetres. Leave a gauge blank if it wasn't read."
-      if not notebook.starts.is_empty() {
+      if not visits.starts.is_empty() {
         " A grey figure is from an earlier visit, and doesn't count until you edit it or press “Reads the same”."
       }
     </p>
@@ -56,16 +57,16 @@ pub view VisitForm(on.done: Text) {
         "Date"
         <input
           type="date"
-          value={notebook.entry.date}
-          on.input={notebook.change_entry(it => it.date = copy value)}
+          value={visits.entry.date}
+          on.input={visits.change_entry(it => it.date = copy value)}
         />
       </label>
       <label>
         "Temperature in °C, if taken"
         <input
           autocomplete="off"
-          value={notebook.entry.temperature}
-          on.input={notebook.change_entry(it => it.temperature = copy value)}
+          value={visits.entry.temperature}
+          on.input={visits.change_entry(it => it.temperature = copy value)}
         />
       </label>
     </div>
@@ -73,7 +74,7 @@ pub view VisitForm(on.done: Text) {
     for row in @rows key row.gauge { <GaugeFields tag={row.tag} gauge={row.gauge}/> }
     if @problem != "" { <p id="problem" class="danger" role="alert">{@problem}</p> }
     <footer>
-      if notebook.correcting is none {
+      if visits.correcting is none {
         <button class="primary">"Add visit"</button>
       } else {
         <button class="primary">"Save correction"</button>
@@ -84,14 +85,14 @@ pub view VisitForm(on.done: Text) {
 }
 
 fn drop_correction() {
-  notebook.end_correction()
+  visits.end_correction()
   Window.focus("visit")
 }
 
 // The figures are taken first, since a change to the entry may move its date past midnight.
 fn mark_as_same(gauge: Gauge) {
-  shown = copy notebook.starts
-  notebook.change_entry(it => it.mark_as_same(gauge, shown))
+  shown = copy visits.starts
+  visits.change_entry(it => it.mark_as_same(gauge, shown))
 }
 
 // A browser keeps one history for all fields, so Ctrl+Z in one would run on into the one before.
@@ -109,7 +110,7 @@ view GaugeFields(tag: Str, gauge: Gauge) {
     <Site tag={tag} place={gauge_words.place(gauge)} instrument={gauge_words.instrument(gauge)}/>
     <div class="fields">
       for i, channel in gauge.channels() key i {
-        field = notebook.entry.field(gauge, i, notebook.starts)
+        field = visits.entry.field(gauge, i, visits.starts)
         <label>
           <span>
             <span class="sr-only">"Gauge {tag}: "</span>{gauge_words.channel_name(gauge, channel)}
@@ -118,18 +119,18 @@ view GaugeFields(tag: Str, gauge: Gauge) {
             autocomplete="off"
             class.starting={field is :starting(_)}
             value={field.text()}
-            on.input={notebook.change_entry(it => it.set_figure(gauge, i, value))}
+            on.input={visits.change_entry(it => it.set_figure(gauge, i, value))}
           />
         </label>
       }
-      if notebook.starts.get(gauge) is some(last) {
+      if visits.starts.get(gauge) is some(last) {
         <div class="last-read">
           <p class="muted">"Last read on {locale.date(last.date)}."</p>
           <button
             type="button"
             class="small"
             aria-label="Gauge {tag} reads the same"
-            disabled={not notebook.entry.has_starting_figure(gauge, notebook.starts)}
+            disabled={not visits.entry.has_starting_figure(gauge, visits.starts)}
             on.click={mark_as_same(gauge)}
           >
             "Reads the same"

@@ -7,6 +7,7 @@ import extra/data_table
 import widgets/dialog
 import ../state/notebook
 import ../state/results
+import ../state/visits
 import ../words/gauge_words
 import ../words/visit_words
 
@@ -31,7 +32,7 @@ pub view VisitTable(on.done: Text) {
       accept: "Delete it",
       is_destructive: true,
     ) {
-      notebook.delete_visit(date)
+      visits.delete(date)
       await on.done("Deleted the visit of {locale.date(date)}.")
     }
   }
@@ -67,7 +68,7 @@ pub view VisitTable(on.done: Text) {
 // Only one correction is open at a time, so that beginning another can't lose what was typed.
 view Buttons(date: Date, on.delete) {
   fn correct() {
-    notebook.begin_correction(date)
+    visits.begin_correction(date)
     Window.focus("visit")
   }
 
@@ -75,7 +76,7 @@ view Buttons(date: Date, on.delete) {
     <button
       class="ghost icon small"
       aria-label="Correct the visit of {locale.date(date)}"
-      disabled={notebook.correcting is not none}
+      disabled={visits.correcting is not none}
       on.click={correct()}
     >
       <Icon name={icons.pencil}/>

@@ -98,9 +98,7 @@ pub fn Entry.mark_as_same(edit self, gauge: Gauge, starts: LastReadings) {
   }
 }
 
-// Rubbing out isn't enough to begin a visit.
-pub fn Entry.is_begun(self, today: Date) -> Bool { @date != "{today}" or @has_more_than_a_date() }
-
+// A field that's been rubbed out doesn't count.
 pub fn Entry.has_more_than_a_date(self) -> Bool {
   @temperature != "" or @figures.any((_, own) => own.any((_, typed) => typed != ""))
 }

@@ -1,16 +1,13 @@
 // The survey that's open, and where the interview has got to.
-import json { Json }
 import storage
-import time { Date }
 import extra/undo
 import ../examples { Example }
-import ../rules/entry { Entry, TypedFigures, entry_for }
+import ../rules/entries { Entries }
 import ../rules/interview { next_joint }
 import ../rules/joints { Joint }
-import ../rules/last_reading { LastReadings, last_readings }
 import ../rules/survey { Answer, Crack, Gap, Note, Survey }
-import ./calendar
 import ./results
+import ./visits
 
 live saved =
   storage.slot("survey", Survey {}, on.outside_change: if @example is none { start_afresh() })
@@ -31,98 +28,13 @@ pub fn set_draft(words: Str) {
   if @example is none { @saved_draft.set(words) } else { @example_draft = words }
 }
 
-// What's been typed on Readings and not yet entered. A new visit waits while one is corrected.
-// Until one is begun, `rubbed_out` has the fields that mustn't go back to their starting figures.
-data Entries {
-  new_visit: Entry? = none,
-  correction: Correction? = none,
-  rubbed_out: TypedFigures = Map(),
-}
-
-data Correction { date: Date, entry: Entry }
-Entries is Json
-
 live saved_entries = storage.slot("entries", Entries {})
 var example_entries = Entries {}
 
-live entries = if @example is none { @saved_entries.value } else { @example_entries }
-live blank_entry = Entry { date: "{calendar.today}", figures: @entries.rubbed_out }
-pub live entry = @entries.correction?.entry else @entries.new_visit else @blank_entry
-pub live correcting = @entries.correction?.date
+pub live entries = if @example is none { @saved_entries.value } else { @example_entries }
 
-// What the fields start from. A correction shows only its own visit's figures.
-live entry_date = Date.parse(@entry.date) else calendar.today
-
-pub live starts = if @correcting is none {
-  last_readings(@survey.logbook, @entry_date)
-} else {
-  LastReadings()
-}
-
-// The letters of the gauges that still show a starting figure.
-pub live still_grey = results.gauges
-  .filter(row => @entry.has_starting_figure(row.gauge, @starts))
-  .map(row => row.letter)
-
-// One that's still being typed counts too.
-pub live has_visits =
-  not @survey.logbook.visits.is_empty() or @entries.new_visit is not none or @correcting is not none
-
-fn set_entries(next: Entries) {
+pub fn set_entries(next: Entries) {
   if @example is none { @saved_entries.set(next) } else { @example_entries = next }
-}
-
-// Once anything is typed, the date is kept with it, and doesn't move on at midnight.
-pub fn change_entry(make_change: fn(edit Entry)) {
-  calendar.catch_up()
-  var changed = @entry, next = copy @entries
-  make_change(edit changed)
-  if edit next.correction is some(open) {
-    open.entry = changed
-  } else if changed.is_begun(calendar.today) {
-    next = Entries { new_visit: changed }
-  } else {
-    next = Entries { rubbed_out: changed.figures }
-  }
-
-  set_entries(next)
-}
-
-// No change to the visits is a step for Undo, which is on another part of the page.
-pub fn save_visit() -> Date {
-  calendar.catch_up()
-  (visit, replacing) = (@entry.visit(results.gauges, calendar.today), @correcting)
-  letters = Map.of(results.gauges, row => (row.letter, row.gauge))
-  before = if replacing is some(date) { @survey.logbook.visit_on(date) } else { none }
-  write(it => it.logbook.save(visit, letters, replacing: replacing))
-  if replacing is none {
-    set_entries(Entries {})
-  } else if @entries.new_visit is some(waiting) {
-    rest = waiting.left_by(before, visit, letters)
-    is_emptied = rest != waiting and not rest.has_more_than_a_date()
-    set_entries(
-      if is_emptied { Entries { rubbed_out: rest.figures } } else { Entries { new_visit: rest } }
-    )
-  } else {
-    end_correction()
-  }
-
-  visit.date
-}
-
-pub fn begin_correction(date: Date) {
-  visit = @survey.logbook.visit_on(date) else return
-  set_entries(Entries {
-    ..@entries,
-    correction: Correction { date, entry: entry_for(visit, @survey.logbook.fitted) },
-  })
-}
-
-pub fn end_correction() { set_entries(Entries { ..@entries, correction: none }) }
-
-pub fn delete_visit(date: Date) {
-  write(it => it.logbook.delete(date))
-  if @correcting == date { end_correction() }
 }
 
 pub live is_unreadable = @example is none and @saved.is_unreadable
@@ -197,7 +109,7 @@ pub fn remove_other_crack(note: Note) {
 pub fn take_back(may_clear_visits: Bool = false) -> ignorable Bool {
   var last = Change { before: @survey }
   if not @history.undo(edit last) { return true }
-  if last.is_new_bay and @has_visits and not may_clear_visits {
+  if last.is_new_bay and visits.has_any and not may_clear_visits {
     @history.record(last)
     return false
   }
@@ -250,7 +162,7 @@ fn without_unfinished() -> Survey {
   settled
 }
 
-fn write<E>(make_change: pure fn(edit Survey) fails E) fails E {
+pub fn write<E>(make_change: pure fn(edit Survey) fails E) fails E {
   if @example is none { @saved.change(make_change) } else { make_change(edit @example_survey) }
 }
 
