@@ -8,8 +8,8 @@ import ./panels/interview { Interview }
 import ./panels/monitoring { Monitoring }
 import ./panels/readings { Readings }
 import ./rules/joints { Joint }
-import ./state/notebook
 import ./state/parts { Part }
+import ./state/progress
 import ./state/results
 import ./words/finding_words
 
@@ -59,6 +59,6 @@ view Page() {
 
 fn ask_about(joint: Joint) {
   parts.turn_to(:interview)
-  notebook.ask_about(joint)
+  progress.ask_about(joint)
   Window.focus("prompt")
 }

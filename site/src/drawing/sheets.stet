@@ -4,6 +4,7 @@ import ../rules/joints { Joint }
 import ../rules/plan { target_of }
 import ../rules/prediction { Prediction }
 import ../state/notebook
+import ../state/progress
 import ../state/results
 import ../words/gauge_words
 import ../words/joint_words { joint_label }
@@ -31,7 +32,7 @@ pub view SurveySheet(on.pick: Joint) {
         pose={@pose}
         tone={tone_of(notebook.survey.answer(joint))}
         label={marker_label(joint)}
-        is_current={notebook.current_joint == joint}
+        is_current={progress.current_joint == joint}
         on.pick={on.pick(joint)}
       />
     }

@@ -2,8 +2,10 @@
 import icons { Icon }
 import widgets/dialog
 import ../rules/joints { joint_count }
+import ../state/history
 import ../state/notebook
 import ../state/parts
+import ../state/progress
 import ../state/results
 import ../state/visits
 import ../words/finding_words
@@ -19,8 +21,8 @@ pub view Interview() {
   <div class="progress">
     <progress max={joint_count} value={@answered} aria-label="Joints answered"></progress>
     <span class="muted">"{@answered} of {joint_count} joints"</span>
-    if notebook.follow_up is none {
-      <button class="ghost small" disabled={not notebook.can_undo} on.click={take_back()}>
+    if progress.follow_up is none {
+      <button class="ghost small" disabled={not history.can_undo} on.click={take_back()}>
         <Icon name={icons.undo_2}/>"Undo"
       </button>
     } else {
@@ -39,7 +41,7 @@ pub view Interview() {
       </button>
     }
   </div>
-  if notebook.current_joint is some(joint) { <Question joint={joint}/> } else { <Finished/> }
+  if progress.current_joint is some(joint) { <Question joint={joint}/> } else { <Finished/> }
   <EngineerCall/>
   <SoFar/>
   <OtherCracks/>
@@ -55,26 +57,29 @@ action start_over() {
     accept: "Clear them",
     is_destructive: true,
   ) {
-    notebook.start_over()
+    progress.start_over()
   }
 }
 
 action take_back() {
   skip if running
 
-  if notebook.take_back() { return }
-  if await dialog.confirm(
-    "Go back to the bay before this one?",
-    detail: "This clears every visit that you've entered or begun since starting over.",
-    accept: "Go back",
-    is_destructive: true,
-  ) {
-    notebook.take_back(may_clear_visits: true)
+  if history.would_clear_visits {
+    is_sure = await dialog.confirm(
+      "Go back to the bay before this one?",
+      detail: "This clears every visit that you've entered or begun since starting over.",
+      accept: "Go back",
+      is_destructive: true,
+    )
+
+    if not is_sure { return }
   }
+
+  progress.take_back()
 }
 
 fn back_to_first_question() {
-  notebook.drop_unfinished()
+  progress.drop_unfinished()
   Window.focus("prompt")
 }
 
@@ -91,7 +96,7 @@ view Finished() {
 }
 
 view SoFar() {
-  live is_finished = notebook.current_joint is none
+  live is_finished = progress.current_joint is none
 
   if not notebook.survey.is_blank() {
     <section class="so-far">

@@ -3,6 +3,7 @@ import icons { Icon }
 import unicode
 import ../rules/survey { Note }
 import ../state/notebook
+import ../state/progress
 
 pub view OtherCracks() {
   var problem = ""
@@ -19,7 +20,7 @@ pub view OtherCracks() {
       return
     }
 
-    notebook.add_other_crack(note)
+    progress.add_other_crack(note)
     notebook.set_draft("")
     @problem = ""
   }
@@ -45,7 +46,7 @@ pub view OtherCracks() {
           <button
             class="ghost icon small"
             aria-label="Remove {note}"
-            on.click={if event.click_count <= 1 { notebook.remove_other_crack(note) }}
+            on.click={if event.click_count <= 1 { progress.remove_other_crack(note) }}
           >
             <Icon name={icons.x}/>
           </button>

@@ -3,6 +3,7 @@ import ../drawing/close_up { CloseUp }
 import ../rules/joints { Joint }
 import ../rules/survey { Crack, Gap, Step }
 import ../state/notebook
+import ../state/progress
 import ../words/joint_words { joint_label }
 import ../words/prose { capitalized }
 
@@ -17,10 +18,10 @@ pub view Question(joint: Joint) {
     }
     <h3 id="prompt" tabindex="-1">
       <span class="sr-only">"{joint.title}: "</span>
-      {prompt(joint, notebook.follow_up)}
+      {prompt(joint, progress.follow_up)}
     </h3>
     <div class="choices" role="group" aria-labelledby="prompt">
-      match notebook.follow_up {
+      match progress.follow_up {
         none => <StateChoices joint={joint}/>
         some(:gap(has_step)) => <GapChoices joint={joint} has_step={has_step}/>
         some(:step(gap)) => <StepChoices joint={joint} gap={gap}/>
@@ -29,7 +30,7 @@ pub view Question(joint: Joint) {
   </section>
 }
 
-fn prompt(joint: Joint, follow_up: notebook.FollowUp?) -> Text {
+fn prompt(joint: Joint, follow_up: progress.FollowUp?) -> Text {
   match follow_up {
     none => "What do you see at this joint?"
     some(:gap(_)) => "Is the gap wider at the {joint_words.top_of(joint)}?"
@@ -38,19 +39,19 @@ fn prompt(joint: Joint, follow_up: notebook.FollowUp?) -> Text {
 }
 
 view StateChoices(joint: Joint) {
-  <Choice label="It's closed" on.choose={notebook.answer(joint, :closed)}>
+  <Choice label="It's closed" on.choose={progress.answer(joint, :closed)}>
     <CloseUp joint={joint}/>
   </Choice>
-  <Choice label="A gap" on.choose={notebook.ask_further(joint, :gap(false))}>
+  <Choice label="A gap" on.choose={progress.ask_further(joint, :gap(false))}>
     <CloseUp joint={joint} gap={:even}/>
   </Choice>
-  <Choice label="A step" on.choose={notebook.ask_further(joint, :step(:shut))}>
+  <Choice label="A step" on.choose={progress.ask_further(joint, :step(:shut))}>
     <CloseUp joint={joint} step={:left_lower}/>
   </Choice>
-  <Choice label="A gap and a step" on.choose={notebook.ask_further(joint, :gap(true))}>
+  <Choice label="A gap and a step" on.choose={progress.ask_further(joint, :gap(true))}>
     <CloseUp joint={joint} gap={:even} step={:left_lower}/>
   </Choice>
-  <Choice label="I can't see it" on.choose={notebook.answer(joint, :unseen)}>
+  <Choice label="I can't see it" on.choose={progress.answer(joint, :unseen)}>
     <CloseUp joint={joint} is_hidden={true}/>
   </Choice>
 }
@@ -58,9 +59,9 @@ view StateChoices(joint: Joint) {
 view GapChoices(joint: Joint, has_step: Bool) {
   fn choose(gap: Gap) {
     if has_step {
-      notebook.ask_further(joint, :step(gap))
+      progress.ask_further(joint, :step(gap))
     } else {
-      notebook.answer(joint, :cracked(Crack { gap }))
+      progress.answer(joint, :cracked(Crack { gap }))
     }
   }
 
@@ -87,7 +88,7 @@ view StepChoices(joint: Joint, gap: Gap) {
     } else {
       capitalized(joint_words.slide_words(joint, step))
     }
-    <Choice label={label} on.choose={notebook.answer(joint, :cracked(Crack { gap, step }))}>
+    <Choice label={label} on.choose={progress.answer(joint, :cracked(Crack { gap, step }))}>
       <CloseUp joint={joint} gap={gap} step={step}/>
     </Choice>
   }
