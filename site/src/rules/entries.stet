@@ -8,7 +8,7 @@ import ./logbook { Letter, Visit }
 // The new visit waits while another is corrected.
 pub data Entries { waiting: Waiting = Waiting {}, correction: Correction? = none }
 
-// `date` is the one that the visit is saved under, whatever is typed in its place.
+// `date` says which visit is being corrected, even once another has been typed in the entry.
 pub data Correction { date: Date, entry: Entry }
 
 // The new visit. Until it's begun it has no date of its own, and follows today.
